@@ -1,0 +1,35 @@
+// Amounts of traffic.
+
+// Car equivalents. They're exact, so that a table's cells always add up to its totals.
+pub type Equivalents = Decimal(2)
+
+pub type Percent = Decimal(1)
+
+// `heavy` is the part of `vehicles` that's heavy.
+pub data Volume { vehicles: Int = 0, heavy: Int = 0, equivalents: Equivalents = 0 }
+
+pub fn Volume.plus(self, other: Volume) -> Volume {
+  Volume {
+    vehicles: @vehicles + other.vehicles,
+    heavy: @heavy + other.heavy,
+    equivalents: @equivalents + other.equivalents,
+  }
+}
+
+pub fn add_up(parts: [Volume]) -> Volume {
+  claim result.vehicles == parts.sum(part => part.vehicles)
+  claim result.heavy == parts.sum(part => part.heavy)
+  claim result.equivalents == parts.sum(part => part.equivalents)
+
+  var total = Volume {}
+  for part in parts { total = total.plus(part) }
+  total
+}
+
+// Returns none if there's no traffic to take a share of.
+pub fn Volume.heavy_share(self) -> Percent? {
+  Percent.from_ratio(100 * @heavy, @vehicles, :half_up)
+}
+
+expect Volume { vehicles: 16, heavy: 1 }.heavy_share() == 6.3
+expect Volume {}.heavy_share() is none
