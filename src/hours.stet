@@ -1,0 +1,88 @@
+// The hours that a site has fully counted, and the busiest of them.
+import ./clock { Minute, Span, minutes_per_hour }
+import ./movements { all_movements }
+import ./turning { TurningTable }
+import ./volumes { Equivalents }
+
+pub type IntervalLength = Int where 1 <= it <= minutes_per_hour and minutes_per_hour % it == 0
+
+// An interval in which every movement was counted.
+pub data Interval { start: Minute, turns: TurningTable }
+
+pub fn Interval.equivalents(self) -> Equivalents { @turns.total().equivalents }
+
+// A site's fully counted intervals, in order of time. There may be gaps between them.
+pub data Series { minutes: IntervalLength, intervals: List<Interval> }
+
+// An hour of a Series, which begins with the interval at position `first`.
+pub data Hour { first: Size, start: Minute, equivalents: Equivalents }
+
+pub fn Hour.span(self) -> Span { Span { start: @start, end: @start + minutes_per_hour } }
+
+fn Series.per_hour(self) -> Size { minutes_per_hour / @minutes }
+
+// Sixty minutes of intervals begin at `first`, and each starts as the one before it ends.
+spec fn begins_full_hour(series: Series, first: Int) -> Bool {
+  end = first + 60 / series.minutes
+  0 <= first and end <= series.intervals.size and every at in first + 1..end {
+    series.intervals[at].start == series.intervals[at - 1].start + series.minutes
+  }
+}
+
+fn Series.hour_from(self, first: Size) -> Hour? {
+  claim (result is not none) == begins_full_hour(self, first)
+  claim if result is some(hour) {
+    hour.first == first
+      and hour.start == @intervals[first].start
+      and @intervals_in(hour).size * @minutes == 60
+      and hour.equivalents == @intervals_in(hour).sum(interval => interval.equivalents())
+  }
+
+  end = first + @per_hour()
+  if end > @intervals.size { return none }
+  for at in first + 1..end {
+    if @intervals[at].start != @intervals[at - 1].start + @minutes { return none }
+  }
+
+  equivalents = @intervals[first..end].sum(interval => interval.equivalents())
+  Hour { first, start: @intervals[first].start, equivalents }
+}
+
+pub fn Series.full_hours(self) -> List<Hour> {
+  claim every hour in result { @hour_from(hour.first) == hour }
+  claim every first in 0..@intervals.size {
+    if @hour_from(first) is some(hour) { result.has(hour) }
+  }
+
+  var hours = List<Hour>()
+  for first in 0..@intervals.size {
+    if @hour_from(first) is some(hour) { hours.push(hour) }
+  }
+
+  hours
+}
+
+pub fn busiest(hours: [Hour]) -> Hour? {
+  claim (result is none) == hours.is_empty()
+  claim if result is some(peak) {
+    hours.has(peak) and every hour in hours {
+      hour.equivalents < peak.equivalents
+        or (hour.equivalents == peak.equivalents and peak.start <= hour.start)
+    }
+  }
+
+  hours.min_by(hour => (-hour.equivalents, hour.start))
+}
+
+pub fn Series.intervals_in(self, hour: Hour) -> [Interval] {
+  @intervals[hour.first..hour.first + @per_hour()]
+}
+
+pub fn Series.turns_in(self, hour: Hour) -> TurningTable {
+  var turns = TurningTable()
+  for interval in @intervals_in(hour) {
+    for movement in all_movements { turns.add(movement, interval.turns.volume(movement)) }
+  }
+
+  turns
+}

@@ -1,0 +1,29 @@
+// Values that the tests of several modules use.
+import time
+import ./clock { Minute }
+import ./hours { Interval, IntervalLength, Series }
+import ./movements { Movement }
+import ./turning { TurningTable }
+import ./volumes { Equivalents, Volume }
+
+// A time on a day of September 2026.
+pub fn at(day: Int, time_of_day: Str) -> Minute {
+  date = time.Date.of(2026, 9, day) else panic("September has no such day")
+  clock.minute_at(date, clock.parse_time(time_of_day) else panic("that isn't a time"))
+}
+
+// Cars going east in one interval after another, where none leaves a gap.
+pub fn series_of(start: Minute, minutes: IntervalLength, cars: [Int?]) -> Series {
+  var intervals = List<Interval>()
+  for position, count in cars {
+    vehicles = count else continue
+    var turns = TurningTable()
+    turns.add(
+      Movement { from: :west, turn: :straight },
+      Volume { vehicles, equivalents: Equivalents(vehicles) },
+    )
+    intervals.push(Interval { start: start + position * minutes, turns })
+  }
+
+  Series { minutes, intervals }
+}
