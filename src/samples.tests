@@ -2,6 +2,7 @@
 import time
 import ./clock { Minute }
 import ./hours { Interval, IntervalLength, Series }
+import ./input { InputError }
 import ./movements { Movement }
 import ./turning { TurningTable }
 import ./volumes { Equivalents, Volume }
@@ -26,4 +27,27 @@ pub fn series_of(start: Minute, minutes: IntervalLength, cars: [Int?]) -> Series
   }
 
   Series { minutes, intervals }
+}
+
+// A crossroads with a one-way side street and a banned turn, and a T-junction to its east.
+pub const two_sites = """
+  \{
+    "corridor": "Mill Road",
+    "sites": [
+      \{
+        "id": "oak", "name": "Mill & Oak",
+        "legs": \{"north": "Oak", "east": "Mill", "south": "Oak", "west": "Mill"},
+        "entry_only": ["north"], "exit_only": ["south"],
+        "banned": [\{"from": "east", "turn": "left"}]
+      },
+      \{"id": "elm", "name": "Mill & Elm", "legs": \{"east": "Mill", "south": "Elm", "west": "Mill"}}
+    ],
+    "links": [\{"from": \{"site": "oak", "leg": "east"}, "to": \{"site": "elm", "leg": "west"}}]
+  }
+  """
+
+// The message with which `read` refuses its input, or none if it accepts it.
+pub fn refusal(read: fn() fails InputError) -> Text? {
+  read() catch e { return e.message }
+  none
 }
