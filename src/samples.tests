@@ -51,3 +51,5 @@ pub fn refusal(read: fn() fails InputError) -> Text? {
   read() catch e { return e.message }
   none
 }
+
+pub const three_classes = "class,weight,heavy\ncar,1,no\ntruck,2.3,yes\nbicycle,0.25,no\n"
