@@ -10,6 +10,10 @@ pub type TimeOfDay = Int where 0 <= it < minutes_per_day
 // A time on a particular day, in minutes since 1970 began.
 pub type Minute = Int
 
+// No minute from here on has a date.
+pub const end_of_calendar: Minute =
+  minute_at(time.Date { year: 9999, month: 12, day: 31 }, 0) + minutes_per_day
+
 // From `start` up to `end`, which isn't included.
 pub data Span { start: Minute, end: Minute }
 
