@@ -42,9 +42,14 @@ fn time_text(minutes: Int) -> Text {
 // Every day that has a part of the span.
 pub fn Span.dates(self) -> List<time.Date> { date_of(@start).through(date_of(@end - 1)) }
 
+// Just the times of day. A span that ends at midnight ends at 24:00.
+pub fn Span.times(self, separator: Str = "-") -> Text {
+  "{time_text(time_of(@start))}{separator}{time_text(time_of(@end - 1) + 1)}"
+}
+
 // Always has the date, and has both dates if the span runs past midnight.
 pub fn Span.describe(self) -> Text {
   last_date = date_of(@end - 1)
   separator = if last_date == date_of(@start) { "-" } else { " to {last_date} " }
-  "{date_of(@start)} {time_text(time_of(@start))}{separator}{time_text(time_of(@end - 1) + 1)}"
+  "{date_of(@start)} {@times(separator)}"
 }

@@ -1,0 +1,56 @@
+// Lays a study out as tables.
+import ./clock { Span }
+import ./peaking
+import ./sections { Column, Section, numbers, words }
+import ./studies { OwnPeak, SiteHour }
+import ./volumes { Percent }
+import ./weights { VehicleClass }
+
+const no_value = "-"
+
+const peak_columns: List<Column> = [
+  words("Site"),
+  words("Hour"),
+  numbers("Vehicles"),
+  numbers("Car equiv."),
+  numbers("Heavy"),
+  numbers("PHF"),
+  words("Busiest part"),
+]
+
+pub fn introduction(corridor: Str, classes: [VehicleClass]) -> Section {
+  weighted = classes.map(
+    class => "{class.name} {class.weight}{if class.is_heavy { " (heavy)" } else { "" }}"
+  )
+  Section { title: corridor, notes: ["Car equivalents: {weighted.join(", ")}."] }
+}
+
+pub fn own_peaks(peaks: [OwnPeak]) -> Section {
+  rows = peaks.map(peak => match peak.hour {
+    some(hour) => peak_row(hour)
+    none => [peak.site.id, "no fully counted hour"]
+  })
+
+  Section { title: "Peak hour of each site", columns: peak_columns, rows }
+}
+
+fn peak_row(hour: SiteHour) -> List<Text> {
+  [hour.site.id, hour.span.describe()] + traffic_cells([hour])
+}
+
+// The traffic of one or more sites in the same hour of the day.
+fn traffic_cells(hours: [SiteHour]) -> List<Text> {
+  total = volumes.add_up(hours.map(hour => hour.turns.total()))
+  amounts: List<Text> = [
+    "{total.vehicles}",
+    "{total.equivalents}",
+    percent_cell(total.heavy_share()),
+  ]
+  surge = peaking.surge(hours.map(hour => hour.profile)) else return amounts + [no_value, no_value]
+  start = hours[0].span.start + surge.offset
+  amounts + ["{surge.factor}", Span { start, end: start + surge.minutes }.times()]
+}
+
+fn percent_cell(percent: Percent?) -> Text {
+  if percent is some(known) { "{known}%" } else { no_value }
+}

@@ -1,0 +1,29 @@
+// The parts of a report, and how they're printed.
+import unicode { Align }
+
+pub data Column { heading: Text, align: Align }
+
+pub fn words(heading: Str) -> Column { Column { heading, align: :left } }
+pub fn numbers(heading: Str) -> Column { Column { heading, align: :right } }
+
+pub data Section {
+  title: Text,
+  notes: List<Text> = [],
+  columns: List<Column> = [],
+  rows: List<List<Text>> = [],
+}
+
+fn Section.rows_with_header(self) -> List<List<Text>> {
+  if @rows.is_empty() { [] } else { [@columns.map(column => column.heading)] + @rows }
+}
+
+pub fn to_text(sections: [Section]) -> Text {
+  sections.map(section => section.to_text()).join("\n")
+}
+
+fn Section.to_text(self) -> Text {
+  var text = "{@title}\n{"=".repeat(unicode.display_width(@title))}\n"
+  for note in @notes { text.add("{note}\n") }
+  text.add(unicode.format_table(@rows_with_header(), @columns.map(column => column.align)))
+  text
+}

@@ -1,0 +1,34 @@
+// Works out all that the report says.
+import ./clock { Span }
+import ./hours { Hour }
+import ./layouts { Site }
+import ./peaking { Profile }
+import ./tallies { SiteCounts }
+import ./turning { TurningTable }
+
+// One site's traffic in one fully counted hour.
+pub data SiteHour { site: Site, span: Span, turns: TurningTable, profile: Profile }
+
+// `hour` is none if the site has no fully counted hour.
+pub data OwnPeak { site: Site, hour: SiteHour? }
+
+pub data Study { own_peaks: List<OwnPeak> }
+
+pub fn analyze(sites: [SiteCounts]) -> Study {
+  candidates = sites.map(counts => counts.series.full_hours())
+  own_peaks = List.filled_by(sites.size, at => OwnPeak {
+    site: sites[at].site,
+    hour: hours.busiest(candidates[at]).map(hour => site_hour(sites[at], hour)),
+  })
+
+  Study { own_peaks }
+}
+
+fn site_hour(counts: SiteCounts, hour: Hour) -> SiteHour {
+  SiteHour {
+    site: counts.site,
+    span: hour.span(),
+    turns: counts.series.turns_in(hour),
+    profile: counts.series.intervals_in(hour).map(interval => interval.equivalents()),
+  }
+}
