@@ -21,9 +21,10 @@ pub fn minute_at(date: time.Date, time_of_day: TimeOfDay) -> Minute {
   date.day_number() * minutes_per_day + time_of_day
 }
 
-pub fn date_of(minute: Minute) -> time.Date {
-  time.Date.from_day_number(minute.floor_div(minutes_per_day))
-}
+// Days since 1970 began.
+pub fn day_of(minute: Minute) -> Int { minute.floor_div(minutes_per_day) }
+
+pub fn date_of(minute: Minute) -> time.Date { time.Date.from_day_number(day_of(minute)) }
 
 pub fn time_of(minute: Minute) -> TimeOfDay { minute.floor_mod(minutes_per_day) }
 
@@ -38,9 +39,6 @@ pub fn parse_time(text: Str) -> TimeOfDay? {
 fn time_text(minutes: Int) -> Text {
   "{(minutes / minutes_per_hour).zero_pad(2)}:{(minutes % minutes_per_hour).zero_pad(2)}"
 }
-
-// Every day that has a part of the span.
-pub fn Span.dates(self) -> List<time.Date> { date_of(@start).through(date_of(@end - 1)) }
 
 // Just the times of day. A span that ends at midnight ends at 24:00.
 pub fn Span.times(self, separator: Str = "-") -> Text {

@@ -11,9 +11,10 @@ import ./weights
 
 const program = "peak-hour"
 
-table Failure | exit_code: u8 {
-  bad_input   | 2
-  lost_output | 3
+table Failure      | exit_code: u8 {
+  no_corridor_peak | 1
+  bad_input        | 2
+  lost_output      | 3
 }
 
 type Files = List<cli.File> where it.size > 0
@@ -33,14 +34,22 @@ fn parse_file<T: Owned>(file: cli.File, parse: fn(Str) -> T fails InputError) ->
   parse(text) catch e { fail InputError { message: "{file}: {e.message}" } }
 }
 
-fn make_report(options: Options) -> List<Section> {
+data Report { sections: List<Section>, has_corridor_peak: Bool }
+
+fn make_report(options: Options) -> Report {
   layout = parse_file(options.layout, layouts.parse)
   classes = parse_file(options.weights, weights.parse)
   var reader = counts.Reader(layout, classes)
   for file in options.counts { parse_file(file, text => reader.add_file(text)) }
 
   study = studies.analyze(reader.finish())
-  [report.introduction(layout.corridor, classes), report.own_peaks(study.own_peaks)]
+  parts: List<Section> = [
+    report.introduction(layout.corridor, classes),
+    report.own_peaks(study.own_peaks),
+    report.corridor_peak(study.corridor_peak),
+  ]
+
+  Report { sections: parts, has_corridor_peak: study.corridor_peak is not none }
 }
 
 fn complain(failure: Failure, message: Str) -> u8 {
@@ -50,9 +59,13 @@ fn complain(failure: Failure, message: Str) -> u8 {
 
 fn main() -> u8 {
   options = cli.read<Options>(program) catch e { return cli.report(e) }
-  parts = make_report(options) catch e { return complain(:bad_input, e.message) }
-  io.with_stdout(add => add(sections.to_text(parts))) catch e {
+  made = make_report(options) catch e { return complain(:bad_input, e.message) }
+  io.with_stdout(add => add(sections.to_text(made.sections))) catch e {
     return complain(:lost_output, "the report is incomplete: {e.unquoted()}")
+  }
+
+  if not made.has_corridor_peak {
+    return complain(:no_corridor_peak, "no hour of the day is fully counted at every site")
   }
 
   0

@@ -65,3 +65,32 @@ test "a mistake is reported with its file, and no report is printed" with scenar
   expect run_on(rows("oak", 1, [1]), extra_file)
     == CommandResult { exit_code: 2, stderr: "peak-hour: {message}\n" }
 }
+
+test "the corridor has one peak hour" with scenarios {
+  outcome = run_on(rows("oak", 1, [40, 10, 10, 10, 10]) + rows("elm", 1, [10, 10, 10, 10, 20]))
+  expect shows(outcome, """
+    oak 2026-09-01 07:00-08:00 82 81.20 4.9% 0.47 07:00-07:15
+    elm 2026-09-01 07:00-08:00 52 51.20 7.7% 1.00 07:00-07:15
+    Sum of sites 2026-09-01 07:00-08:00 134 132.40 6.0% 0.60 07:00-07:15
+    """)
+  expect not shows(outcome, "DIFFERENT DAYS")
+}
+
+test "the corridor's table says when it combines days" with scenarios {
+  outcome = run_on(rows("oak", 1, [1, 1, 1, 1]) + rows("elm", 8, [1, 1, 1, 1]))
+  expect shows(outcome, """
+    Peak hour of the corridor
+    =========================
+    DIFFERENT DAYS: this table combines counts from 2026-09-01, 2026-09-08.
+    """)
+  expect shows(outcome, "Sum of sites mixed days 07:00-08:00 32")
+}
+
+test "a site without a full hour leaves the corridor without a peak" with scenarios {
+  outcome = run_on(rows("oak", 1, [1, 1, 1, 1]) + rows("elm", 1, [1, 1, 1]))
+  expect outcome.exit_code == 1
+  expect outcome.stderr == "peak-hour: no hour of the day is fully counted at every site\n"
+  expect shows(outcome, "oak 2026-09-01 07:00-08:00 16")
+  expect shows(outcome, "elm no fully counted hour")
+  expect not shows(outcome, "Sum of sites")
+}

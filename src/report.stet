@@ -1,5 +1,6 @@
 // Lays a study out as tables.
 import ./clock { Span }
+import ./days
 import ./peaking
 import ./sections { Column, Section, numbers, words }
 import ./studies { OwnPeak, SiteHour }
@@ -32,6 +33,24 @@ pub fn own_peaks(peaks: [OwnPeak]) -> Section {
   })
 
   Section { title: "Peak hour of each site", columns: peak_columns, rows }
+}
+
+pub fn corridor_peak(peak: List<SiteHour>?) -> Section {
+  title = "Peak hour of the corridor"
+  hours = peak else return Section {
+    title,
+    notes: ["There's none: no hour of the day is fully counted at every site."],
+  }
+
+  spans = hours.map(hour => hour.span)
+  when = if spans.all(span => span == spans[0]) {
+    spans[0].describe()
+  } else {
+    "mixed days {spans[0].times()}"
+  }
+
+  rows = hours.map(peak_row) + [["Sum of sites", when] + traffic_cells(hours)]
+  Section { title, notes: days.notes(spans), columns: peak_columns, rows }
 }
 
 fn peak_row(hour: SiteHour) -> List<Text> {

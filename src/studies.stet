@@ -1,5 +1,6 @@
 // Works out all that the report says.
 import ./clock { Span }
+import ./corridor
 import ./hours { Hour }
 import ./layouts { Site }
 import ./peaking { Profile }
@@ -12,7 +13,8 @@ pub data SiteHour { site: Site, span: Span, turns: TurningTable, profile: Profil
 // `hour` is none if the site has no fully counted hour.
 pub data OwnPeak { site: Site, hour: SiteHour? }
 
-pub data Study { own_peaks: List<OwnPeak> }
+// `corridor_peak` has every site's traffic. It's none if the sites have no hour in common.
+pub data Study { own_peaks: List<OwnPeak>, corridor_peak: List<SiteHour>? }
 
 pub fn analyze(sites: [SiteCounts]) -> Study {
   candidates = sites.map(counts => counts.series.full_hours())
@@ -21,7 +23,11 @@ pub fn analyze(sites: [SiteCounts]) -> Study {
     hour: hours.busiest(candidates[at]).map(hour => site_hour(sites[at], hour)),
   })
 
-  Study { own_peaks }
+  corridor_peak = corridor.busiest(corridor.common_hours(candidates)).map(peak => {
+    List.filled_by(sites.size, at => site_hour(sites[at], peak.hours[at]))
+  })
+
+  Study { own_peaks, corridor_peak }
 }
 
 fn site_hour(counts: SiteCounts, hour: Hour) -> SiteHour {
