@@ -2,6 +2,7 @@
 import cli
 import io
 import ./counts
+import ./coverage
 import ./input { InputError }
 import ./layouts
 import ./report
@@ -42,11 +43,13 @@ fn make_report(options: Options) -> Report {
   var reader = counts.Reader(layout, classes)
   for file in options.counts { parse_file(file, text => reader.add_file(text)) }
 
-  study = studies.analyze(reader.finish())
+  sites = reader.finish()
+  study = studies.analyze(sites)
   parts: List<Section> = [
     report.introduction(layout.corridor, classes),
     report.own_peaks(study.own_peaks),
     report.corridor_peak(study.corridor_peak),
+    coverage.section(sites),
   ]
 
   Report { sections: parts, has_corridor_peak: study.corridor_peak is not none }

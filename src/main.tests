@@ -94,3 +94,17 @@ test "a site without a full hour leaves the corridor without a peak" with scenar
   expect shows(outcome, "elm no fully counted hour")
   expect not shows(outcome, "Sum of sites")
 }
+
+test "intervals that are left out are listed, and are in no peak hour" with scenarios {
+  outcome = run_on(
+    rows("oak", 1, [50, 99, 99, 1, 1, 1, 1]).replace("99,1,2", "99,,2") + rows("oak", 2, [1])
+  )
+  expect shows(outcome, "oak 2026-09-01 07:45-08:45 16")
+  expect shows(outcome, """
+    oak 15 min 2026-09-01 07:00-07:15 fully counted
+    oak 15 min 2026-09-01 07:15-07:45 left out: lacks straight from west
+    oak 15 min 2026-09-01 07:45-08:45 fully counted
+    oak 15 min 2026-09-02 07:00-07:15 fully counted
+    elm no counts
+    """)
+}
