@@ -24,6 +24,7 @@ type Files = List<cli.File> where it.size > 0
 data Options {
   layout: cli.File,   // the sites and the streets between them, as JSON
   weights: cli.File,  // each class of vehicle's car equivalent, as CSV
+  own_peaks: Bool,    // show the turns in each site's own peak hour, not the corridor's
   counts: Files,      // the turning counts, as CSV
 }
 
@@ -45,12 +46,13 @@ fn make_report(options: Options) -> Report {
 
   sites = reader.finish()
   study = studies.analyze(sites)
-  parts: List<Section> = [
+  var parts: List<Section> = [
     report.introduction(layout.corridor, classes),
     report.own_peaks(study.own_peaks),
     report.corridor_peak(study.corridor_peak),
-    coverage.section(sites),
   ]
+  parts += report.turns(study, options.own_peaks)
+  parts.push(coverage.section(sites))
 
   Report { sections: parts, has_corridor_peak: study.corridor_peak is not none }
 }

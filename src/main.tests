@@ -108,3 +108,40 @@ test "intervals that are left out are listed, and are in no peak hour" with scen
     elm no counts
     """)
 }
+
+test "a turning table balances in vehicles and in car equivalents" with scenarios {
+  outcome = run_on(
+    rows("oak", 1, [1, 1, 1, 1])
+      + rows("elm", 1, [7, 7, 7, 7]).replace("south,left,0,0,0", "south,left,0,1,1")
+  )
+  expect shows(outcome, """
+    Measure Leg Left Straight Right Entering Leaving
+    Vehicles east 0 0 - 0 40
+    Vehicles south 8 - 0 8 0
+    Vehicles west - 40 0 40 8
+    Vehicles all 48 48
+    Car equiv. east 0.00 0.00 - 0.00 39.20
+    Car equiv. south 10.20 - 0.00 10.20 0.00
+    Car equiv. west - 39.20 0.00 39.20 10.20
+    Car equiv. all 49.40 49.40
+    Heavy share east - - - - 10.0%
+    Heavy share south 50.0% - - 50.0% -
+    Heavy share west - 10.0% - 10.0% 50.0%
+    Heavy share all 16.7% 16.7%
+    """)
+}
+
+test "vehicles that break a ban are counted, and pointed out" with scenarios {
+  outcome = run_on(rows("oak", 1, [1, 1, 1, 1]).replace("east,left,0", "east,left,2"))
+  expect shows(outcome, "Includes 8 going left from east, which is prohibited.")
+  expect shows(outcome, "Vehicles east 8 0 - 8 16")
+}
+
+test "turns are shown in the corridor's hour, or else in each site's own" with scenarios {
+  (options, expected) = each(
+    ("", "The corridor's peak hour, 2026-09-01 07:00-08:00."),
+    ("--own-peaks", "The site's own peak hour, 2026-09-01 07:15-08:15."),
+  )
+  outcome = run_on(rows("oak", 1, [9, 1, 1, 1, 1]) + rows("elm", 1, [1, 1, 1, 1, 2]), options)
+  expect shows(outcome, "Turns at elm: Mill & Elm\n========================\n{expected}")
+}

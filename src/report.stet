@@ -2,12 +2,11 @@
 import ./clock { Span }
 import ./days
 import ./peaking
-import ./sections { Column, Section, numbers, words }
-import ./studies { OwnPeak, SiteHour }
-import ./volumes { Percent }
+import ./sections { Column, Section, no_value, numbers, percent_cell, words }
+import ./studies { OwnPeak, SiteHour, Study }
+import ./turning_report
+import ./volumes
 import ./weights { VehicleClass }
-
-const no_value = "-"
 
 const peak_columns: List<Column> = [
   words("Site"),
@@ -53,6 +52,17 @@ pub fn corridor_peak(peak: List<SiteHour>?) -> Section {
   Section { title, notes: days.notes(spans), columns: peak_columns, rows }
 }
 
+// The sites' own peak hours are also used if the corridor has none.
+pub fn turns(study: Study, wants_own_peaks: Bool) -> List<Section> {
+  if not wants_own_peaks and study.corridor_peak is some(hours) {
+    return hours.map(hour => turning_report.section(hour, "The corridor's peak hour"))
+  }
+
+  study.own_peaks
+    .filter_map(peak => peak.hour)
+    .map(hour => turning_report.section(hour, "The site's own peak hour"))
+}
+
 fn peak_row(hour: SiteHour) -> List<Text> {
   [hour.site.id, hour.span.describe()] + traffic_cells([hour])
 }
@@ -68,8 +78,4 @@ fn traffic_cells(hours: [SiteHour]) -> List<Text> {
   surge = peaking.surge(hours.map(hour => hour.profile)) else return amounts + [no_value, no_value]
   start = hours[0].span.start + surge.offset
   amounts + ["{surge.factor}", Span { start, end: start + surge.minutes }.times()]
-}
-
-fn percent_cell(percent: Percent?) -> Text {
-  if percent is some(known) { "{known}%" } else { no_value }
 }

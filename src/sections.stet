@@ -1,5 +1,12 @@
 // The parts of a report, and how they're printed.
 import unicode { Align }
+import ./volumes { Percent }
+
+pub const no_value = "-"
+
+pub fn percent_cell(percent: Percent?) -> Text {
+  if percent is some(known) { "{known}%" } else { no_value }
+}
 
 pub data Column { heading: Text, align: Align }
 
