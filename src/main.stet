@@ -5,6 +5,7 @@ import ./counts
 import ./coverage
 import ./input { InputError }
 import ./layouts
+import ./neighbors { Tolerance }
 import ./report
 import ./sections { Section }
 import ./studies
@@ -22,13 +23,14 @@ type Files = List<cli.File> where it.size > 0
 
 // Rolls turning counts into peak hour tables for a street corridor.
 data Options {
-  layout: cli.File,   // the sites and the streets between them, as JSON
-  weights: cli.File,  // each class of vehicle's car equivalent, as CSV
-  own_peaks: Bool,    // show the turns in each site's own peak hour, not the corridor's
-  counts: Files,      // the turning counts, as CSV
+  layout: cli.File,          // the sites and the streets between them, as JSON
+  weights: cli.File,         // each class of vehicle's car equivalent, as CSV
+  tolerance: Tolerance = 5,  // flag neighbors that differ by more than this
+  own_peaks: Bool,           // show the turns in each site's own peak hour, not the corridor's
+  counts: Files,             // the turning counts, as CSV
 }
 
-Options is cli.Cli { counts as "COUNTS" }
+Options is cli.Cli { tolerance as "--tolerance PERCENT", counts as "COUNTS" }
 
 // Passes a file's text to `parse`, and adds the file's name to any mistake that it finds.
 fn parse_file<T: Owned>(file: cli.File, parse: fn(Str) -> T fails InputError) -> T {
@@ -51,6 +53,10 @@ fn make_report(options: Options) -> Report {
     report.own_peaks(study.own_peaks),
     report.corridor_peak(study.corridor_peak),
   ]
+  if study.corridor_peak is some(hours) {
+    parts.push(neighbors.section(layout.links, hours, options.tolerance))
+  }
+
   parts += report.turns(study, options.own_peaks)
   parts.push(coverage.section(sites))
 

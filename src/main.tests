@@ -145,3 +145,24 @@ test "turns are shown in the corridor's hour, or else in each site's own" with s
   outcome = run_on(rows("oak", 1, [9, 1, 1, 1, 1]) + rows("elm", 1, [1, 1, 1, 1, 2]), options)
   expect shows(outcome, "Turns at elm: Mill & Elm\n========================\n{expected}")
 }
+
+test "neighbors are compared in both directions, turns included" with scenarios {
+  oak = rows("oak", 1, [10, 10, 10, 10]).replace("north,left,0", "north,left,12")
+  elm = rows("elm", 1, [21, 21, 21, 21]).replace("south,left,0", "south,left,3")
+  expect shows(run_on(oak + elm), """
+    Vehicles in the corridor's peak hour: 1 of 2 differ by more than 5.0% of the larger count.
+    From To Sent Received Difference Share Verdict Counted
+    oak (east) elm (west) 100 96 -4 4.0% ok 2026-09-01
+    elm (west) oak (east) 12 0 -12 100.0% MISMATCH 2026-09-01
+    """)
+}
+
+test "a comparison across days says so" with scenarios {
+  outcome =
+    run_on(rows("oak", 1, [21, 21, 21, 21]) + rows("elm", 8, [22, 22, 22, 22]), "--tolerance 3.9")
+  expect shows(outcome, """
+    DIFFERENT DAYS: this table combines counts from 2026-09-01, 2026-09-08.
+    From To Sent Received Difference Share Verdict Counted
+    oak (east) elm (west) 96 100 +4 4.0% MISMATCH 2026-09-01 vs 2026-09-08
+    """)
+}

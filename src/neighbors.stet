@@ -1,0 +1,96 @@
+// Compares what one site sends along a street with what its neighbor receives.
+import ./clock { Span }
+import ./days
+import ./layouts { Link, LinkEnd }
+import ./sections { Section, numbers, percent_cell, words }
+import ./studies { SiteHour }
+import ./volumes { Percent }
+
+// A share of the larger of two counts.
+pub type Tolerance = Percent where 0 <= it <= 100
+
+// One direction of a link, with the vehicles that each end counted.
+data Flow { from: LinkEnd, to: LinkEnd, sent: Int, received: Int, sent_in: Span, received_in: Span }
+
+fn is_mismatch(sent: Int, received: Int, tolerance: Tolerance) -> Bool {
+  require sent >= 0, received >= 0
+
+  // One count falls short of the other by more than the tolerance.
+  claim result
+    == (1000 * sent < (1000 - tolerance.units) * received
+      or 1000 * received < (1000 - tolerance.units) * sent)
+
+  // Nobody is sent to recount sites that agree, and traffic can't all vanish unnoticed.
+  claim if sent == received { not result }
+  claim if sent > 0 and received == 0 and tolerance < 100 { result }
+
+  Percent(100) * (received - sent).abs() > tolerance * max(sent, received)
+}
+
+fn flow_between(from: LinkEnd, to: LinkEnd, hours: [SiteHour]) -> Flow {
+  sender = hours.first_where(hour => hour.site.id == from.site) else panic("links join sites")
+  receiver = hours.first_where(hour => hour.site.id == to.site) else panic("links join sites")
+  Flow {
+    from,
+    to,
+    sent: sender.turns.leaving(from.leg).vehicles,
+    received: receiver.turns.entering(to.leg).vehicles,
+    sent_in: sender.span,
+    received_in: receiver.span,
+  }
+}
+
+// `hours` has each site's traffic in the corridor's peak hour.
+pub fn section(links: [Link], hours: [SiteHour], tolerance: Tolerance) -> Section {
+  title = "Mismatches between neighbors"
+  var flows = List<Flow>()
+  for link in links {
+    flows.push(flow_between(link.from, link.to, hours))
+    flows.push(flow_between(link.to, link.from, hours))
+  }
+
+  if flows.is_empty() {
+    return Section { title, notes: ["No two sites are linked."] }
+  }
+
+  flagged = flows.count(flow => is_mismatch(flow.sent, flow.received, tolerance))
+  summary = "{flagged} of {flows.size} differ by more than {tolerance}% of the larger count"
+  Section {
+    title,
+    notes: ["Vehicles in the corridor's peak hour: {summary}."]
+      + days.notes(flows.flat_map(flow => [flow.sent_in, flow.received_in])),
+    columns: [
+      words("From"),
+      words("To"),
+      numbers("Sent"),
+      numbers("Received"),
+      numbers("Difference"),
+      numbers("Share"),
+      words("Verdict"),
+      words("Counted"),
+    ],
+    rows: flows.map(flow => flow.row(tolerance)),
+  }
+}
+
+fn Flow.row(self, tolerance: Tolerance) -> List<Text> {
+  gained = @received - @sent
+  sent_on = clock.date_of(@sent_in.start)
+  received_on = clock.date_of(@received_in.start)
+  [
+    "{@from.site} ({@from.leg.name})",
+    "{@to.site} ({@to.leg.name})",
+    "{@sent}",
+    "{@received}",
+    if gained > 0 { "+{gained}" } else { "{gained}" },
+    percent_cell(Percent.from_ratio(100 * gained.abs(), max(@sent, @received), :half_up)),
+    if is_mismatch(@sent, @received, tolerance) { "MISMATCH" } else { "ok" },
+    if sent_on == received_on { "{sent_on}" } else { "{sent_on} vs {received_on}" },
+  ]
+}
+
+test "a difference of exactly the tolerance isn't a mismatch" {
+  expect not is_mismatch(1000, 950, 5) and not is_mismatch(950, 1000, 5)
+  expect is_mismatch(1000, 949, 5) and is_mismatch(949, 1000, 5)
+  expect is_mismatch(1000, 999, 0) and not is_mismatch(0, 0, 0)
+}
