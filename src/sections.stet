@@ -16,6 +16,7 @@ pub fn numbers(heading: Str) -> Column { Column { heading, align: :right } }
 pub data Section {
   title: Text,
   notes: List<Text> = [],
+  diagram: List<Text> = [],
   columns: List<Column> = [],
   rows: List<List<Text>> = [],
 }
@@ -31,6 +32,7 @@ pub fn to_text(sections: [Section]) -> Text {
 fn Section.to_text(self) -> Text {
   var text = "{@title}\n{"=".repeat(unicode.display_width(@title))}\n"
   for note in @notes { text.add("{note}\n") }
+  if not @diagram.is_empty() { text.add("\n{@diagram.join("\n")}\n\n") }
   text.add(unicode.format_table(@rows_with_header(), @columns.map(column => column.align)))
   text
 }

@@ -1,5 +1,6 @@
 // Lays out one site's turning movements in one hour.
 import ./days
+import ./diagrams
 import ./movements { Leg, Movement, Turn, all_movements }
 import ./sections { Section, no_value, numbers, percent_cell, words }
 import ./studies { SiteHour }
@@ -24,6 +25,7 @@ pub fn section(hour: SiteHour, which_hour: Str) -> Section {
   Section {
     title: "Turns at {hour.site.id}: {hour.site.name}",
     notes: ["{which_hour}, {hour.span.describe()}."] + days.notes([hour.span]) + violations(hour),
+    diagram: diagrams.draw(hour),
     columns: [
       words("Measure"),
       words("Leg"),

@@ -1,0 +1,114 @@
+// Draws an intersection as text, with north at the top. Each movement's vehicles are written in the
+// leg that they came from, beside an arrow that points the way they left.
+import unicode { display_width }
+import ./movements { Leg, Movement, Turn }
+import ./studies { SiteHour }
+
+// The widths of the west or east leg, and of one of the three lanes between them.
+data Widths { side: Int, lane: Int }
+
+pub fn draw(hour: SiteHour) -> List<Text> {
+  lane = max("{hour.turns.total().vehicles}".size, 4) + 3
+  label = (labels(hour, :west) + labels(hour, :east)).map(line => display_width(line)).max() else 0
+  widths = Widths { side: label + lane, lane }
+
+  lines = upright_leg(hour, :north, [:right, :straight, :left], widths)
+    + middle(hour, widths)
+    + upright_leg(hour, :south, [:left, :straight, :right], widths).reversed()
+  lines.map(line => Text(line.trim_end()))
+}
+
+fn labels(hour: SiteHour, leg: Leg) -> List<Text> {
+  street = hour.site.street(leg) else return []
+  [street, "in {hour.turns.entering(leg).vehicles}", "out {hour.turns.leaving(leg).vehicles}"]
+}
+
+// Both parts are empty for a movement that isn't shown.
+data Lane { vehicles: Text = "", arrow: Text = "" }
+
+fn lane_for(hour: SiteHour, from: Leg, turn: Turn) -> Lane {
+  movement = Movement { from, turn }
+  volume = hour.volume(movement) else return Lane {}
+  arrow = match movement.exit() {
+    :north => "↑"
+    :east => "→"
+    :south => "↓"
+    :west => "←"
+  }
+
+  Lane { vehicles: "{volume.vehicles}", arrow }
+}
+
+// The north or south leg, from its far end to the curb. `turns` are in order from west to east.
+fn upright_leg(hour: SiteHour, leg: Leg, turns: [Turn], widths: Widths) -> List<Text> {
+  var lines = List<Text>()
+  if labels(hour, leg) is [street, entering, leaving] {
+    whole_width = 2 * (widths.side + 1) + 3 * widths.lane
+    margin = " ".repeat(widths.side)
+    lanes = turns.map(turn => lane_for(hour, leg, turn))
+    lines = [
+      center(street, whole_width),
+      center("{entering}  {leaving}", whole_width),
+      "{margin}│{lanes.map(lane => center(lane.vehicles, widths.lane)).join("")}│",
+      "{margin}│{lanes.map(lane => center(lane.arrow, widths.lane)).join("")}│",
+    ]
+  }
+
+  lines.push(curb(hour, leg, widths))
+  lines
+}
+
+// The north or south edge of the street that runs from west to east.
+fn curb(hour: SiteHour, leg: Leg, widths: Widths) -> Text {
+  is_open = hour.site.has_leg(leg)
+  has_west = hour.site.has_leg(:west)
+  has_east = hour.site.has_leg(:east)
+  stroke(has_west, widths.side)
+    + corner(leg, :west, is_open, has_west)
+    + stroke(not is_open, 3 * widths.lane)
+    + corner(leg, :east, is_open, has_east)
+    + stroke(has_east, widths.side)
+}
+
+fn stroke(is_drawn: Bool, width: Int) -> Text {
+  (if is_drawn { "─" } else { " " }).repeat(width)
+}
+
+table corner(upright: Leg, side: Leg, has_upright: Bool, has_side: Bool) -> Str {
+  _      | _     | true  | false => "│"
+  _      | _     | false | true  => "─"
+  :north | :west | true  | true  => "┘"
+  :north | _     | true  | true  => "└"
+  _      | :west | true  | true  => "┐"
+  _      | _     | true  | true  => "┌"
+  :north | :west | false | false => "┌"
+  :north | _     | false | false => "┐"
+  _      | :west | false | false => "└"
+  _      | _     | false | false => "┘"
+}
+
+// The west and east legs, with the intersection's total between them.
+fn middle(hour: SiteHour, widths: Widths) -> List<Text> {
+  List.filled_by(3, row => {
+    west = labels(hour, :west).get(row).map(label => {
+      lane = lane_for(hour, :west, Turn.all[row])
+      spread(label, "{lane.vehicles} {lane.arrow}", widths.side + 1)
+    })
+
+    east = labels(hour, :east).get(row).map(label => {
+      lane = lane_for(hour, :east, Turn.all[2 - row])
+      spread("{lane.arrow} {lane.vehicles}", label, widths.side + 1)
+    })
+
+    total = if row == 1 { "{hour.turns.total().vehicles} vehicles" } else { "" }
+    (west else spread("", "│", widths.side + 1)) + center(total, 3 * widths.lane) + (east else "│")
+  })
+}
+
+fn spread(left: Str, right: Str, width: Int) -> Text {
+  unicode.pad_end(left, width - display_width(right)) + right
+}
+
+fn center(text: Str, width: Int) -> Text {
+  unicode.pad_end(unicode.pad_start(text, (width + display_width(text)) / 2), width)
+}
