@@ -1,6 +1,7 @@
 // The command. It's the only module that reads files or prints.
 import cli
 import io
+import time
 import ./counts
 import ./coverage
 import ./input { InputError }
@@ -8,6 +9,7 @@ import ./layouts
 import ./neighbors { Tolerance }
 import ./report
 import ./sections { Section }
+import ./selections { Period, Selection }
 import ./studies
 import ./weights
 
@@ -25,12 +27,19 @@ type Files = List<cli.File> where it.size > 0
 data Options {
   layout: cli.File,          // the sites and the streets between them, as JSON
   weights: cli.File,         // each class of vehicle's car equivalent, as CSV
+  period: Period?,           // only consider hours within this part of the day
+  dates: List<time.Date>,    // only consider hours on this date
   tolerance: Tolerance = 5,  // flag neighbors that differ by more than this
   own_peaks: Bool,           // show the turns in each site's own peak hour, not the corridor's
   counts: Files,             // the turning counts, as CSV
 }
 
-Options is cli.Cli { tolerance as "--tolerance PERCENT", counts as "COUNTS" }
+Options is cli.Cli {
+  period as "--period HH:MM-HH:MM",
+  dates as "--date DATE",
+  tolerance as "--tolerance PERCENT",
+  counts as "COUNTS"
+}
 
 // Passes a file's text to `parse`, and adds the file's name to any mistake that it finds.
 fn parse_file<T: Owned>(file: cli.File, parse: fn(Str) -> T fails InputError) -> T {
@@ -47,9 +56,10 @@ fn make_report(options: Options) -> Report {
   for file in options.counts { parse_file(file, text => reader.add_file(text)) }
 
   sites = reader.finish()
-  study = studies.analyze(sites)
+  selection = Selection { period: options.period, dates: options.dates }
+  study = studies.analyze(sites, selection)
   var parts: List<Section> = [
-    report.introduction(layout.corridor, classes),
+    report.introduction(layout.corridor, classes, selection),
     report.own_peaks(study.own_peaks),
     report.corridor_peak(study.corridor_peak),
   ]

@@ -166,3 +166,13 @@ test "a comparison across days says so" with scenarios {
     oak (east) elm (west) 96 100 +4 4.0% MISMATCH 2026-09-01 vs 2026-09-08
     """)
 }
+
+test "a period or a date narrows the search, and the report says so" with scenarios {
+  (options, note, peak) = each(
+    ("--period 07:15-09:00", "Only hours within 07:15-09:00", "2026-09-01 07:15-08:15"),
+    ("--date 2026-09-02", "Only hours on 2026-09-02", "2026-09-02 07:00-08:00"),
+  )
+  oak = rows("oak", 1, [9, 5, 5, 5, 5]) + rows("oak", 2, [1, 1, 1, 1])
+  outcome = run_on(oak + oak.replace("oak", "elm"), options)
+  expect shows(outcome, note) and shows(outcome, "Sum of sites {peak}")
+}

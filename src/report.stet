@@ -3,6 +3,7 @@ import ./clock { Span }
 import ./days
 import ./peaking
 import ./sections { Column, Section, no_value, numbers, percent_cell, words }
+import ./selections { Selection }
 import ./studies { OwnPeak, SiteHour, Study }
 import ./turning_report
 import ./volumes
@@ -18,11 +19,14 @@ const peak_columns: List<Column> = [
   words("Busiest part"),
 ]
 
-pub fn introduction(corridor: Str, classes: [VehicleClass]) -> Section {
+pub fn introduction(corridor: Str, classes: [VehicleClass], selection: Selection) -> Section {
   weighted = classes.map(
     class => "{class.name} {class.weight}{if class.is_heavy { " (heavy)" } else { "" }}"
   )
-  Section { title: corridor, notes: ["Car equivalents: {weighted.join(", ")}."] }
+  Section {
+    title: corridor,
+    notes: ["Car equivalents: {weighted.join(", ")}."] + selection.notes(),
+  }
 }
 
 pub fn own_peaks(peaks: [OwnPeak]) -> Section {

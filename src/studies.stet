@@ -5,6 +5,7 @@ import ./hours { Hour }
 import ./layouts { Site }
 import ./movements { Movement }
 import ./peaking { Profile }
+import ./selections { Selection }
 import ./tallies { SiteCounts }
 import ./turning { TurningTable }
 import ./volumes { Volume }
@@ -24,8 +25,11 @@ pub data OwnPeak { site: Site, hour: SiteHour? }
 // `corridor_peak` has every site's traffic. It's none if the sites have no hour in common.
 pub data Study { own_peaks: List<OwnPeak>, corridor_peak: List<SiteHour>? }
 
-pub fn analyze(sites: [SiteCounts]) -> Study {
-  candidates = sites.map(counts => counts.series.full_hours())
+pub fn analyze(sites: [SiteCounts], selection: Selection) -> Study {
+  candidates = sites.map(counts => {
+    counts.series.full_hours().filter(hour => selection.admits(hour.span()))
+  })
+
   own_peaks = List.filled_by(sites.size, at => OwnPeak {
     site: sites[at].site,
     hour: hours.busiest(candidates[at]).map(hour => site_hour(sites[at], hour)),

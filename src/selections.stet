@@ -1,0 +1,46 @@
+// The hours that the user lets compete for the peak.
+import time
+import ./clock { Span, TimeOfDay, minutes_per_day, minutes_per_hour }
+
+// A part of every day, which may run past midnight.
+pub data Period { start: TimeOfDay, minutes: Int }
+  where minutes_per_hour <= minutes <= minutes_per_day
+
+pub Period is Shown {
+  fn text(self) -> Text { Span { start: @start, end: @start + @minutes }.times() }
+}
+
+pub Period is FromText {
+  misfit = "must be an hour or more, such as 07:00-09:00"
+
+  fn read(text: Str) -> Period? {
+    (from, some(to)) = text.cut('-') else return none
+    start = try clock.parse_time(from)
+    end = if to == "24:00" { 0 } else { try clock.parse_time(to) }
+    minutes = if start < end { end - start } else { end + minutes_per_day - start }
+    if minutes < minutes_per_hour { return none }
+    Period { start, minutes }
+  }
+}
+
+fn Period.contains(self, span: Span) -> Bool {
+  clock.time_of(span.start - @start) + (span.end - span.start) <= @minutes
+}
+
+// With no dates, any date will do.
+pub data Selection { period: Period? = none, dates: List<time.Date> = [] }
+
+pub fn Selection.admits(self, hour: Span) -> Bool {
+  if @period is some(period) and not period.contains(hour) { return false }
+  @dates.is_empty() or [hour.start, hour.end - 1].all(minute => @dates.has(clock.date_of(minute)))
+}
+
+pub fn Selection.notes(self) -> List<Text> {
+  var notes = List<Text>()
+  if @period is some(period) { notes.push("Only hours within {period} are considered.") }
+  if not @dates.is_empty() {
+    notes.push("Only hours on {@dates.map(date => "{date}").join(", ")} are considered.")
+  }
+
+  notes
+}
