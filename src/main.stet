@@ -31,6 +31,7 @@ data Options {
   dates: List<time.Date>,    // only consider hours on this date
   tolerance: Tolerance = 5,  // flag neighbors that differ by more than this
   own_peaks: Bool,           // show the turns in each site's own peak hour, not the corridor's
+  csv: Bool,                 // print the tables as CSV, for a spreadsheet
   counts: Files,             // the turning counts, as CSV
 }
 
@@ -81,7 +82,8 @@ fn complain(failure: Failure, message: Str) -> u8 {
 fn main() -> u8 {
   options = cli.read<Options>(program) catch e { return cli.report(e) }
   made = make_report(options) catch e { return complain(:bad_input, e.message) }
-  io.with_stdout(add => add(sections.to_text(made.sections))) catch e {
+  text = if options.csv { sections.to_csv(made.sections) } else { sections.to_text(made.sections) }
+  io.with_stdout(add => add(text)) catch e {
     return complain(:lost_output, "the report is incomplete: {e.unquoted()}")
   }
 

@@ -1,4 +1,5 @@
 // These tests run the real main on a simulated machine.
+import csv
 import server/scenarios { CommandResult, run_command }
 import ./samples { three_classes, two_sites }
 
@@ -175,4 +176,16 @@ test "a period or a date narrows the search, and the report says so" with scenar
   oak = rows("oak", 1, [9, 5, 5, 5, 5]) + rows("oak", 2, [1, 1, 1, 1])
   outcome = run_on(oak + oak.replace("oak", "elm"), options)
   expect shows(outcome, note) and shows(outcome, "Sum of sites {peak}")
+}
+
+test "CSV has the same tables, with their notes about days" with scenarios {
+  outcome = run_on(rows("oak", 1, [2, 2, 2, 2]) + rows("elm", 8, [1, 1, 1, 1]), "--csv")
+  cells = csv.rows(outcome.stdout, ',').map(row => row.join("|")).join("\n")
+  expect cells.contains("""
+    DIFFERENT DAYS: this table combines counts from 2026-09-01, 2026-09-08.
+    From|To|Sent|Received|Difference|Share|Verdict|Counted
+    oak (east)|elm (west)|20|16|-4|20.0%|MISMATCH|2026-09-01 vs 2026-09-08
+    """)
+  expect cells.contains("\nVehicles|west||16|0|16|0\n")
+  expect not cells.contains("│")
 }

@@ -1,4 +1,5 @@
 // The parts of a report, and how they're printed.
+import csv
 import unicode { Align }
 import ./volumes { Percent }
 
@@ -35,4 +36,19 @@ fn Section.to_text(self) -> Text {
   if not @diagram.is_empty() { text.add("\n{@diagram.join("\n")}\n\n") }
   text.add(unicode.format_table(@rows_with_header(), @columns.map(column => column.align)))
   text
+}
+
+// Leaves out the diagrams, but keeps the notes, which say when a table combines days.
+pub fn to_csv(sections: [Section]) -> Text {
+  var writer = csv.Writer.for_people(',')
+  for position, section in sections {
+    if position > 0 { writer.write_row([""]) }
+    for line in [section.title] + section.notes { writer.write_row([line]) }
+    for row in section.rows_with_header() {
+      // The writer would put a quote before a lone dash.
+      writer.write_row(row.map(cell => if cell == no_value { "" } else { cell }))
+    }
+  }
+
+  "\u{feff}{writer.take_text()}"  // Excel needs this mark to read the file as UTF-8.
 }
