@@ -1,6 +1,7 @@
 // These tests run the real main on a simulated machine.
 import csv
 import server/scenarios { CommandResult, run_command }
+import ./model
 import ./samples { three_classes, two_sites }
 
 const header = "site,date,start,minutes,from,turn,car,truck,bicycle\n"
@@ -39,12 +40,13 @@ fn run_on(counted: Str, options: Str = "") -> CommandResult {
   outcome
 }
 
-// Whether the report has these lines in a row, apart from the padding between their words.
+// The report's lines, with just one space between words.
+fn unpadded(outcome: CommandResult) -> List<Text> {
+  outcome.stdout.lines().map(line => line.words().list().join(" "))
+}
+
 fn shows(outcome: CommandResult, lines: Str) -> Bool {
-  outcome.stdout.lines()
-    .map(line => "\n{line.words().list().join(" ")}")
-    .join("")
-    .contains("\n{lines}")
+  unpadded(outcome).join("\n").contains("\n{lines}")
 }
 
 test "each site has its own peak hour" with scenarios {
@@ -188,4 +190,39 @@ test "CSV has the same tables, with their notes about days" with scenarios {
     """)
   expect cells.contains("\nVehicles|west||16|0|16|0\n")
   expect not cells.contains("│")
+}
+
+test "the report agrees with a brute-force model" (seed: u64) with scenarios {
+  survey = model.survey(seed)
+  expected = model.expected(survey)
+  outcome = run_on(survey.map(row => row.line()).join(""))
+  expect outcome.exit_code == expected.exit_code
+
+  var matched = 0
+  for line in unpadded(outcome) {
+    if expected.lines.get(matched) is some(next) and line.starts_with(next) { matched += 1 }
+  }
+
+  expect expected.lines[matched..] == []
+
+  // The corridor's table and the neighbors' table both come before the turns.
+  (summaries, _) = outcome.stdout.cut_text("Turns at")
+  expect summaries.count("DIFFERENT DAYS") == if expected.combines_days { 2 } else { 0 }
+}
+
+test "a damaged row is refused with its line, or still gives a report" (
+  position: u16,
+  replacement: u8,
+) with scenarios {
+  alphabet = "0159,-:.\" \nx"
+  var damaged = (rows("oak", 1, [1, 2, 3, 4]) + rows("elm", 1, [1, 2, 3, 4])).into_bytes()
+  damaged[position % damaged.size] = alphabet[replacement % alphabet.size]
+
+  outcome = run_on(damaged.utf8_lossy())
+  if outcome.exit_code == 2 {
+    expect outcome.stdout == "" and outcome.stderr.starts_with("peak-hour: counts.csv: line ")
+  } else {
+    expect outcome.exit_code == if shows(outcome, "Sum of sites") { 0 } else { 1 }
+    expect shows(outcome, "What was counted")
+  }
 }

@@ -22,7 +22,9 @@ pub fn Sheet.new(text: Str, columns: [Text]) -> Sheet {
   Sheet { reader }
 }
 
-fn malformed(error: csv.ParseError) -> InputError { InputError { message: "{error}" } }
+fn malformed(error: csv.ParseError) -> InputError {
+  InputError { message: "line {error.line}: {error.kind.message()}" }
+}
 
 // Moves to the next row that has anything in it, and returns false if there's none.
 pub fn Sheet.next(edit self) -> Bool {
