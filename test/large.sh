@@ -1,0 +1,39 @@
+#!/bin/sh
+# A dozen sites, counted every minute for a week, with the largest counts and weights allowed.
+# Every hour ties but for one missing car, which moves the peak on by a minute.
+set -eu
+
+printf 'class,weight,heavy\ncar,100,no\ntruck,100,yes\n' > weights.csv
+
+awk 'BEGIN {
+  legs = "{\"north\": \"A\", \"east\": \"B\", \"south\": \"A\", \"west\": \"B\"}"
+  printf "{\"corridor\": \"Long Road\", \"sites\": ["
+  for (site = 1; site <= 12; site++)
+    printf "%s{\"id\": \"s%d\", \"name\": \"Site\", \"legs\": %s}", (site > 1 ? "," : ""), site, legs
+  printf "], \"links\": ["
+  for (site = 1; site < 12; site++) {
+    printf "%s{\"from\": {\"site\": \"s%d\", \"leg\": \"east\"},", (site > 1 ? "," : ""), site
+    printf " \"to\": {\"site\": \"s%d\", \"leg\": \"west\"}}", site + 1
+  }
+  print "]}"
+}' > layout.json
+
+awk 'BEGIN {
+  split("north east south west", legs, " ")
+  split("left straight right", turns, " ")
+  print "site,date,start,minutes,from,turn,car,truck"
+  cars = 99999
+  for (site = 1; site <= 12; site++)
+    for (minute = 0; minute < 7 * 1440; minute++)
+      for (leg = 1; leg <= 4; leg++)
+        for (turn = 1; turn <= 3; turn++) {
+          printf "s%d,2026-09-%02d,%02d:%02d,1,", site, 1 + minute / 1440, minute / 60 % 24, minute % 60
+          printf "%s,%s,%d,100000\n", legs[leg], turns[turn], cars
+          cars = 100000
+        }
+}' > counts.csv
+
+"$PROGRAM" --layout layout.json --weights weights.csv --csv counts.csv > report.csv
+grep -F 's2,2026-09-01 00:00-01:00,144000000,14400000000.00,50.0%,1.00,00:00-00:15' report.csv
+grep -F 'Sum of sites,2026-09-01 00:01-01:01,1728000000,172800000000.00,50.0%,1.00' report.csv
+grep -F '0 of 22 differ' report.csv
