@@ -31,11 +31,23 @@ data Draft {
 
 // The first observation sets `minutes`.
 pub type Tally { minutes: IntervalLength, drafts: Map<Minute, Draft> }
+  // No two intervals overlap.
+  claim every early, _ in @drafts {
+    every late, _ in @drafts {
+      if early < late { early + @minutes <= late }
+    }
+  }
 
 pub fn Tally.new() -> Tally { Tally { minutes: clock.minutes_per_hour, drafts: Map() } }
 
 // Fails with a Conflict rather than count any vehicle twice.
 pub fn Tally.add(edit self, observation: Observation) {
+  claim if (old self).has_seen(observation) { fails }
+  claim if succeeds { @has_seen(observation) }
+  claim every earlier: Observation {
+    if (old self).has_seen(earlier) { @has_seen(earlier) }
+  }
+
   if @drafts.is_empty() { @minutes = observation.minutes }
   if observation.minutes != @minutes { fail Conflict.other_length(@minutes) }
   if not @drafts.has(observation.start) { @check_is_free(observation.start) }
@@ -47,7 +59,14 @@ pub fn Tally.add(edit self, observation: Observation) {
   draft.turns.add(observation.movement, observation.volume)
 }
 
+spec fn Tally.has_seen(self, observation: Observation) -> Bool {
+  @drafts.get(observation.start) is some(draft) and draft.seen.has(observation.movement)
+}
+
 fn Tally.check_is_free(self, start: Minute) {
+  claim succeeds
+    == every other, _ in @drafts { other + @minutes <= start or start + @minutes <= other }
+
   for other in start - @minutes + 1..start + @minutes {
     if @drafts.has(other) {
       fail Conflict.overlaps(Span { start: other, end: other + @minutes })
@@ -55,7 +74,14 @@ fn Tally.check_is_free(self, start: Minute) {
   }
 }
 
+spec fn is_fully_counted(draft: Draft, site: Site) -> Bool {
+  every movement: Movement {
+    if site.allows(movement) { draft.counted.has(movement) }
+  }
+}
+
 fn Draft.missing(self, site: Site) -> List<Movement> {
+  claim result.is_empty() == is_fully_counted(self, site)
   claim every movement: Movement {
     result.has(movement) == (site.allows(movement) and not @counted.has(movement))
   }
@@ -67,8 +93,28 @@ pub fn Tally.finish(self, site: Site) -> SiteCounts {
   // Every interval is either used or reported.
   claim result.series.intervals.size + result.gaps.size == @drafts.size
 
+  // An interval is used, just as it was counted, exactly if no allowed movement lacks its count.
+  claim every interval in result.series.intervals {
+    @drafts.get(interval.start) is some(draft)
+      and is_fully_counted(draft, site)
+      and interval.turns == draft.turns
+  }
+
+  claim every start, draft in @drafts {
+    if is_fully_counted(draft, site) {
+      any interval in result.series.intervals { interval.start == start }
+    }
+  }
+
   var intervals = List<Interval>(), gaps = List<Gap>()
-  for start in @drafts.keys().sorted() {
+  starts = @drafts.keys().sorted()
+  for done, start in starts {
+    invariant every earlier in starts[..done] {
+      if @drafts.get(earlier) is some(found) and is_fully_counted(found, site) {
+        any interval in intervals { interval.start == earlier }
+      }
+    }
+
     draft = @drafts.get(start) else panic("that's one of its keys")
     missing = draft.missing(site)
     if missing.is_empty() {
