@@ -3,14 +3,28 @@
 ## Open questions
 - **Which day stands for a site that was counted on several?** For each time of day, a site uses the day on which the most sites fully counted that hour, then the day on which those sites were busiest, then the earliest. So days are only mixed when no one day covers the corridor at that time. A busier hour of mixed days beats a quieter one that was counted on one day. Days are never averaged.
 - **May a peak hour cross midnight?** Yes, since its intervals are consecutive. It's shown with both dates.
+- **What if one site has no usable hour?** The corridor then has no peak hour, and neighbors aren't compared. The site is never dropped to get one. The turns are shown in each site's own peak hour.
 - **Are bicycles vehicles?** Yes. They're in the total that the heavy share is taken of, and in the comparison of neighbors.
 - **Are there U-turns, or sites with five legs?** The spec names three turns, so a site has at most four legs, and a U-turn is refused.
 
 ## Rules that must always hold
-1. A peak hour is sixty minutes of consecutive, fully counted intervals. A missing count is never taken for zero.
+1. A peak hour is sixty minutes of consecutive, fully counted intervals. A missing count of an allowed movement is never taken for zero.
 2. No such hour is busier than the peak hour, and a tie goes to the earliest.
 3. The vehicles entering an intersection equal those leaving it exactly, and so do their car equivalents.
 4. The corridor's peak hour is the same time of day at every site, and fully counted at each.
 5. Counts from different days are never combined without the table saying so.
-6. No vehicle is counted twice, or dropped without a word.
+6. No vehicle is counted twice at a site, or dropped without a word.
 7. Neighbors that disagree by more than the tolerance are always flagged, and those that agree never are.
+
+## Other rules
+- Vehicles that make a banned turn or go the wrong way are included, and the turning table points them out. A blank or absent count of such a movement means that nobody made it.
+- Vehicles on a leg that the site doesn't have are refused. Rows of zeros or blanks for one are accepted.
+- A repeated row is refused, even if it's identical, and so is a column or a site that isn't known.
+- A count is from 0 to 100,000, and a weight is from 0 to 100.
+- Times are local, with no zone. When clocks go back, the repeated hour is refused as repeated rows. When they go forward, the skipped hour is a gap.
+- For a tie, an hour of mixed days is dated by its earliest site.
+- The busiest 15 minutes may start at any interval of the hour. If intervals can't make up 15 minutes, the peak hour factor uses the busiest interval, scaled to an hour. For the corridor, an interval is the shortest time that splits no site's. There's no factor if that's a whole hour, or if there's no traffic.
+- A site's own peak hour that crosses midnight shows both dates in its row, and the table of own peaks has no other note about days, since it adds no rows together.
+- An hour has to lie wholly within `--period`, which may run past midnight, and wholly on the dates given by `--date`. Neither narrows the list of what was counted.
+- Shares and factors are rounded half up, and car equivalents are never rounded. A mismatch is judged before rounding.
+- In CSV input, columns may be in any order and be separated by commas, semicolons or tabs. Case only matters in a site's id and outside ASCII.

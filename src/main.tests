@@ -149,6 +149,15 @@ test "turns are shown in the corridor's hour, or else in each site's own" with s
   expect shows(outcome, "Turns at elm: Mill & Elm\n========================\n{expected}")
 }
 
+test "a turning table says when its hour crosses midnight" with scenarios {
+  overnight = rows("oak", 1, [1, 1]).replace("7:00", "23:30").replace("7:15", "23:45")
+    + rows("oak", 2, [1, 1]).replace("7:", "0:")
+  expect shows(run_on(overnight), """
+    The site's own peak hour, 2026-09-01 23:30 to 2026-09-02 00:30.
+    DIFFERENT DAYS: this table combines counts from 2026-09-01, 2026-09-02.
+    """)
+}
+
 test "neighbors are compared in both directions, turns included" with scenarios {
   oak = rows("oak", 1, [10, 10, 10, 10]).replace("north,left,0", "north,left,12")
   elm = rows("elm", 1, [21, 21, 21, 21]).replace("south,left,0", "south,left,3")

@@ -92,6 +92,9 @@ fn Draft.missing(self, site: Site) -> List<Movement> {
 pub fn Tally.finish(self, site: Site) -> SiteCounts {
   // Every interval is either used or reported.
   claim result.series.intervals.size + result.gaps.size == @drafts.size
+  claim every at in 1..result.series.intervals.size {
+    result.series.intervals[at - 1].start <= result.series.intervals[at].start
+  }
 
   // An interval is used, just as it was counted, exactly if no allowed movement lacks its count.
   claim every interval in result.series.intervals {
@@ -109,6 +112,7 @@ pub fn Tally.finish(self, site: Site) -> SiteCounts {
   var intervals = List<Interval>(), gaps = List<Gap>()
   starts = @drafts.keys().sorted()
   for done, start in starts {
+    invariant if intervals.last() is some(last) { done > 0 and last.start <= starts[done - 1] }
     invariant every earlier in starts[..done] {
       if @drafts.get(earlier) is some(found) and is_fully_counted(found, site) {
         any interval in intervals { interval.start == earlier }
