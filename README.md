@@ -65,4 +65,4 @@ These are proved of the functions that make each decision:
 - The note about different days is only left out if all the hours that it's asked about lie within one day.
 - Two counts are a mismatch exactly if they differ by more than the tolerance.
 
-The rest is only tested: reading the files, which includes spotting blanks, and which movements a layout allows; applying the weights and adding up an hour's turns; `--period` and `--date`; choosing among a site's days; peak hour factors and heavy shares; pairing neighbors' legs; and passing the right values between the proved steps and into the tables and diagrams. The tests compare the whole command with a brute-force model on generated surveys. Arithmetic is checked for overflow at run time.
+The rest is only tested: reading the files, which includes spotting blanks, and which movements a layout allows; applying the weights and adding up an hour's turns; `--period` and `--date`; working out dates and times of day; choosing among a site's days; peak hour factors and heavy shares; pairing neighbors' legs; and passing the right values between the proved steps and into the tables and diagrams. The tests compare the whole command with a brute-force model on generated surveys. Arithmetic is checked for overflow at run time.
