@@ -14,6 +14,13 @@ pub fn Interval.equivalents(self) -> Equivalents { @turns.total().equivalents }
 // A site's fully counted intervals, in order of time. There may be gaps between them.
 pub data Series { minutes: IntervalLength, intervals: List<Interval> }
 
+// Each interval ends before any later one starts.
+pub spec fn Series.is_in_order(self) -> Bool {
+  every late in 0..@intervals.size {
+    every early in 0..late { @intervals[early].start + @minutes <= @intervals[late].start }
+  }
+}
+
 // An hour of a Series, which begins with the interval at position `first`.
 pub data Hour { first: Size, start: Minute, equivalents: Equivalents }
 

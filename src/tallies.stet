@@ -37,8 +37,16 @@ pub type Tally { minutes: IntervalLength, drafts: Map<Minute, Draft> }
       if early < late { early + @minutes <= late }
     }
   }
+  // A movement only counts if a row gave it.
+  claim every _, draft in @drafts {
+    every movement in draft.counted { draft.seen.has(movement) }
+  }
 
-pub fn Tally.new() -> Tally { Tally { minutes: clock.minutes_per_hour, drafts: Map() } }
+pub fn Tally.new() -> Tally {
+  claim result.drafts.is_empty()
+
+  Tally { minutes: clock.minutes_per_hour, drafts: Map() }
+}
 
 // Fails with a Conflict rather than count any vehicle twice.
 pub fn Tally.add(edit self, observation: Observation) {
@@ -46,6 +54,21 @@ pub fn Tally.add(edit self, observation: Observation) {
   claim if succeeds { @has_seen(observation) }
   claim every earlier: Observation {
     if (old self).has_seen(earlier) { @has_seen(earlier) }
+  }
+
+  // A good row is always accepted, and a refused one leaves no trace.
+  claim succeeds == (old self).has_room_for(observation)
+  claim if fails { identical(self, old self) }
+  claim if succeeds { @minutes == observation.minutes }
+
+  // The row changes only its own interval.
+  claim every other: Minute {
+    if other != observation.start { @drafts.get(other) == (old @drafts).get(other) }
+  }
+
+  claim if succeeds {
+    @drafts.get(observation.start) is some(now)
+      and adds_row((old @drafts).get(observation.start) else Draft {}, observation, now)
   }
 
   if @drafts.is_empty() { @minutes = observation.minutes }
@@ -61,6 +84,27 @@ pub fn Tally.add(edit self, observation: Observation) {
 
 spec fn Tally.has_seen(self, observation: Observation) -> Bool {
   @drafts.get(observation.start) is some(draft) and draft.seen.has(observation.movement)
+}
+
+// The row is as long as the site's other intervals, repeats no row, and overlaps no other interval.
+spec fn Tally.has_room_for(self, row: Observation) -> Bool {
+  not @has_seen(row) and every start, _ in @drafts {
+    row.minutes == @minutes
+      and (start == row.start or start + @minutes <= row.start or row.start + @minutes <= start)
+  }
+}
+
+// The row's vehicles are added once to its own movement, which is counted unless the row has a
+// blank. No other movement changes.
+spec fn adds_row(before: Draft, row: Observation, after: Draft) -> Bool {
+  every movement: Movement {
+    is_own = movement == row.movement
+    added = if is_own { row.volume } else { Volume {} }
+    volumes.is_sum(after.turns.volume(movement), [before.turns.volume(movement), added])
+      and after.seen.has(movement) == (before.seen.has(movement) or is_own)
+      and after.counted.has(movement)
+        == (before.counted.has(movement) or (is_own and not row.has_blank))
+  }
 }
 
 fn Tally.check_is_free(self, start: Minute) {
@@ -92,9 +136,8 @@ fn Draft.missing(self, site: Site) -> List<Movement> {
 pub fn Tally.finish(self, site: Site) -> SiteCounts {
   // Every interval is either used or reported.
   claim result.series.intervals.size + result.gaps.size == @drafts.size
-  claim every at in 1..result.series.intervals.size {
-    result.series.intervals[at - 1].start <= result.series.intervals[at].start
-  }
+  claim result.site == site and result.series.minutes == @minutes
+  claim result.series.is_in_order()
 
   // An interval is used, just as it was counted, exactly if no allowed movement lacks its count.
   claim every interval in result.series.intervals {
@@ -109,10 +152,30 @@ pub fn Tally.finish(self, site: Site) -> SiteCounts {
     }
   }
 
+  // Each of the others is reported at its own time, with just the movements that it lacks.
+  claim every gap in result.gaps {
+    @drafts.get(gap.span.start) is some(draft)
+      and not is_fully_counted(draft, site)
+      and gap.span.end == gap.span.start + @minutes
+      and gap.missing == draft.missing(site)
+  }
+
+  claim every start, draft in @drafts {
+    if not is_fully_counted(draft, site) {
+      any gap in result.gaps { gap.span.start == start }
+    }
+  }
+
   var intervals = List<Interval>(), gaps = List<Gap>()
   starts = @drafts.keys().sorted()
   for done, start in starts {
-    invariant if intervals.last() is some(last) { done > 0 and last.start <= starts[done - 1] }
+    invariant every interval in intervals { done > 0 and interval.start <= starts[done - 1] }
+    invariant every earlier in starts[..done] {
+      if @drafts.get(earlier) is some(found) and not is_fully_counted(found, site) {
+        any gap in gaps { gap.span.start == earlier }
+      }
+    }
+
     invariant every earlier in starts[..done] {
       if @drafts.get(earlier) is some(found) and is_fully_counted(found, site) {
         any interval in intervals { interval.start == earlier }

@@ -16,10 +16,14 @@ pub fn Volume.plus(self, other: Volume) -> Volume {
   }
 }
 
+pub spec fn is_sum(total: Volume, parts: [Volume]) -> Bool {
+  total.vehicles == parts.sum(part => part.vehicles)
+    and total.heavy == parts.sum(part => part.heavy)
+    and total.equivalents == parts.sum(part => part.equivalents)
+}
+
 pub fn add_up(parts: [Volume]) -> Volume {
-  claim result.vehicles == parts.sum(part => part.vehicles)
-  claim result.heavy == parts.sum(part => part.heavy)
-  claim result.equivalents == parts.sum(part => part.equivalents)
+  claim is_sum(result, parts)
 
   var total = Volume {}
   for part in parts { total = total.plus(part) }
