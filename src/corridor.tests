@@ -9,7 +9,7 @@ fn steady(day: Int, time: Str, cars: Int) -> List<Hour> {
 }
 
 fn peak_starts(sites: [List<Hour>]) -> List<Minute> {
-  peak = busiest(common_hours(sites)) else return []
+  peak = peak_hour(sites) else return []
   peak.hours.map(hour => hour.start)
 }
 
@@ -40,6 +40,12 @@ test "a site that was counted later joins the others' busiest day" {
   second = steady(1, "07:00", 1) + steady(2, "07:00", 5)
   expect peak_starts([first, second, steady(9, "07:00", 1)])
     == [at(2, "07:00"), at(2, "07:00"), at(9, "07:00")]
+}
+
+test "a day that most sites share beats a busier one that fewer do" {
+  twice = steady(1, "07:00", 99) + steady(2, "07:00", 1)
+  expect peak_starts([twice, steady(2, "07:00", 1), steady(3, "07:00", 1)])
+    == [at(2, "07:00"), at(2, "07:00"), at(3, "07:00")]
 }
 
 test "sites with no time of day in common have no peak" {

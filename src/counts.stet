@@ -40,6 +40,8 @@ pub fn Reader.add_file(edit self, text: Str) {
 }
 
 pub fn Reader.finish(self) -> List<SiteCounts> {
+  claim every counts in result { counts.series.is_in_order() }
+
   List.filled_by(@tallies.size, position => @tallies[position].finish(@layout.sites[position]))
 }
 

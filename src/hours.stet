@@ -61,6 +61,10 @@ pub fn Series.full_hours(self) -> List<Hour> {
     if @hour_from(first) is some(hour) { result.has(hour) }
   }
 
+  claim every late in 0..result.size {
+    every early in 0..late { result[early].first < result[late].first }
+  }
+
   var hours = List<Hour>()
   for first in 0..@intervals.size {
     if @hour_from(first) is some(hour) { hours.push(hour) }

@@ -26,6 +26,8 @@ pub data OwnPeak { site: Site, hour: SiteHour? }
 pub data Study { own_peaks: List<OwnPeak>, corridor_peak: List<SiteHour>? }
 
 pub fn analyze(sites: [SiteCounts], selection: Selection) -> Study {
+  proved require every counts in sites { counts.series.is_in_order() }
+
   candidates = sites.map(counts => {
     counts.series.full_hours().filter(hour => selection.admits(hour.span()))
   })
@@ -35,7 +37,7 @@ pub fn analyze(sites: [SiteCounts], selection: Selection) -> Study {
     hour: hours.busiest(candidates[at]).map(hour => site_hour(sites[at], hour)),
   })
 
-  corridor_peak = corridor.busiest(corridor.common_hours(candidates)).map(peak => {
+  corridor_peak = corridor.peak_hour(candidates).map(peak => {
     List.filled_by(sites.size, at => site_hour(sites[at], peak.hours[at]))
   })
 
