@@ -18,15 +18,29 @@ pub const end_of_calendar: Minute =
 pub data Span { start: Minute, end: Minute }
 
 pub fn minute_at(date: time.Date, time_of_day: TimeOfDay) -> Minute {
+  claim date_of(result) == date and time_of(result) == time_of_day
+
   date.day_number() * minutes_per_day + time_of_day
 }
 
 // Days since 1970 began.
-pub fn day_of(minute: Minute) -> Int { minute.floor_div(minutes_per_day) }
+pub fn day_of(minute: Minute) -> Int {
+  claim 1440 * result <= minute < 1440 * (result + 1)
 
-pub fn date_of(minute: Minute) -> time.Date { time.Date.from_day_number(day_of(minute)) }
+  minute.floor_div(minutes_per_day)
+}
 
-pub fn time_of(minute: Minute) -> TimeOfDay { minute.floor_mod(minutes_per_day) }
+pub fn date_of(minute: Minute) -> time.Date {
+  claim result.day_number() == minute.floor_div(1440)
+
+  time.Date.from_day_number(day_of(minute))
+}
+
+pub fn time_of(minute: Minute) -> TimeOfDay {
+  claim 1440 * day_of(minute) + result == minute
+
+  minute.floor_mod(minutes_per_day)
+}
 
 // Reads 07:15. Spreadsheets also write that as 7:15 or 07:15:00.
 pub fn parse_time(text: Str) -> TimeOfDay? {

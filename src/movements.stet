@@ -15,6 +15,8 @@ pub data Movement { from: Leg, turn: Turn }
 pub const all_movements: List<Movement> =
   Leg.all.flat_map(from => Turn.all.map(turn => Movement { from, turn }))
 
+claim every movement: Movement { all_movements.count_of(movement) == 1 }
+
 // The leg by which the movement leaves the intersection.
 pub fn Movement.exit(self) -> Leg {
   // A driver arrives facing away from their leg, steers, and leaves by the leg that they now face.

@@ -1,6 +1,6 @@
 // The hours that the user lets compete for the peak.
 import time
-import ./clock { Span, TimeOfDay, minutes_per_day, minutes_per_hour }
+import ./clock { Minute, Span, TimeOfDay, minutes_per_day, minutes_per_hour }
 
 // A part of every day, which may run past midnight.
 pub data Period { start: TimeOfDay, minutes: Int }
@@ -31,8 +31,28 @@ fn Period.contains(self, span: Span) -> Bool {
 pub data Selection { period: Period? = none, dates: List<time.Date> = [] }
 
 pub fn Selection.admits(self, hour: Span) -> Bool {
+  claim if hour.end == hour.start + 60 { result == @covers_hour(hour.start) }
+
   if @period is some(period) and not period.contains(hour) { return false }
   @dates.is_empty() or [hour.start, hour.end - 1].all(minute => @dates.has(clock.date_of(minute)))
+}
+
+// The hour lies within one day's period, and each of its minutes is on a chosen date.
+pub spec fn Selection.covers_hour(self, start: Minute) -> Bool {
+  opaque
+  is_in_period = if @period is some(period) {
+    any day in start.floor_div(1440) - 1..=start.floor_div(1440) {
+      opens = 1440 * day + period.start
+      opens <= start and start + 60 <= opens + period.minutes
+    }
+  } else {
+    true
+  }
+
+  is_in_period
+    and (@dates.is_empty() or every minute in start..start + 60 {
+      any date in @dates { date.day_number() == minute.floor_div(1440) }
+    })
 }
 
 pub fn Selection.notes(self) -> List<Text> {

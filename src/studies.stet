@@ -1,7 +1,7 @@
 // Works out all that the report says.
 import ./clock { Span }
 import ./corridor
-import ./hours { Hour }
+import ./hours { Hour, Series }
 import ./layouts { Site }
 import ./movements { Movement }
 import ./peaking { Profile }
@@ -28,9 +28,7 @@ pub data Study { own_peaks: List<OwnPeak>, corridor_peak: List<SiteHour>? }
 pub fn analyze(sites: [SiteCounts], selection: Selection) -> Study {
   proved require every counts in sites { counts.series.is_in_order() }
 
-  candidates = sites.map(counts => {
-    counts.series.full_hours().filter(hour => selection.admits(hour.span()))
-  })
+  candidates = sites.map(counts => competing_hours(counts.series, selection))
 
   own_peaks = List.filled_by(sites.size, at => OwnPeak {
     site: sites[at].site,
@@ -42,6 +40,15 @@ pub fn analyze(sites: [SiteCounts], selection: Selection) -> Study {
   })
 
   Study { own_peaks, corridor_peak }
+}
+
+fn competing_hours(series: Series, selection: Selection) -> List<Hour> {
+  proved require series.is_in_order()
+  claim corridor.has_distinct_starts(result)
+
+  counted = series.full_hours()
+  prove corridor.has_distinct_starts(counted)
+  counted.filter(hour => selection.admits(hour.span()))
 }
 
 fn site_hour(counts: SiteCounts, hour: Hour) -> SiteHour {

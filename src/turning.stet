@@ -1,10 +1,14 @@
 // The traffic that made each movement at one intersection, over some span of time.
-import ./movements { Leg, Movement }
+import ./movements { Leg, Movement, all_movements }
 import ./volumes { Volume }
 
 pub type TurningTable { cells: [[Volume; 3]; 4] }
 
-pub fn TurningTable.new() -> TurningTable { TurningTable { cells: [[Volume {}; 3]; 4] } }
+pub fn TurningTable.new() -> TurningTable {
+  claim every movement: Movement { result.volume(movement) == Volume {} }
+
+  TurningTable { cells: [[Volume {}; 3]; 4] }
+}
 
 pub fn TurningTable.volume(self, movement: Movement) -> Volume {
   @cells[Int(movement.from)][Int(movement.turn)]
@@ -20,12 +24,16 @@ pub fn TurningTable.add(edit self, movement: Movement, more: Volume) {
 }
 
 pub fn TurningTable.entering(self, leg: Leg) -> Volume {
+  claim @has_sum(result, movement => movement.from == leg)
+
   @volume(Movement { from: leg, turn: :left })
     .plus(@volume(Movement { from: leg, turn: :straight }))
     .plus(@volume(Movement { from: leg, turn: :right }))
 }
 
 pub fn TurningTable.leaving(self, leg: Leg) -> Volume {
+  claim @has_sum(result, movement => movement.exit() == leg)
+
   @volume(Movement.toward(leg, :left))
     .plus(@volume(Movement.toward(leg, :straight)))
     .plus(@volume(Movement.toward(leg, :right)))
@@ -34,10 +42,31 @@ pub fn TurningTable.leaving(self, leg: Leg) -> Volume {
 pub fn TurningTable.total(self) -> Volume {
   // All that enters the intersection leaves it.
   claim result == @total_leaving()
+  claim @has_total(result)
 
   @entering(:north).plus(@entering(:east)).plus(@entering(:south)).plus(@entering(:west))
 }
 
 pub fn TurningTable.total_leaving(self) -> Volume {
+  claim @has_total(result)
+
   @leaving(:north).plus(@leaving(:east)).plus(@leaving(:south)).plus(@leaving(:west))
+}
+
+// `sum` is the traffic of just the movements that are included, each taken once.
+spec fn TurningTable.has_sum(self, sum: Volume, is_included: fn(Movement) -> Bool) -> Bool {
+  parts =
+    all_movements.map(movement => if is_included(movement) { @volume(movement) } else { Volume {} })
+  volumes.is_sum(sum, parts)
+}
+
+pub spec fn TurningTable.has_total(self, total: Volume) -> Bool {
+  total.vehicles == all_movements.sum(movement => @volume(movement).vehicles)
+    and total.heavy == all_movements.sum(movement => @volume(movement).heavy)
+    and total.equivalents.units == @hundredths()
+}
+
+// All of the table's car equivalents, in hundredths of a car.
+pub spec fn TurningTable.hundredths(self) -> Int {
+  all_movements.sum(movement => @volume(movement).equivalents.units)
 }

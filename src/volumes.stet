@@ -9,6 +9,8 @@ pub type Percent = Decimal(1)
 pub data Volume { vehicles: Int = 0, heavy: Int = 0, equivalents: Equivalents = 0 }
 
 pub fn Volume.plus(self, other: Volume) -> Volume {
+  claim is_sum(result, [self, other])
+
   Volume {
     vehicles: @vehicles + other.vehicles,
     heavy: @heavy + other.heavy,
@@ -32,6 +34,13 @@ pub fn add_up(parts: [Volume]) -> Volume {
 
 // Returns none if there's no traffic to take a share of.
 pub fn Volume.heavy_share(self) -> Percent? {
+  // It's the nearest tenth of a percent, and a half rounds up.
+  claim if @vehicles == 0 { result is none }
+  claim if 0 <= @heavy <= @vehicles and @vehicles > 0 {
+    result is some(share)
+      and (2 * share.units - 1) * @vehicles <= 2000 * @heavy < (2 * share.units + 1) * @vehicles
+  }
+
   Percent.from_ratio(100 * @heavy, @vehicles, :half_up)
 }
 

@@ -13,6 +13,9 @@ pub const key_columns: List<Text> = ["site", "date", "start", "minutes", "from",
 pub data VehicleClass { name: Text, weight: Weight, is_heavy: Bool }
 
 pub fn VehicleClass.volume(self, count: Count) -> Volume {
+  claim result.vehicles == count and result.equivalents.units == count * @weight.units
+  claim result.heavy == count * Int(@is_heavy)
+
   Volume { vehicles: count, heavy: if @is_heavy { count } else { 0 }, equivalents: @weight * count }
 }
 
