@@ -1,6 +1,6 @@
 // The hours that a site has fully counted, and the busiest of them.
 import ./clock { Minute, Span, minutes_per_hour }
-import ./movements { all_movements }
+import ./movements { Movement }
 import ./turning { TurningTable }
 import ./volumes { Equivalents }
 
@@ -9,7 +9,11 @@ pub type IntervalLength = Int where 1 <= it <= minutes_per_hour and minutes_per_
 // An interval in which every movement was counted.
 pub data Interval { start: Minute, turns: TurningTable }
 
-pub fn Interval.equivalents(self) -> Equivalents { @turns.total().equivalents }
+pub fn Interval.equivalents(self) -> Equivalents {
+  claim result.units == @turns.hundredths()
+
+  @turns.total().equivalents
+}
 
 // A site's fully counted intervals, in order of time. There may be gaps between them.
 pub data Series { minutes: IntervalLength, intervals: List<Interval> }
@@ -29,10 +33,42 @@ pub fn Hour.span(self) -> Span { Span { start: @start, end: @start + minutes_per
 fn Series.per_hour(self) -> Size { minutes_per_hour / @minutes }
 
 // Sixty minutes of intervals begin at `first`, and each starts as the one before it ends.
-spec fn begins_full_hour(series: Series, first: Int) -> Bool {
+pub spec fn begins_full_hour(series: Series, first: Int) -> Bool {
   end = first + 60 / series.minutes
   0 <= first and end <= series.intervals.size and every at in first + 1..end {
     series.intervals[at].start == series.intervals[at - 1].start + series.minutes
+  }
+}
+
+// The intervals of the hour that begins at `first`.
+pub spec fn Series.hour_at(self, first: Int) -> [Interval] {
+  if begins_full_hour(self, first) { @intervals[first..first + 60 / @minutes] } else { [] }
+}
+
+// That hour's car equivalents, in hundredths of a car.
+pub spec fn Series.hundredths_at(self, first: Int) -> Int {
+  @hour_at(first).sum(interval => interval.turns.hundredths())
+}
+
+pub spec fn Series.has_hour(self, hour: Hour) -> Bool {
+  begins_full_hour(self, hour.first)
+    and hour.start == @intervals[hour.first].start
+    and hour.equivalents.units == @hundredths_at(hour.first)
+}
+
+// An hour has just the intervals that start within its sixty minutes, and the last ends with it.
+pub proof fn hour_has_its_intervals(series: Series, first: Int) {
+  require series.is_in_order(), begins_full_hour(series, first)
+
+  spec start = series.intervals[first].start
+  spec end = first + 60 / series.minutes
+  claim series.intervals[end - 1].start + series.minutes == start + 60
+  claim every at, interval in series.intervals {
+    (first <= at < end) == (start <= interval.start < start + 60)
+  }
+
+  prove every at in first..end {
+    series.intervals[at].start == start + (at - first) * series.minutes
   }
 }
 
@@ -40,6 +76,7 @@ fn Series.hour_from(self, first: Size) -> Hour? {
   claim (result is not none) == begins_full_hour(self, first)
   claim if result is some(hour) {
     hour.first == first
+      and @has_hour(hour)
       and hour.start == @intervals[first].start
       and @intervals_in(hour).size * @minutes == 60
       and hour.equivalents == @intervals_in(hour).sum(interval => interval.equivalents())
@@ -56,7 +93,13 @@ fn Series.hour_from(self, first: Size) -> Hour? {
 }
 
 pub fn Series.full_hours(self) -> List<Hour> {
-  claim every hour in result { @hour_from(hour.first) == hour }
+  claim every hour in result { @hour_from(hour.first) == hour and @has_hour(hour) }
+  claim every first in 0..@intervals.size {
+    if begins_full_hour(self, first) {
+      any hour in result { hour.first == first }
+    }
+  }
+
   claim every first in 0..@intervals.size {
     if @hour_from(first) is some(hour) { result.has(hour) }
   }
@@ -90,10 +133,29 @@ pub fn Series.intervals_in(self, hour: Hour) -> [Interval] {
 }
 
 pub fn Series.turns_in(self, hour: Hour) -> TurningTable {
+  claim if @has_hour(hour) { is_sum_of(result, @hour_at(hour.first)) }
+
+  // The table has just the traffic for which its hour was chosen.
+  claim if @has_hour(hour) { result.hundredths() == hour.equivalents.units }
+
   var turns = TurningTable()
-  for interval in @intervals_in(hour) {
-    for movement in all_movements { turns.add(movement, interval.turns.volume(movement)) }
+  intervals = @intervals_in(hour)
+  for done, interval in intervals {
+    invariant is_sum_of(turns, intervals[..done])
+    invariant turns.hundredths() == intervals[..done].sum(each => each.turns.hundredths())
+
+    turns.add_table(interval.turns)
   }
 
   turns
+}
+
+// Each movement has the traffic that made it in these intervals.
+pub spec fn is_sum_of(turns: TurningTable, intervals: [Interval]) -> Bool {
+  every movement: Movement {
+    volumes.is_sum(
+      turns.volume(movement),
+      intervals.map(interval => interval.turns.volume(movement)),
+    )
+  }
 }

@@ -1,6 +1,6 @@
 // Works out all that the report says.
 import ./clock { Span }
-import ./corridor
+import ./corridor { CommonHour }
 import ./hours { Hour, Series }
 import ./layouts { Site }
 import ./movements { Movement }
@@ -28,34 +28,136 @@ pub data Study { own_peaks: List<OwnPeak>, corridor_peak: List<SiteHour>? }
 pub fn analyze(sites: [SiteCounts], selection: Selection) -> Study {
   proved require every counts in sites { counts.series.is_in_order() }
 
+  // Each site is shown with its own busiest hour, of those that the selection admits.
+  claim result.own_peaks.size == sites.size and every at, peak in result.own_peaks {
+    peak.site == sites[at].site and is_own_peak(peak.hour, sites[at], selection)
+  }
+
+  // The corridor's peak is chosen from just those hours, and each site is shown with its part.
+  claim any competing: List<List<Hour>> {
+    are_competing(competing, sites, selection)
+      and is_corridor_peak(result.corridor_peak, sites, competing)
+  }
+
   candidates = sites.map(counts => competing_hours(counts.series, selection))
-
-  own_peaks = List.filled_by(sites.size, at => OwnPeak {
-    site: sites[at].site,
-    hour: hours.busiest(candidates[at]).map(hour => site_hour(sites[at], hour)),
-  })
-
-  corridor_peak = corridor.peak_hour(candidates).map(peak => {
-    List.filled_by(sites.size, at => site_hour(sites[at], peak.hours[at]))
-  })
-
-  Study { own_peaks, corridor_peak }
+  prove are_competing(candidates, sites, selection)
+  own_peaks = List.filled_by(sites.size, at => own_peak(sites[at], candidates[at]))
+  prove every at, peak in own_peaks { is_own_peak(peak.hour, sites[at], selection) }
+  Study { own_peaks, corridor_peak: corridor_peak(sites, candidates) }
 }
 
 fn competing_hours(series: Series, selection: Selection) -> List<Hour> {
-  proved require series.is_in_order()
-  claim corridor.has_distinct_starts(result)
+  claim if series.is_in_order() { corridor.has_distinct_starts(result) }
+  claim are_competing_at(result, series, selection)
 
   counted = series.full_hours()
-  prove corridor.has_distinct_starts(counted)
+  prove if series.is_in_order() { corridor.has_distinct_starts(counted) }
   counted.filter(hour => selection.admits(hour.span()))
 }
 
+fn own_peak(counts: SiteCounts, competing: [Hour]) -> OwnPeak {
+  claim result.site == counts.site
+  claim every selection: Selection {
+    if are_competing_at(competing, counts.series, selection) {
+      is_own_peak(result.hour, counts, selection)
+    }
+  }
+
+  OwnPeak { site: counts.site, hour: hours.busiest(competing).map(hour => site_hour(counts, hour)) }
+}
+
+fn corridor_peak(sites: [SiteCounts], competing: [List<Hour>]) -> List<SiteHour>? {
+  proved require competing.size == sites.size, corridor.has_no_repeats(competing)
+  proved require every at, counted in competing {
+    every hour in counted { sites[at].series.has_hour(hour) }
+  }
+
+  claim is_corridor_peak(result, sites, competing)
+
+  peak = try corridor.peak_hour(competing)
+  List.filled_by(sites.size, at => site_hour(sites[at], peak.hours[at]))
+}
+
 fn site_hour(counts: SiteCounts, hour: Hour) -> SiteHour {
+  claim if counts.series.has_hour(hour) { shows(result, counts, hour.first) }
+
   SiteHour {
     site: counts.site,
     span: hour.span(),
     turns: counts.series.turns_in(hour),
     profile: counts.series.intervals_in(hour).map(interval => interval.equivalents()),
+  }
+}
+
+// A fully counted hour begins with the interval at `first`, and the selection admits it.
+spec fn competes(series: Series, first: Int, selection: Selection) -> Bool {
+  hours.begins_full_hour(series, first) and selection.covers_hour(series.intervals[first].start)
+}
+
+// `shown` has this site, and the times and traffic of just the hour that begins at `first`.
+spec fn shows(shown: SiteHour, counts: SiteCounts, first: Int) -> Bool {
+  opaque
+  intervals = counts.series.hour_at(first)
+  hours.begins_full_hour(counts.series, first)
+    and shown.site == counts.site
+    and shown.span.start == counts.series.intervals[first].start
+    and shown.span.end == shown.span.start + 60
+    and hours.is_sum_of(shown.turns, intervals)
+    and shown.turns.hundredths() == counts.series.hundredths_at(first)
+    and shown.profile.size == intervals.size
+    and every at, interval in intervals { shown.profile[at].units == interval.turns.hundredths() }
+}
+
+// No other hour that competes is busier than the one at `first`, or as busy and earlier.
+spec fn is_busiest(series: Series, first: Int, selection: Selection) -> Bool {
+  competes(series, first, selection) and every other in 0..series.intervals.size {
+    lead = series.hundredths_at(first) - series.hundredths_at(other)
+    if competes(series, other, selection) {
+      lead > 0 or (lead == 0 and series.intervals[first].start <= series.intervals[other].start)
+    }
+  }
+}
+
+spec fn is_own_peak(peak: SiteHour?, counts: SiteCounts, selection: Selection) -> Bool {
+  series = counts.series
+  match peak {
+    none => every first in 0..series.intervals.size { not competes(series, first, selection) }
+    some(shown) => any first in 0..series.intervals.size {
+      is_busiest(series, first, selection) and shows(shown, counts, first)
+    }
+  }
+}
+
+// `listed` has all of the hours that compete, and no others.
+spec fn are_competing_at(listed: [Hour], series: Series, selection: Selection) -> Bool {
+  (every hour in listed {
+    series.has_hour(hour) and competes(series, hour.first, selection)
+  })
+    and every first in 0..series.intervals.size {
+      if competes(series, first, selection) {
+        any hour in listed { hour.first == first }
+      }
+    }
+}
+
+spec fn are_competing(listed: [List<Hour>], sites: [SiteCounts], selection: Selection) -> Bool {
+  listed.size == sites.size
+    and corridor.has_no_repeats(listed)
+    and every at, counts in sites { are_competing_at(listed[at], counts.series, selection) }
+}
+
+spec fn is_corridor_peak(
+  shown: List<SiteHour>?,
+  sites: [SiteCounts],
+  competing: [List<Hour>],
+) -> Bool {
+  match shown {
+    none => corridor.have_no_common_time(competing)
+    some(parts) => any peak: CommonHour {
+      corridor.is_peak_of(peak, competing)
+        and parts.size == sites.size
+        and peak.hours.size == sites.size
+        and every at, part in parts { shows(part, sites[at], peak.hours[at].first) }
+    }
   }
 }

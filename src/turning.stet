@@ -23,6 +23,23 @@ pub fn TurningTable.add(edit self, movement: Movement, more: Volume) {
   @cells[Int(movement.from)][Int(movement.turn)] = @volume(movement).plus(more)
 }
 
+pub fn TurningTable.add_table(edit self, other: TurningTable) {
+  claim every movement: Movement {
+    volumes.is_sum(@volume(movement), [(old self).volume(movement), other.volume(movement)])
+  }
+
+  claim @hundredths() == (old self).hundredths() + other.hundredths()
+
+  for done, movement in all_movements {
+    invariant every position, each in all_movements {
+      added = if position < done { other.volume(each) } else { Volume {} }
+      volumes.is_sum(@volume(each), [(old self).volume(each), added])
+    }
+
+    @add(movement, other.volume(movement))
+  }
+}
+
 pub fn TurningTable.entering(self, leg: Leg) -> Volume {
   claim @has_sum(result, movement => movement.from == leg)
 
