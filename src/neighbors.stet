@@ -28,6 +28,8 @@ fn is_mismatch(sent: Int, received: Int, tolerance: Tolerance) -> Bool {
 }
 
 fn flow_between(from: LinkEnd, to: LinkEnd, hours: [SiteHour]) -> Flow {
+  claim is_flow(result, from, to, hours)
+
   sender = hours.first_where(hour => hour.site.id == from.site) else panic("links join sites")
   receiver = hours.first_where(hour => hour.site.id == to.site) else panic("links join sites")
   Flow {
@@ -42,9 +44,19 @@ fn flow_between(from: LinkEnd, to: LinkEnd, hours: [SiteHour]) -> Flow {
 
 // `hours` has each site's traffic in the corridor's peak hour.
 pub fn section(links: [Link], hours: [SiteHour], tolerance: Tolerance) -> Section {
+  // The table owns up to the days of every hour that it compares.
+  claim any spans: List<Span> {
+    are_compared(spans, links, hours) and days.are_disclosed(result.notes, spans)
+  }
+
   title = "Mismatches between neighbors"
   var flows = List<Flow>()
-  for link in links {
+  for done, link in links {
+    invariant flows.size == 2 * done and every at in 0..done {
+      is_flow(flows[2 * at], links[at].from, links[at].to, hours)
+        and is_flow(flows[2 * at + 1], links[at].to, links[at].from, hours)
+    }
+
     flows.push(flow_between(link.from, link.to, hours))
     flows.push(flow_between(link.to, link.from, hours))
   }
@@ -53,12 +65,13 @@ pub fn section(links: [Link], hours: [SiteHour], tolerance: Tolerance) -> Sectio
     return Section { title, notes: ["No two sites are linked."] }
   }
 
+  spans = flows.flat_map(flow => [flow.sent_in, flow.received_in])
+  prove are_compared(spans, links, hours)
   flagged = flows.count(flow => is_mismatch(flow.sent, flow.received, tolerance))
   summary = "{flagged} of {flows.size} differ by more than {tolerance}% of the larger count"
   Section {
     title,
-    notes: ["Vehicles in the corridor's peak hour: {summary}."]
-      + days.notes(flows.flat_map(flow => [flow.sent_in, flow.received_in])),
+    notes: ["Vehicles in the corridor's peak hour: {summary}."] + days.notes(spans),
     columns: [
       words("From"),
       words("To"),
@@ -87,6 +100,31 @@ fn Flow.row(self, tolerance: Tolerance) -> List<Text> {
     if is_mismatch(@sent, @received, tolerance) { "MISMATCH" } else { "ok" },
     if sent_on == received_on { "{sent_on}" } else { "{sent_on} vs {received_on}" },
   ]
+}
+
+spec fn hour_of(end: LinkEnd, hours: [SiteHour]) -> SiteHour? {
+  hours.first_where(hour => hour.site.id == end.site)
+}
+
+// `flow` has what left by one end's leg, and what entered by the other's.
+spec fn is_flow(flow: Flow, from: LinkEnd, to: LinkEnd, hours: [SiteHour]) -> Bool {
+  hour_of(from, hours) is some(sender)
+    and hour_of(to, hours) is some(receiver)
+    and flow.from == from
+    and flow.to == to
+    and flow.sent == sender.turns.leaving(from.leg).vehicles
+    and flow.received == receiver.turns.entering(to.leg).vehicles
+    and flow.sent_in == sender.span
+    and flow.received_in == receiver.span
+}
+
+// `spans` has the hour of each site that's in a link, and no other.
+spec fn are_compared(spans: [Span], links: [Link], hours: [SiteHour]) -> Bool {
+  every span: Span {
+    spans.has(span) == any link in links {
+      hour_of(link.from, hours)?.span == span or hour_of(link.to, hours)?.span == span
+    }
+  }
 }
 
 test "a difference of exactly the tolerance isn't a mismatch" {

@@ -30,6 +30,10 @@ pub fn introduction(corridor: Str, classes: [VehicleClass], selection: Selection
 }
 
 pub fn own_peaks(peaks: [OwnPeak]) -> Section {
+  claim result.rows.size == peaks.size and every at, peak in peaks {
+    if peak.hour is some(hour) { is_row_for(result.rows[at], hour) }
+  }
+
   rows = peaks.map(peak => match peak.hour {
     some(hour) => peak_row(hour)
     none => [peak.site.id, "no fully counted hour"]
@@ -39,6 +43,13 @@ pub fn own_peaks(peaks: [OwnPeak]) -> Section {
 }
 
 pub fn corridor_peak(peak: List<SiteHour>?) -> Section {
+  // The table has a row for each site's hour and one for their sum, and owns up to their days.
+  claim if peak is some(hours) {
+    result.rows.size == hours.size + 1
+      and (every at, hour in hours { is_row_for(result.rows[at], hour) })
+      and days.are_disclosed(result.notes, hours.map(hour => hour.span))
+  }
+
   title = "Peak hour of the corridor"
   hours = peak else return Section {
     title,
@@ -58,6 +69,16 @@ pub fn corridor_peak(peak: List<SiteHour>?) -> Section {
 
 // The sites' own peak hours are also used if the corridor has none.
 pub fn turns(study: Study, wants_own_peaks: Bool) -> List<Section> {
+  // There's a table for each hour that's asked for, which owns up to that hour's days.
+  spec shown = if not wants_own_peaks and study.corridor_peak is some(hours) {
+    hours
+  } else {
+    study.own_peaks.filter_map(peak => peak.hour)
+  }
+
+  claim result.size == shown.size
+    and every at, hour in shown { days.are_disclosed(result[at].notes, [hour.span]) }
+
   if not wants_own_peaks and study.corridor_peak is some(hours) {
     return hours.map(hour => turning_report.section(hour, "The corridor's peak hour"))
   }
@@ -68,6 +89,8 @@ pub fn turns(study: Study, wants_own_peaks: Bool) -> List<Section> {
 }
 
 fn peak_row(hour: SiteHour) -> List<Text> {
+  claim is_row_for(result, hour)
+
   [hour.site.id, hour.span.describe()] + traffic_cells([hour])
 }
 
@@ -82,4 +105,8 @@ fn traffic_cells(hours: [SiteHour]) -> List<Text> {
   surge = peaking.surge(hours.map(hour => hour.profile)) else return amounts + [no_value, no_value]
   start = hours[0].span.start + surge.offset
   amounts + ["{surge.factor}", Span { start, end: start + surge.minutes }.times()]
+}
+
+spec fn is_row_for(row: [Text], hour: SiteHour) -> Bool {
+  row.size >= 2 and row[0] == hour.site.id and row[1] == hour.span.describe()
 }

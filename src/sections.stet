@@ -27,10 +27,17 @@ fn Section.rows_with_header(self) -> List<List<Text>> {
 }
 
 pub fn to_text(sections: [Section]) -> Text {
+  // No note is left out, since one may say that a table combines days.
+  claim every section in sections {
+    every note in section.notes { result.contains(note) }
+  }
+
   sections.map(section => section.to_text()).join("\n")
 }
 
 fn Section.to_text(self) -> Text {
+  claim every note in @notes { result.contains(note) }
+
   var text = "{@title}\n{"=".repeat(unicode.display_width(@title))}\n"
   for note in @notes { text.add("{note}\n") }
   if not @diagram.is_empty() { text.add("\n{@diagram.join("\n")}\n\n") }

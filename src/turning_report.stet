@@ -22,6 +22,8 @@ fn Measure.cell(self, volume: Volume) -> Text {
 
 // `which_hour` says how the hour was chosen.
 pub fn section(hour: SiteHour, which_hour: Str) -> Section {
+  claim days.are_disclosed(result.notes, [hour.span])
+
   Section {
     title: "Turns at {hour.site.id}: {hour.site.name}",
     notes: ["{which_hour}, {hour.span.describe()}."] + days.notes([hour.span]) + violations(hour),
