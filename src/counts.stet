@@ -40,7 +40,9 @@ pub fn Reader.add_file(edit self, text: Str) {
 }
 
 pub fn Reader.finish(self) -> List<SiteCounts> {
-  claim every counts in result { counts.series.is_in_order() }
+  claim result.size == @tallies.size and every at, counts in result {
+    counts.site == @layout.sites[at] and counts.series.is_in_order()
+  }
 
   List.filled_by(@tallies.size, position => @tallies[position].finish(@layout.sites[position]))
 }
@@ -54,6 +56,11 @@ fn describe(conflict: Conflict, movement: Movement) -> Text {
 }
 
 fn read_observation(sheet: Sheet, classes: [VehicleClass]) -> Observation {
+  // A blank is never taken for a zero, or a zero for a blank.
+  claim if succeeds {
+    result.has_blank == any class in classes { sheet.cell(class.name).is_empty() }
+  }
+
   minutes = parse_length(sheet.cell("minutes"))
     else fail sheet.bad_cell("minutes", "a whole number that divides 60")
   start = read_start(sheet)
@@ -86,6 +93,8 @@ fn read_start(sheet: Sheet) -> Minute {
 
 // Returns none for a blank cell.
 fn read_volume(sheet: Sheet, class: VehicleClass) -> Volume? {
+  claim if succeeds { (result is none) == sheet.cell(class.name).is_empty() }
+
   cell = sheet.cell(class.name)
   if cell.is_empty() { return none }
   count = parse_count(cell)

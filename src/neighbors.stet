@@ -15,10 +15,7 @@ data Flow { from: LinkEnd, to: LinkEnd, sent: Int, received: Int, sent_in: Span,
 fn is_mismatch(sent: Int, received: Int, tolerance: Tolerance) -> Bool {
   require sent >= 0, received >= 0
 
-  // One count falls short of the other by more than the tolerance.
-  claim result
-    == (1000 * sent < (1000 - tolerance.units) * received
-      or 1000 * received < (1000 - tolerance.units) * sent)
+  claim result == disagree(sent, received, tolerance)
 
   // Nobody is sent to recount sites that agree, and traffic can't all vanish unnoticed.
   claim if sent == received { not result }
@@ -47,6 +44,17 @@ pub fn section(links: [Link], hours: [SiteHour], tolerance: Tolerance) -> Sectio
   // The table owns up to the days of every hour that it compares.
   claim any spans: List<Span> {
     are_compared(spans, links, hours) and days.are_disclosed(result.notes, spans)
+  }
+
+  // Each link has a row for each direction, with both ends' counts and the verdict on them.
+  claim result.rows.size == 2 * links.size and every at, link in links {
+    (any flow: Flow {
+      is_flow(flow, link.from, link.to, hours) and is_row_for(result.rows[2 * at], flow, tolerance)
+    })
+      and any flow: Flow {
+        is_flow(flow, link.to, link.from, hours)
+          and is_row_for(result.rows[2 * at + 1], flow, tolerance)
+      }
   }
 
   title = "Mismatches between neighbors"
@@ -87,6 +95,8 @@ pub fn section(links: [Link], hours: [SiteHour], tolerance: Tolerance) -> Sectio
 }
 
 fn Flow.row(self, tolerance: Tolerance) -> List<Text> {
+  claim is_row_for(result, self, tolerance)
+
   gained = @received - @sent
   sent_on = clock.date_of(@sent_in.start)
   received_on = clock.date_of(@received_in.start)
@@ -100,6 +110,22 @@ fn Flow.row(self, tolerance: Tolerance) -> List<Text> {
     if is_mismatch(@sent, @received, tolerance) { "MISMATCH" } else { "ok" },
     if sent_on == received_on { "{sent_on}" } else { "{sent_on} vs {received_on}" },
   ]
+}
+
+// One count falls short of the other by more than the tolerance.
+spec fn disagree(sent: Int, received: Int, tolerance: Tolerance) -> Bool {
+  1000 * sent < (1000 - tolerance.units) * received
+    or 1000 * received < (1000 - tolerance.units) * sent
+}
+
+spec fn is_row_for(row: [Text], flow: Flow, tolerance: Tolerance) -> Bool {
+  opaque
+  row is [from, to, sent, received, _, _, verdict, _]
+    and from.starts_with(flow.from.site)
+    and to.starts_with(flow.to.site)
+    and sent == "{flow.sent}"
+    and received == "{flow.received}"
+    and verdict == if disagree(flow.sent, flow.received, tolerance) { "MISMATCH" } else { "ok" }
 }
 
 spec fn hour_of(end: LinkEnd, hours: [SiteHour]) -> SiteHour? {
