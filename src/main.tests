@@ -1,8 +1,9 @@
 // These tests run the real main on a simulated machine.
 import csv
 import server/scenarios { CommandResult, run_command }
-import ./model
+import ./model { Table }
 import ./samples { three_classes, two_sites }
+import ./surveys { Survey }
 
 const header = "site,date,start,minutes,from,turn,car,truck,bicycle\n"
 
@@ -201,22 +202,32 @@ test "CSV has the same tables, with their notes about days" with scenarios {
   expect not cells.contains("│")
 }
 
-test "the report agrees with a brute-force model" (seed: u64) with scenarios {
-  survey = model.survey(seed)
+fn run_survey(survey: Survey, options: Str = "") -> CommandResult {
+  var outcome = CommandResult {}
+  written = survey.files()
+  files = written.map(file => (file.0[..], file.1.bytes))
+  scenarios.run(main, autostart: false, files: files, () => {
+    outcome = run_command("{survey.arguments()} {options}")
+  })
+
+  outcome
+}
+
+// A spreadsheet gets an empty cell in place of a dash, and an empty row between tables.
+fn spreadsheet_rows(tables: [Table]) -> List<List<Text>> {
+  var lines = List<Text>()
+  for part in tables { lines += ["", part.title] + part.notes + part.rows }
+  lines[1..].map(line => line.split('|').map(cell => Text(if cell == "-" { "" } else { cell })))
+}
+
+test "the tables agree with a brute-force model" (seed: u64) with scenarios {
+  survey = surveys.draw(seed)
   expected = model.expected(survey)
-  outcome = run_on(survey.map(row => row.line()).join(""))
+  outcome = run_survey(survey, "--csv")
   expect outcome.exit_code == expected.exit_code
 
-  var matched = 0
-  for line in unpadded(outcome) {
-    if expected.lines.get(matched) is some(next) and line.starts_with(next) { matched += 1 }
-  }
-
-  expect expected.lines[matched..] == []
-
-  // The corridor's table and the neighbors' table both come before the turns.
-  (summaries, _) = outcome.stdout.cut_text("Turns at")
-  expect summaries.count("DIFFERENT DAYS") == if expected.combines_days { 2 } else { 0 }
+  wanted = spreadsheet_rows(expected.tables)
+  expect csv.rows(outcome.stdout, ',').first_items(wanted.size) == wanted
 }
 
 test "a damaged row is refused with its line, or still gives a report" (

@@ -1,150 +1,237 @@
-// Makes up surveys of the sample corridor, and works out their tables by brute force. It follows
-// the spec and NOTES.md, and calls none of the program's code.
-import random
+// Works out a survey's tables by brute force, in whole numbers. It follows the spec, README.md and
+// NOTES.md, and calls none of the program's code.
+import ./surveys { End, Interval, Route, Row, Site, Survey, date, hundredths, routes, tenths, time }
 
-// Times are in minutes since September 1 began. With `is_blank`, the trucks weren't counted.
-pub data Row {
-  site: Text,
-  start: Int,
-  minutes: Int,
-  movement: Text,
-  cars: Int,
-  trucks: Int,
-  bicycles: Int,
-  is_blank: Bool,
-}
+// Cells are separated by bars, and the first row has the headings.
+pub data Table { title: Text, notes: List<Text> = [], rows: List<Text> = [] }
 
-const allowed: List<(Text, Text)> = [
-  ("oak", "north,left north,straight north,right east,straight west,straight west,right"),
-  ("elm", "east,left east,straight south,left south,right west,straight west,right"),
-]
+pub data Expected { tables: List<Table>, exit_code: Int }
 
-// Two nights of counting, each from 22:30.
-const sessions = [1350, 4230]
-const session_minutes = 150
+pub fn expected(survey: Survey) -> Expected {
+  competing = survey.sites.map(site => competing_hours(survey, site))
+  own_peaks = competing.map(hours => hours.min_by(hour => (-hour.equivalents(), hour.start)))
+  peak = corridor_peak(competing)
 
-pub fn survey(seed: u64) -> List<Row> {
-  var rng = random.new(seed), rows = List<Row>()
-  rarity = [1, 40][rng.below(2)]  // Where traffic is rare, hours often tie.
-  for (site, movements) in allowed {
-    minutes = [5, 15, 15, 30][rng.below(4)]
-    for session in sessions {
-      if rng.below(3) == 0 { continue }
-      for step in 0..session_minutes / minutes {
-        for movement in movements.words() {
-          luck = rng.below(1500 / minutes)
-          if luck == 0 { continue }
-          limit = if rng.below(rarity) == 0 { 4 } else { 1 }
-          rows.push(Row {
-            site,
-            start: session + step * minutes,
-            minutes,
-            movement,
-            cars: rng.below(limit),
-            trucks: rng.below(limit),
-            bicycles: rng.below(limit),
-            is_blank: luck == 1,
-          })
-        }
-      }
-    }
-  }
-
-  rng.shuffle(edit rows)
-  rows
-}
-
-fn date(minute: Int) -> Text { "2026-09-0{1 + minute / 1440}" }
-
-fn time(minute: Int) -> Text {
-  "{(minute / 60 % 24).zero_pad(2)}:{(minute % 60).zero_pad(2)}"
-}
-
-pub fn Row.line(self) -> Text {
-  trucks = if @is_blank { "" } else { "{@trucks}" }
-  "{@site},{date(@start)},{time(@start)},{@minutes},{@movement},{@cars},{trucks},{@bicycles}\n"
-}
-
-data CountedHour { site: Text, start: Int, rows: List<Row> }
-
-fn CountedHour.hundredths(self) -> Int {
-  @rows.sum(row => 100 * row.cars + 230 * row.trucks + 25 * row.bicycles)
-}
-
-fn vehicles(rows: [Row]) -> Int { rows.sum(row => row.cars + row.trucks + row.bicycles) }
-
-fn CountedHour.making(self, movements: Str) -> Int {
-  vehicles(@rows.filter(row => movements.contains(row.movement)))
-}
-
-fn CountedHour.line(self) -> Text {
-  end = @start + 60
-  until = if end % 1440 == 0 {
-    "-24:00"
-  } else if date(end) == date(@start) {
-    "-{time(end)}"
-  } else {
-    " to {date(end)} {time(end)}"
-  }
-
-  equivalents = "{@hundredths() / 100}.{(@hundredths() % 100).zero_pad(2)}"
-  "{@site} {date(@start)} {time(@start)}{until} {vehicles(@rows)} {equivalents} "
-}
-
-// The hours in which each of the site's six movements was counted for sixty minutes.
-fn counted_hours(rows: [Row], site: Str) -> List<CountedHour> {
-  var found = List<CountedHour>()
-  for session in sessions {
-    for start in session..session + session_minutes by 5 {
-      inside = rows.filter(row => {
-        row.site == site
-          and not row.is_blank
-          and start <= row.start
-          and row.start + row.minutes <= start + 60
-      })
-
-      if inside.sum(row => row.minutes) == 6 * 60 {
-        found.push(CountedHour { site, start, rows: inside })
-      }
-    }
-  }
-
-  found
-}
-
-// `lines` has the beginnings of some of the report's lines, in order.
-pub data Expected { lines: List<Text>, exit_code: Int, combines_days: Bool }
-
-pub fn expected(rows: [Row]) -> Expected {
-  at_oak = counted_hours(rows, "oak")
-  at_elm = counted_hours(rows, "elm")
-  var lines: List<Text> = [
-    at_oak.max_by(hour => hour.hundredths())?.line() else "oak no fully counted hour",
-    at_elm.max_by(hour => hour.hundredths())?.line() else "elm no fully counted hour",
-    "Peak hour of the corridor",
+  var tables: List<Table> = [
+    introduction(survey),
+    own_peak_table(survey, own_peaks),
+    corridor_table(peak),
   ]
+  if peak is some(hours) { tables.push(neighbor_table(survey, hours)) }
 
-  var pairs = List<(CountedHour, CountedHour)>()
-  for time_of_day in 0..1440 by 5 {
-    any_days = at_oak.filter(oak => oak.start % 1440 == time_of_day).flat_map(oak => {
-      at_elm.filter(elm => elm.start % 1440 == time_of_day).map(elm => (oak, elm))
+  Expected { tables, exit_code: if peak is none { 1 } else { 0 } }
+}
+
+// What one row adds to an hour, `offset` minutes into it. Equivalents are in hundredths of a car.
+data Flow { offset: Int, route: Route, vehicles: Int, heavy: Int, equivalents: Int }
+
+data Hour { site: Site, start: Int, flows: List<Flow> }
+
+fn vehicles(flows: [Flow]) -> Int { flows.sum(flow => flow.vehicles) }
+fn equivalents(flows: [Flow]) -> Int { flows.sum(flow => flow.equivalents) }
+fn Hour.equivalents(self) -> Int { equivalents(@flows) }
+fn Hour.entering(self, leg: Str) -> List<Flow> { @flows.filter(flow => flow.route.from == leg) }
+fn Hour.leaving(self, leg: Str) -> List<Flow> { @flows.filter(flow => flow.route.to == leg) }
+
+fn missing(site: Site, interval: Interval) -> List<Route> {
+  counted = interval.rows.filter(row => not row.counts.has(none)).map(row => row.route)
+  routes.filter(route => site.allows(route) and not counted.has(route))
+}
+
+fn weigh(survey: Survey, row: Row, offset: Int) -> Flow {
+  var flow = Flow { offset, route: row.route, vehicles: 0, heavy: 0, equivalents: 0 }
+  for position, class in survey.classes {
+    count = row.counts[position] else 0
+    flow.vehicles += count
+    flow.equivalents += count * class.weight
+    if class.is_heavy { flow.heavy += count }
+  }
+
+  flow
+}
+
+fn is_selected(survey: Survey, start: Int) -> Bool {
+  is_on_dates = survey.dates.has(date(start)) and survey.dates.has(date(start + 59))
+  if not survey.dates.is_empty() and not is_on_dates { return false }
+  (opens, closes) = survey.period else return true
+  [-1, 0, 1, 2, 3].any(day => 1440 * day + opens <= start and start + 60 <= 1440 * day + closes)
+}
+
+fn competing_hours(survey: Survey, site: Site) -> List<Hour> {
+  full = site.intervals.filter(interval => missing(site, interval).is_empty())
+  var hours = List<Hour>()
+  for start in full.map(interval => interval.start) {
+    var flows = List<Flow>(), counted_minutes = 0
+    for interval in full {
+      if interval.start < start or interval.start + site.minutes > start + 60 { continue }
+      counted_minutes += site.minutes
+      flows += interval.rows.map(row => weigh(survey, row, interval.start - start))
+    }
+
+    if counted_minutes == 60 and is_selected(survey, start) {
+      hours.push(Hour { site: Site { ..site, intervals: [] }, start, flows })
+    }
+  }
+
+  hours
+}
+
+// At each time of day, the days are ranked, and hand their hours to the sites that have none yet.
+fn corridor_peak(competing: [List<Hour>]) -> List<Hour>? {
+  var candidates = List<List<Hour>>()
+  for time_of_day in Set.of(competing[0].map(hour => hour.start % 1440)) {
+    by_day = List.filled_by(surveys.dates.size, day => {
+      competing.flat_map(hours => hours.filter(hour => hour.start == 1440 * day + time_of_day))
     })
 
-    same_day = any_days.filter(((oak, elm)) => oak.start == elm.start)
-    pairs += if same_day.is_empty() { any_days } else { same_day }
+    // The sort is stable, so the earlier of two days that tie stays first.
+    ranked = by_day.sorted_by(hours => (-hours.size, -hours.sum(hour => hour.equivalents())))
+    offered = ranked.flat_map(hours => hours)
+    chosen = competing.filter_map(hours => {
+      id = (try hours.first()).site.id
+      offered.first_where(hour => hour.site.id == id)
+    })
+
+    if chosen.size == competing.size { candidates.push(chosen) }
   }
 
-  peak = pairs.min_by(
-    ((oak, elm)) => (-oak.hundredths() - elm.hundredths(), min(oak.start, elm.start))
-  ) else return Expected { lines, exit_code: 1, combines_days: false }
-  (oak, elm) = peak
-  lines += [
-    oak.line(),
-    elm.line(),
-    "oak (east) elm (west) {oak.making("north,left west,straight")} {elm.making("west,straight west,right")} ",
-    "elm (west) oak (east) {elm.making("east,straight south,left")} {oak.making("east,straight")} ",
-  ]
+  candidates.min_by(hours => {
+    (-hours.sum(hour => hour.equivalents()), hours.map(hour => hour.start).sorted()[0])
+  })
+}
 
-  combines_days = oak.start != elm.start or date(oak.start) != date(oak.start + 59)
-  Expected { lines, exit_code: 0, combines_days }
+fn rounded(numerator: Int, denominator: Int) -> Int {
+  numerator / denominator + Int(2 * (numerator % denominator) >= denominator)
+}
+
+fn percent(part: Int, whole: Int) -> Text {
+  if whole == 0 { "-" } else { "{tenths(rounded(1000 * part, whole))}%" }
+}
+
+fn heavy_share(flows: [Flow]) -> Text { percent(flows.sum(flow => flow.heavy), vehicles(flows)) }
+
+fn end_time(end: Int) -> Text {
+  if end % 1440 == 0 { "24:00" } else { time(end) }
+}
+
+fn dated(start: Int, end: Int) -> Text {
+  until = if date(end - 1) == date(start) { "-" } else { " to {date(end - 1)} " }
+  "{date(start)} {time(start)}{until}{end_time(end)}"
+}
+
+fn day_notes(hours: [Hour]) -> List<Text> {
+  touched = surveys.dates.filter(day => {
+    hours.any(hour => date(hour.start) == day or date(hour.start + 59) == day)
+  })
+
+  if touched.size == 1 { return [] }
+  ["DIFFERENT DAYS: this table combines counts from {touched.join(", ")}."]
+}
+
+fn introduction(survey: Survey) -> Table {
+  classes = survey.classes.map(class => {
+    "{class.name} {hundredths(class.weight)}{if class.is_heavy { " (heavy)" } else { "" }}"
+  })
+
+  var notes: List<Text> = ["Car equivalents: {classes.join(", ")}."]
+  if survey.period is some((start, end)) {
+    notes.push("Only hours within {time(start)}-{end_time(end)} are considered.")
+  }
+
+  if not survey.dates.is_empty() {
+    notes.push("Only hours on {survey.dates.join(", ")} are considered.")
+  }
+
+  Table { title: "Mill", notes }
+}
+
+// The peak hour factor and the busiest part.
+fn peaking(hours: [Hour]) -> Text {
+  var step = 1
+  while hours.any(hour => step % hour.site.minutes != 0) { step += 1 }
+  length = if 15 % step == 0 { 15 } else { step }
+
+  flows = hours.flat_map(hour => hour.flows)
+  var most = 0, start = 0
+  for offset in 0..=60 - length by step {
+    traffic = equivalents(flows.filter(flow => offset <= flow.offset < offset + length))
+    if traffic > most { (most, start) = (traffic, hours[0].start + offset) }
+  }
+
+  if most == 0 or length == 60 { return "-|-" }
+  factor = rounded(100 * equivalents(flows) * length, most * 60)
+  "{hundredths(factor)}|{time(start)}-{end_time(start + length)}"
+}
+
+const peak_headings = "Site|Hour|Vehicles|Car equiv.|Heavy|PHF|Busiest part"
+
+fn traffic_cells(hours: [Hour]) -> Text {
+  flows = hours.flat_map(hour => hour.flows)
+  "{vehicles(flows)}|{hundredths(equivalents(flows))}|{heavy_share(flows)}|{peaking(hours)}"
+}
+
+fn peak_row(hour: Hour) -> Text {
+  "{hour.site.id}|{dated(hour.start, hour.start + 60)}|{traffic_cells([hour])}"
+}
+
+fn own_peak_table(survey: Survey, peaks: [Hour?]) -> Table {
+  var rows: List<Text> = [peak_headings]
+  for position, site in survey.sites {
+    rows.push(peaks[position].map(peak_row) else "{site.id}|no fully counted hour")
+  }
+
+  Table { title: "Peak hour of each site", rows }
+}
+
+fn corridor_table(peak: List<Hour>?) -> Table {
+  title = "Peak hour of the corridor"
+  hours = peak else return Table {
+    title,
+    notes: ["There's none: no hour of the day is fully counted at every site."],
+  }
+
+  start = hours[0].start
+  is_mixed = hours.any(hour => hour.start != start)
+  when = if is_mixed {
+    "mixed days {time(start)}-{end_time(start + 60)}"
+  } else {
+    dated(start, start + 60)
+  }
+
+  sum = "Sum of sites|{when}|{traffic_cells(hours)}"
+  Table { title, notes: day_notes(hours), rows: [peak_headings] + hours.map(peak_row) + [sum] }
+}
+
+fn neighbor_table(survey: Survey, hours: [Hour]) -> Table {
+  title = "Mismatches between neighbors"
+  if survey.links.is_empty() { return Table { title, notes: ["No two sites are linked."] } }
+
+  tolerance = survey.tolerance else 50
+  var rows = List<Text>(), compared = List<Hour>()
+  for (one, other) in survey.links {
+    rows += [link_row(one, other, hours, tolerance), link_row(other, one, hours, tolerance)]
+    compared += [hours[one.site], hours[other.site]]
+  }
+
+  flagged = "{rows.count(row => row.contains("MISMATCH"))} of {rows.size}"
+  summary = "{flagged} differ by more than {tenths(tolerance)}% of the larger count"
+  Table {
+    title,
+    notes: ["Vehicles in the corridor's peak hour: {summary}."] + day_notes(compared),
+    rows: ["From|To|Sent|Received|Difference|Share|Verdict|Counted"] + rows,
+  }
+}
+
+fn link_row(from: End, to: End, hours: [Hour], tolerance: Int) -> Text {
+  sender = hours[from.site]
+  receiver = hours[to.site]
+  sent = vehicles(sender.leaving(from.leg))
+  received = vehicles(receiver.entering(to.leg))
+  larger = max(sent, received)
+  gap = larger - min(sent, received)
+  sign = if received > sent { "+" } else if received < sent { "-" } else { "" }
+  verdict = if 1000 * gap > tolerance * larger { "MISMATCH" } else { "ok" }
+  versus = if sender.start == receiver.start { "" } else { " vs {date(receiver.start)}" }
+  "{sender.site.id} ({from.leg})|{receiver.site.id} ({to.leg})|{sent}|{received}|{sign}{gap}|"
+    + "{percent(gap, larger)}|{verdict}|{date(sender.start)}{versus}"
 }
