@@ -220,14 +220,51 @@ fn spreadsheet_rows(tables: [Table]) -> List<List<Text>> {
   lines[1..].map(line => line.split('|').map(cell => Text(if cell == "-" { "" } else { cell })))
 }
 
-test "the tables agree with a brute-force model" (seed: u64) with scenarios {
-  survey = surveys.draw(seed)
-  expected = model.expected(survey)
-  outcome = run_survey(survey, "--csv")
-  expect outcome.exit_code == expected.exit_code
+// The lines of a printed report, with just one space between words.
+fn printed_lines(tables: [Table]) -> List<Text> {
+  var lines = List<Text>()
+  for part in tables {
+    lines += ["", part.title, "=".repeat(part.title.size)] + part.notes
+    lines += part.rows.map(row => row.replace("|", " ").words().list().join(" "))
+  }
 
-  wanted = spreadsheet_rows(expected.tables)
-  expect csv.rows(outcome.stdout, ',').first_items(wanted.size) == wanted
+  lines[1..]
+}
+
+// A diagram has an empty line on each side, and comes just before its table's headings.
+fn without_diagrams(report: Str) -> Text {
+  var kept = List<Text>()
+  for block in report.split_text("\n\n") {
+    if block.starts_with("Measure ") {
+      _ = kept.pop()
+      kept[kept.size - 1].add("\n{block}")
+    } else {
+      kept.push(block)
+    }
+  }
+
+  kept.join("\n\n")
+}
+
+fn check_against_model(survey: Survey) {
+  expected = model.expected(survey)
+  as_csv = run_survey(survey, "--csv")
+  expect as_csv.exit_code == expected.exit_code
+  expect csv.rows(as_csv.stdout, ',') == spreadsheet_rows(expected.tables)
+
+  as_text = run_survey(survey)
+  expect as_text.exit_code == expected.exit_code
+  expect unpadded(CommandResult { stdout: without_diagrams(as_text.stdout) })
+    == printed_lines(expected.tables)
+}
+
+test "the whole report agrees with a brute-force model" (seed: u64) with scenarios {
+  check_against_model(surveys.draw(seed))
+}
+
+// A slow test gets few generated inputs, so these are always tried.
+test "the model agrees on the standard surveys" with scenarios {
+  check_against_model(surveys.draw(u64(each(0..surveys.standard_count))))
 }
 
 test "a damaged row is refused with its line, or still gives a report" (

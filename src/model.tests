@@ -19,6 +19,15 @@ pub fn expected(survey: Survey) -> Expected {
   ]
   if peak is some(hours) { tables.push(neighbor_table(survey, hours)) }
 
+  if peak is some(hours) and not survey.own_peaks {
+    tables += hours.map(hour => turning_table(hour, "The corridor's peak hour"))
+  } else {
+    for own in own_peaks {
+      if own is some(hour) { tables.push(turning_table(hour, "The site's own peak hour")) }
+    }
+  }
+
+  tables.push(coverage_table(survey))
   Expected { tables, exit_code: if peak is none { 1 } else { 0 } }
 }
 
@@ -30,6 +39,7 @@ data Hour { site: Site, start: Int, flows: List<Flow> }
 fn vehicles(flows: [Flow]) -> Int { flows.sum(flow => flow.vehicles) }
 fn equivalents(flows: [Flow]) -> Int { flows.sum(flow => flow.equivalents) }
 fn Hour.equivalents(self) -> Int { equivalents(@flows) }
+fn Hour.making(self, route: Route) -> List<Flow> { @flows.filter(flow => flow.route == route) }
 fn Hour.entering(self, leg: Str) -> List<Flow> { @flows.filter(flow => flow.route.from == leg) }
 fn Hour.leaving(self, leg: Str) -> List<Flow> { @flows.filter(flow => flow.route.to == leg) }
 
@@ -234,4 +244,99 @@ fn link_row(from: End, to: End, hours: [Hour], tolerance: Int) -> Text {
   versus = if sender.start == receiver.start { "" } else { " vs {date(receiver.start)}" }
   "{sender.site.id} ({from.leg})|{receiver.site.id} ({to.leg})|{sent}|{received}|{sign}{gap}|"
     + "{percent(gap, larger)}|{verdict}|{date(sender.start)}{versus}"
+}
+
+fn turning_table(hour: Hour, which_hour: Str) -> Table {
+  var notes = ["{which_hour}, {dated(hour.start, hour.start + 60)}."] + day_notes([hour])
+  for route in routes {
+    made = vehicles(hour.making(route))
+    if made > 0 and not hour.site.allows(route) {
+      notes.push("Includes {made} going {route.turn} from {route.from}, which is prohibited.")
+    }
+  }
+
+  rows = ["Measure|Leg|Left|Straight|Right|Entering|Leaving"]
+    + turning_rows(hour, "Vehicles", flows => "{vehicles(flows)}")
+    + turning_rows(hour, "Car equiv.", flows => hundredths(equivalents(flows)))
+    + turning_rows(hour, "Heavy share", heavy_share)
+  Table { title: "Turns at {hour.site.id}: The {hour.site.id}", notes, rows }
+}
+
+fn turning_rows(hour: Hour, measure: Str, cell: fn([Flow]) -> Text) -> List<Text> {
+  by_leg = hour.site.legs.map(leg => {
+    turns = routes.filter(route => route.from == leg).map(route => {
+      flows = hour.making(route)
+      if hour.site.allows(route) or vehicles(flows) > 0 { cell(flows) } else { "-" }
+    })
+
+    "{measure}|{leg}|{turns.join("|")}|{cell(hour.entering(leg))}|{cell(hour.leaving(leg))}"
+  })
+
+  by_leg + ["{measure}|all||||{cell(hour.flows)}|{cell(hour.flows)}"]
+}
+
+fn status(site: Site, interval: Interval) -> Text {
+  lacking = missing(site, interval).map(route => "{route.turn} from {route.from}")
+  if lacking.is_empty() { "fully counted" } else { "left out: lacks {lacking.join(", ")}" }
+}
+
+fn coverage_table(survey: Survey) -> Table {
+  var rows: List<Text> = ["Site|Interval|Time|Status"]
+  for site in survey.sites {
+    if site.intervals.is_empty() { rows.push("{site.id}|||no counts") }
+    var first = 0
+    for at, interval in site.intervals {
+      end = interval.start + site.minutes
+      goes_on = site.intervals.get(at + 1) is some(next)
+        and next.start == end
+        and status(site, next) == status(site, interval)
+      if goes_on { continue }
+      stretch = dated(site.intervals[first].start, end)
+      rows.push("{site.id}|{site.minutes} min|{stretch}|{status(site, interval)}")
+      first = at + 1
+    }
+  }
+
+  Table { title: "What was counted", rows }
+}
+
+// Whether a survey has each of the cases that a careless change could get wrong.
+fn hard_cases(survey: Survey) -> List<(Text, Bool)> {
+  competing = survey.sites.map(site => competing_hours(survey, site))
+  peak = corridor_peak(competing) else return [("no corridor peak", true)]
+  var has_busier_day = false, has_equal_day = false
+  for at, chosen in peak {
+    for rival in competing[at] {
+      if rival.start == chosen.start or time(rival.start) != time(chosen.start) { continue }
+      if rival.equivalents() > chosen.equivalents() { has_busier_day = true }
+      if rival.equivalents() == chosen.equivalents() { has_equal_day = true }
+    }
+  }
+
+  days = Set.of(peak.map(hour => hour.start)).size
+  [
+    ("no corridor peak", false),
+    ("a busier day loses to one that all sites share", has_busier_day and days == 1),
+    ("a busier day loses when days are mixed", has_busier_day and 1 < days < peak.size),
+    ("two days tie", has_equal_day),
+    ("the peak crosses midnight", peak[0].start % 1440 > 1380),
+    ("intervals differ", peak.any(hour => hour.site.minutes != peak[0].site.minutes)),
+    ("a period", survey.period is not none),
+    ("dates", not survey.dates.is_empty()),
+  ]
+}
+
+test "the standard surveys have each hard case at least five times" {
+  var times_met = Map<Text, Int>()
+  for seed in 0..surveys.standard_count {
+    survey = surveys.draw(u64(seed))
+    for (name, is_met) in hard_cases(survey) { times_met.get_or_insert(name, 0) += Int(is_met) }
+
+    text = expected(survey).tables.flat_map(part => part.notes + part.rows).join("\n")
+    for words in ["MISMATCH", "|ok|", " vs ", "prohibited", "left out", "no counts"] {
+      times_met.get_or_insert(words, 0) += Int(text.contains(words))
+    }
+  }
+
+  expect times_met.keys().filter(name => times_met[name] < 5) == []
 }

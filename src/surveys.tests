@@ -75,6 +75,9 @@ pub data Survey {
 fn pick<T: Copy>(edit rng: Rng, choices: [T]) -> T { choices[rng.below(choices.size)] }
 fn one_in(edit rng: Rng, chances: Int) -> Bool { rng.below(chances) == 0 }
 
+// The surveys with seeds below this have all of the hard cases, as a test of the model checks.
+pub const standard_count = 150
+
 pub fn draw(seed: u64) -> Survey {
   var rng = random.new(seed)
   classes: List<Class> = [
@@ -89,9 +92,9 @@ pub fn draw(seed: u64) -> Survey {
   var sites = List<Site>()
   for id in ["oak", "elm", "ash", "fir"].first_items(pick(edit rng, [1, 2, 3, 3, 4, 4])) {
     var site = draw_site(edit rng, id)
-    usual_day = rng.below(3)
+    usual_day = if one_in(edit rng, 30) { none } else { some(rng.below(3)) }
     for day in 0..3 {
-      if day != usual_day and not one_in(edit rng, 3) { continue }
+      if usual_day != day and not one_in(edit rng, 3) { continue }
       for time_of_day in times {
         late = if one_in(edit rng, 30) { 5 } else { 0 }
         site.intervals += draw_session(edit rng, site, 1440 * day + time_of_day + late, traffic)
