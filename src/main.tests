@@ -1,6 +1,7 @@
 // These tests run the real main on a simulated machine.
 import csv
 import server/scenarios { CommandResult, run_command }
+import ./diagram_reader { read_diagram, read_table }
 import ./model { Table }
 import ./samples { three_classes, two_sites }
 import ./surveys { Survey }
@@ -256,6 +257,12 @@ fn check_against_model(survey: Survey) {
   expect as_text.exit_code == expected.exit_code
   expect unpadded(CommandResult { stdout: without_diagrams(as_text.stdout) })
     == printed_lines(expected.tables)
+
+  // Each diagram has just the numbers of the table below it, each in its place.
+  blocks = as_text.stdout.split_text("\n\n")
+  for at, block in blocks {
+    if block.starts_with("Measure ") { expect read_diagram(blocks[at - 1]) == read_table(block) }
+  }
 }
 
 test "the whole report agrees with a brute-force model" (seed: u64) with scenarios {
