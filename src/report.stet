@@ -108,5 +108,9 @@ fn traffic_cells(hours: [SiteHour]) -> List<Text> {
 }
 
 spec fn is_row_for(row: [Text], hour: SiteHour) -> Bool {
-  row.size >= 2 and row[0] == hour.site.id and row[1] == hour.span.describe()
+  row is [site, when, vehicles, equivalents, ..]
+    and site == hour.site.id
+    and when == hour.span.describe()
+    and vehicles == "{hour.turns.total().vehicles}"
+    and equivalents == "{hour.turns.total().equivalents}"
 }

@@ -24,6 +24,9 @@ fn Measure.cell(self, volume: Volume) -> Text {
 pub fn section(hour: SiteHour, which_hour: Str) -> Section {
   claim days.are_disclosed(result.notes, [hour.span])
 
+  // The totals that are printed as entering and as leaving are the same.
+  claim every row in result.rows { is_balanced(row) }
+
   Section {
     title: "Turns at {hour.site.id}: {hour.site.name}",
     notes: ["{which_hour}, {hour.span.describe()}."] + days.notes([hour.span]) + violations(hour),
@@ -42,6 +45,8 @@ pub fn section(hour: SiteHour, which_hour: Str) -> Section {
 }
 
 fn measure_rows(hour: SiteHour, measure: Measure) -> List<List<Text>> {
+  claim every row in result { is_balanced(row) }
+
   var rows = List<List<Text>>()
   for leg in Leg.all {
     if not hour.site.has_leg(leg) { continue }
@@ -70,4 +75,8 @@ fn violations(hour: SiteHour) -> List<Text> {
   }
 
   notes
+}
+
+spec fn is_balanced(row: [Text]) -> Bool {
+  row is [_, leg, _, _, _, entering, leaving] and (leg != "all" or entering == leaving)
 }
