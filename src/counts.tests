@@ -51,6 +51,25 @@ test "rows that conflict are refused" {
     == "line 7: site elm already has 15-minute intervals, and they must all be the same length"
 }
 
+test "a count that no class would get is refused, and not dropped" {
+  expect refusal_of("elm,2026-09-01,08:00,15,east,left,1,0,0,7")
+    == "line 7: a row has a different number of cells than the header"
+
+  header = "site,date,start,minutes,from,turn,car,truck,bicycle,{each("car", "Car")}"
+  expect refusal(() => { _ = read_elm([header]) }) == "line 1: two columns have the same name"
+}
+
+test "columns may be separated by semicolons or tabs" {
+  whole = "{five_movements}\nelm,2026-09-01,07:00,15,west,right,4,0,0"
+  intervals = read_elm([whole.replace(",", each(";", "\t"))]).series.intervals
+  expect intervals.map(interval => interval.turns.total().vehicles) == [38]
+}
+
+test "case matters in a site's id" {
+  expect refusal_of("Elm,2026-09-01,08:00,15,east,left,1,0,0")
+    == `line 7: site must be an id from the layout, not "Elm"`
+}
+
 test "a bad cell is named, with its line" {
   (column, row) = each(
     ("site", "ash,2026-09-01,08:00,15,east,left,1,0,0"),

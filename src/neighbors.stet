@@ -158,3 +158,11 @@ test "a difference of exactly the tolerance isn't a mismatch" {
   expect is_mismatch(1000, 949, 5) and is_mismatch(949, 1000, 5)
   expect is_mismatch(1000, 999, 0) and not is_mismatch(0, 0, 0)
 }
+
+test "a share is rounded half up, but only after the verdict" {
+  end = LinkEnd { site: "oak", leg: :east }
+  hour = Span { start: 0, end: 60 }
+  flow = Flow { from: end, to: end, sent: 16, received: 15, sent_in: hour, received_in: hour }
+  expect flow.row(6.3)[5..7] == ["6.3%", "ok"]
+  expect Flow { ..flow, sent: 10000, received: 9499 }.row(5)[5..7] == ["5.0%", "MISMATCH"]
+}
