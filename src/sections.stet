@@ -52,8 +52,9 @@ pub fn to_csv(sections: [Section]) -> Text {
     if position > 0 { writer.write_row([""]) }
     for line in [section.title] + section.notes { writer.write_row([line]) }
     for row in section.rows_with_header() {
-      // The writer would put a quote before a lone dash.
-      writer.write_row(row.map(cell => if cell == no_value { "" } else { cell }))
+      // The writer would put a quote before a lone dash. The first cell names the row, so it stays.
+      values = row[1..].map(cell => Text(if cell == no_value { "" } else { cell }))
+      writer.write_row([row[0]] + values)
     }
   }
 
