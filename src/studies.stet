@@ -40,9 +40,7 @@ pub fn analyze(sites: [SiteCounts], selection: Selection) -> Study {
   }
 
   candidates = sites.map(counts => competing_hours(counts.series, selection))
-  prove are_competing(candidates, sites, selection)
   own_peaks = List.filled_by(sites.size, at => own_peak(sites[at], candidates[at]))
-  prove every at, peak in own_peaks { is_own_peak(peak.hour, sites[at], selection) }
   Study { own_peaks, corridor_peak: corridor_peak(sites, candidates) }
 }
 

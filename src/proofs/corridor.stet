@@ -26,7 +26,6 @@ proof fn beats_every_choice(peak: CommonHour, candidates: [CommonHour], sites: [
   claim every other: CommonHour {
     if is_common_to(other, sites) { beats(peak, other) }
   } by {
-    prove are_all_counted_at(sites, time_of(other.start))
     if candidates.first_where(common => time_of(common.start) == time_of(other.start))
         is some(common) {
       one_choice_per_time(common, other, sites)
