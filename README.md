@@ -57,12 +57,23 @@ All files are UTF-8.
 
 ## What's proved, and what's tested
 
-These are proved of the functions that make each decision:
-- An interval is used exactly if every allowed movement has been marked as counted. A site never accepts a movement twice in one interval, or two intervals that overlap.
-- The hours that compete at a site are exactly its runs of sixty consecutive minutes of such intervals. The busiest wins, and a tie goes to the earliest.
-- The corridor has a candidate for each time of day that every site has counted, made of one such hour from each site. The busiest candidate wins, and a tie goes to the earliest.
-- Each turn leaves by the correct leg, and the vehicles, heavy vehicles and car equivalents entering a site equal those leaving it.
-- The note about different days is only left out if all the hours that it's asked about lie within one day.
-- Two counts are a mismatch exactly if they differ by more than the tolerance.
+These are proved, each of the function that does the job:
+- **Counts.** A row is marked as having a blank exactly if a class's cell is empty. A site accepts a row unless it repeats one, overlaps another interval or has a different length. Its vehicles are then added once, to its own movement and interval, and with a blank that movement stays uncounted. A count times its class's weight gives its car equivalents exactly.
+- **Intervals.** An interval is used exactly if every allowed movement was counted. Each of the others is kept as a gap, with the movements that it lacks.
+- **A site's peak.** The hours that compete are exactly its runs of sixty consecutive minutes of such intervals that `--period` and `--date` admit. The busiest is the one chosen for that site, and a tie goes to the earliest.
+- **The corridor's peak.** It has one of those hours from each site, all at one time of day, and there's one whenever the sites share a time of day. A site uses the day with the most sites, then the busiest, then the earliest. The busiest time wins, and a tie goes to the earliest. So days are never mixed if one day covers every site at that time, and no hour that all sites counted on one day is busier than the peak.
+- **Turns.** A chosen hour's turns are the sum of just that hour's intervals, and add up to the traffic for which it was chosen. Each turn leaves by the correct leg, and each leg's totals are those of its own movements. The vehicles, heavy vehicles and car equivalents entering a site equal those leaving it, as do the totals in a turning table. A heavy share is rounded half up.
+- **Peak tables.** Each site's row has its id, and its hour's time, vehicles and car equivalents.
+- **Neighbors.** Each link has a row for each direction, with the vehicles that left by one leg and entered by the other. It says `MISMATCH` exactly if they differ by more than the tolerance.
+- **Days.** If the corridor's table, the neighbors' table or a turning table uses hours that aren't all on one day, it has a `DIFFERENT DAYS` note with just their dates. The text report includes every note.
 
-The rest is only tested: reading the files, which includes spotting blanks, and which movements a layout allows; applying the weights and adding up an hour's turns; `--period` and `--date`; working out dates and times of day; choosing among a site's days; peak hour factors and heavy shares; pairing neighbors' legs; and passing the right values between the proved steps and into the tables and diagrams. The tests compare the whole command with a brute-force model on generated surveys. Arithmetic is checked for overflow at run time.
+The proofs cover calls that return. Arithmetic is checked for overflow at run time, and a claim says nothing of a sum that overflows. The limits on counts and weights keep real sums far below that.
+
+The rest is only tested:
+- Reading the files and options: splitting rows into cells, reading numbers, dates and times, handing each row to its site, and which movements a layout allows.
+- Passing the study, the links and the options to the tables.
+- Peak hour factors, the busiest part, the row for the sum of sites, and a link's difference and share.
+- Which number goes in which cell of a turning table, the diagrams, and the list of what was counted.
+- How times are written, lining up the text, CSV output with its notes, and the exit codes.
+
+The tests compare every cell and note of the report, as text and as CSV, with a brute-force model. Its surveys have up to four sites and three days, with drawn layouts, weights, intervals and options. On the same surveys, each number in a diagram is read back by its place and its arrow, and compared with the table below it. A script runs a week of one-minute counts at twelve sites.
