@@ -71,6 +71,13 @@ test "a mistake is reported with its file, and no report is printed" with scenar
     == CommandResult { exit_code: 2, stderr: "peak-hour: {message}\n" }
 }
 
+test "a bad option is a mistake in the input, and no report is printed" with scenarios {
+  (option, value) =
+    each(("--period", "07:00-07:30"), ("--date", "2026-09-31"), ("--tolerance", "101"))
+  outcome = run_on(rows("oak", 1, [1, 1, 1, 1]), "{option} {value}")
+  expect outcome.exit_code == 2 and outcome.stdout == "" and outcome.stderr.contains(option)
+}
+
 test "the corridor has one peak hour" with scenarios {
   outcome = run_on(rows("oak", 1, [40, 10, 10, 10, 10]) + rows("elm", 1, [10, 10, 10, 10, 20]))
   expect shows(outcome, """

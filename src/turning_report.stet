@@ -46,6 +46,9 @@ pub fn section(hour: SiteHour, which_hour: Str) -> Section {
 
 fn measure_rows(hour: SiteHour, measure: Measure) -> List<List<Text>> {
   claim every row in result { is_balanced(row) }
+  claim result.last() is some([title, "all", _, _, _, entering, _])
+    and title == measure.title
+    and entering == measure.cell(hour.turns.total())
 
   var rows = List<List<Text>>()
   for leg in Leg.all {
