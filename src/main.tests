@@ -167,6 +167,17 @@ test "a turning table says when its hour crosses midnight" with scenarios {
     """)
 }
 
+test "the table of each site's peak says when it combines days" with scenarios {
+  overnight = rows("oak", 1, [1, 1]).replace("7:00", "23:30").replace("7:15", "23:45")
+    + rows("oak", 2, [1, 1]).replace("7:", "0:")
+  a_day_apart = rows("oak", 1, [1, 1, 1, 1]) + rows("elm", 2, [1, 1, 1, 1])
+  expect shows(run_on(each(overnight, a_day_apart)), """
+    Peak hour of each site
+    ======================
+    DIFFERENT DAYS: this table combines counts from 2026-09-01, 2026-09-02.
+    """)
+}
+
 test "neighbors are compared in both directions, turns included" with scenarios {
   oak = rows("oak", 1, [10, 10, 10, 10]).replace("north,left,0", "north,left,12")
   elm = rows("elm", 1, [21, 21, 21, 21]).replace("south,left,0", "south,left,3")
