@@ -292,6 +292,17 @@ test "the model agrees on the standard surveys" with scenarios {
   check_against_model(surveys.draw(u64(each(0..surveys.standard_count))))
 }
 
+// This doesn't use the model, so it covers a new table too. The introduction and the list of what
+// was counted have no counts to combine.
+test "any table that shows several dates says that it combines them" with scenarios {
+  outcome = run_survey(surveys.draw(u64(each(0..surveys.standard_count))))
+  for printed in without_diagrams(outcome.stdout).split_text("\n\n") {
+    dates = surveys.dates.filter(date => printed.contains(date))
+    if dates.size < 2 or printed.lines()[0] is "Mill" | "What was counted" { continue }
+    expect printed.contains("DIFFERENT DAYS: this table combines counts from {dates.join(", ")}.")
+  }
+}
+
 test "a damaged row is refused with its line, or still gives a report" (
   position: u16,
   replacement: u8,

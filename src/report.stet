@@ -34,6 +34,8 @@ pub fn own_peaks(peaks: [OwnPeak]) -> Section {
     if peak.hour is some(hour) { is_row_for(result.rows[at], hour) }
   }
 
+  claim days.are_disclosed(result.notes, peaks.filter_map(peak => peak.hour?.span))
+
   rows = peaks.map(peak => match peak.hour {
     some(hour) => peak_row(hour)
     none => [peak.site.id, "no fully counted hour"]
