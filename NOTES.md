@@ -24,7 +24,7 @@
 - Times are local, with no zone. When clocks go back, the repeated hour is refused as repeated rows. When they go forward, the skipped hour is a gap.
 - For a tie, an hour of mixed days is dated by its earliest site.
 - The busiest 15 minutes may start at any interval of the hour, and a tie goes to the earliest. If intervals can't make up 15 minutes, the peak hour factor uses the busiest interval, scaled to an hour. For the corridor, an interval is the shortest time that splits no site's. There's no factor if that's a whole hour, or if there's no traffic.
-- A site's own peak hour that crosses midnight shows both dates in its row, and the table of own peaks has no other note about days, since it adds no rows together.
+- A table combines days if its rows are from different days, or if one of its hours crosses midnight.
 - An hour has to lie wholly within `--period`, which may run past midnight, and wholly on the dates given by `--date`. Neither narrows the list of what was counted.
 - Shares and factors are rounded half up, and car equivalents are never rounded. A mismatch is judged before rounding.
 - In CSV input, columns may be in any order and be separated by commas, semicolons or tabs. Case only matters in a site's id and outside ASCII.

@@ -65,7 +65,7 @@ These are proved, each of the function that does the job:
 - **Turns.** A chosen hour's turns are the sum of just that hour's intervals, and add up to the traffic for which it was chosen. Each turn leaves by the correct leg, and each leg's totals are those of its own movements. The vehicles, heavy vehicles and car equivalents entering a site equal those leaving it, as do the totals in a turning table. A heavy share is rounded half up.
 - **Peak tables.** Each site's row has its id, and its hour's time, vehicles and car equivalents.
 - **Neighbors.** Each link has a row for each direction, with the vehicles that left by one leg and entered by the other. It says `MISMATCH` exactly if they differ by more than the tolerance.
-- **Days.** If the corridor's table, the neighbors' table or a turning table uses hours that aren't all on one day, it has a `DIFFERENT DAYS` note with just their dates. The text report includes every note.
+- **Days.** If either table of peaks, the neighbors' table or a turning table uses hours that aren't all on one day, it has a `DIFFERENT DAYS` note with just their dates. The text report includes every note.
 
 The proofs cover calls that return. Arithmetic is checked for overflow at run time, and a claim says nothing of a sum that overflows. The limits on counts and weights keep real sums far below that.
 

@@ -134,7 +134,7 @@ fn day_notes(hours: [Hour]) -> List<Text> {
     hours.any(hour => date(hour.start) == day or date(hour.start + 59) == day)
   })
 
-  if touched.size == 1 { return [] }
+  if touched.size <= 1 { return [] }
   ["DIFFERENT DAYS: this table combines counts from {touched.join(", ")}."]
 }
 
@@ -190,7 +190,7 @@ fn own_peak_table(survey: Survey, peaks: [Hour?]) -> Table {
     rows.push(peaks[position].map(peak_row) else "{site.id}|no fully counted hour")
   }
 
-  Table { title: "Peak hour of each site", rows }
+  Table { title: "Peak hour of each site", notes: day_notes(peaks.filter_map(peak => peak)), rows }
 }
 
 fn corridor_table(peak: List<Hour>?) -> Table {

@@ -41,7 +41,8 @@ pub fn own_peaks(peaks: [OwnPeak]) -> Section {
     none => [peak.site.id, "no fully counted hour"]
   })
 
-  Section { title: "Peak hour of each site", columns: peak_columns, rows }
+  notes = days.notes(peaks.filter_map(peak => peak.hour?.span))
+  Section { title: "Peak hour of each site", notes, columns: peak_columns, rows }
 }
 
 pub fn corridor_peak(peak: List<SiteHour>?) -> Section {
