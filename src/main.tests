@@ -209,6 +209,19 @@ test "a period or a date narrows the search, and the report says so" with scenar
   expect shows(outcome, note) and shows(outcome, "Sum of sites {peak}")
 }
 
+test "hours that the options leave out aren't said to be uncounted" with scenarios {
+  (options, limits) = each(
+    ("--period 16:00-18:00", "within 16:00-18:00"),
+    ("--date 2026-09-02", "on 2026-09-02"),
+    ("--date 2026-09-02 --period 07:00-09:00", "within 07:00-09:00 on 2026-09-02"),
+  )
+  outcome = run_on(rows("oak", 1, [1, 1, 1, 1]) + rows("elm", 1, [1, 1, 1, 1]), options)
+  reason = "no hour of the day is fully counted at every site {limits}"
+  expect outcome.exit_code == 1 and outcome.stderr == "peak-hour: {reason}\n"
+  expect shows(outcome, "There's none: {reason}.")
+  expect shows(outcome, "oak no fully counted hour {limits}")
+}
+
 test "CSV has the same tables, with their notes about days" with scenarios {
   outcome = run_on(rows("oak", 1, [2, 2, 2, 2]) + rows("elm", 8, [1, 1, 1, 1]), "--csv")
   cells = csv.rows(outcome.stdout, ',').map(row => row.join("|")).join("\n")
