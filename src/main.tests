@@ -316,6 +316,24 @@ test "any table that shows several dates says that it combines them" with scenar
   }
 }
 
+// The lines of a run that say that some hour is lacking.
+fn denials(outcome: CommandResult) -> List<Text> {
+  lines = unpadded(CommandResult { stdout: outcome.stdout + outcome.stderr })
+  lines.filter(line => line.words().has("no") and line.words().has("hour"))
+}
+
+test "an hour that's only lacking because of the options is reported with them" with scenarios {
+  survey = surveys.draw(u64(each(0..surveys.standard_count)))
+  if survey.period is none and survey.dates.is_empty() { return }
+
+  true_of_all_counts = denials(run_survey(Survey { ..survey, period: none, dates: [] }))
+  for line in denials(run_survey(survey)) {
+    if true_of_all_counts.has(line) { continue }
+    expect survey.dates.all(date => line.contains(date))
+    if survey.period is some((start, _)) { expect line.contains("{surveys.time(start)}-") }
+  }
+}
+
 test "a damaged row is refused with its line, or still gives a report" (
   position: u16,
   replacement: u8,
