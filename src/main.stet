@@ -42,6 +42,8 @@ Options is cli.Cli {
   counts as "COUNTS"
 }
 
+fn Options.selection(self) -> Selection { Selection { period: @period, dates: @dates } }
+
 // Passes a file's text to `parse`, and adds the file's name to any mistake that it finds.
 fn parse_file<T: Owned>(file: cli.File, parse: fn(Str) -> T fails InputError) -> T {
   text = io.read_text(file.path()) catch e { fail InputError { message: "{e.unquoted()}" } }
@@ -57,12 +59,12 @@ fn make_report(options: Options) -> Report {
   for file in options.counts { parse_file(file, text => reader.add_file(text)) }
 
   sites = reader.finish()
-  selection = Selection { period: options.period, dates: options.dates }
+  selection = options.selection()
   study = studies.analyze(sites, selection)
   var parts: List<Section> = [
     report.introduction(layout.corridor, classes, selection),
-    report.own_peaks(study.own_peaks),
-    report.corridor_peak(study.corridor_peak),
+    report.own_peaks(study.own_peaks, selection),
+    report.corridor_peak(study.corridor_peak, selection),
   ]
   if study.corridor_peak is some(hours) {
     parts.push(neighbors.section(layout.links, hours, options.tolerance))
@@ -88,7 +90,7 @@ fn main() -> u8 {
   }
 
   if not made.has_corridor_peak {
-    return complain(:no_corridor_peak, "no hour of the day is fully counted at every site")
+    return complain(:no_corridor_peak, report.why_no_corridor_peak(options.selection()))
   }
 
   0

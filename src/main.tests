@@ -305,21 +305,24 @@ test "the model agrees on the standard surveys" with scenarios {
   check_against_model(surveys.draw(u64(each(0..surveys.standard_count))))
 }
 
+// Whether a line says that some hour is lacking.
+fn is_denial(line: Str) -> Bool { line.words().has("no") and line.words().has("hour") }
+
 // This doesn't use the model, so it covers a new table too. The introduction and the list of what
 // was counted have no counts to combine.
 test "any table that shows several dates says that it combines them" with scenarios {
   outcome = run_survey(surveys.draw(u64(each(0..surveys.standard_count))))
   for printed in without_diagrams(outcome.stdout).split_text("\n\n") {
-    dates = surveys.dates.filter(date => printed.contains(date))
+    counted = printed.lines().filter(line => not is_denial(line))
+    dates = surveys.dates.filter(date => counted.any(line => line.contains(date)))
     if dates.size < 2 or printed.lines()[0] is "Mill" | "What was counted" { continue }
     expect printed.contains("DIFFERENT DAYS: this table combines counts from {dates.join(", ")}.")
   }
 }
 
-// The lines of a run that say that some hour is lacking.
 fn denials(outcome: CommandResult) -> List<Text> {
   lines = unpadded(CommandResult { stdout: outcome.stdout + outcome.stderr })
-  lines.filter(line => line.words().has("no") and line.words().has("hour"))
+  lines.filter(line => is_denial(line))
 }
 
 test "an hour that's only lacking because of the options is reported with them" with scenarios {

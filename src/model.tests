@@ -15,7 +15,7 @@ pub fn expected(survey: Survey) -> Expected {
   var tables: List<Table> = [
     introduction(survey),
     own_peak_table(survey, own_peaks),
-    corridor_table(peak),
+    corridor_table(survey, peak),
   ]
   if peak is some(hours) { tables.push(neighbor_table(survey, hours)) }
 
@@ -184,20 +184,27 @@ fn peak_row(hour: Hour) -> Text {
   "{hour.site.id}|{dated(hour.start, hour.start + 60)}|{traffic_cells([hour])}"
 }
 
+fn limits(survey: Survey) -> Text {
+  var text = ""
+  if survey.period is some((start, end)) { text.add(" within {time(start)}-{end_time(end)}") }
+  if not survey.dates.is_empty() { text.add(" on {survey.dates.join(", ")}") }
+  text
+}
+
 fn own_peak_table(survey: Survey, peaks: [Hour?]) -> Table {
   var rows: List<Text> = [peak_headings]
   for position, site in survey.sites {
-    rows.push(peaks[position].map(peak_row) else "{site.id}|no fully counted hour")
+    rows.push(peaks[position].map(peak_row) else "{site.id}|no fully counted hour{limits(survey)}")
   }
 
   Table { title: "Peak hour of each site", notes: day_notes(peaks.filter_map(peak => peak)), rows }
 }
 
-fn corridor_table(peak: List<Hour>?) -> Table {
+fn corridor_table(survey: Survey, peak: List<Hour>?) -> Table {
   title = "Peak hour of the corridor"
   hours = peak else return Table {
     title,
-    notes: ["There's none: no hour of the day is fully counted at every site."],
+    notes: ["There's none: no hour of the day is fully counted at every site{limits(survey)}."],
   }
 
   start = hours[0].start

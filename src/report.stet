@@ -23,13 +23,11 @@ pub fn introduction(corridor: Str, classes: [VehicleClass], selection: Selection
   weighted = classes.map(
     class => "{class.name} {class.weight}{if class.is_heavy { " (heavy)" } else { "" }}"
   )
-  Section {
-    title: corridor,
-    notes: ["Car equivalents: {weighted.join(", ")}."] + selection.notes(),
-  }
+  considered = selection.phrases().map(phrase => "Only hours {phrase} are considered.")
+  Section { title: corridor, notes: ["Car equivalents: {weighted.join(", ")}."] + considered }
 }
 
-pub fn own_peaks(peaks: [OwnPeak]) -> Section {
+pub fn own_peaks(peaks: [OwnPeak], selection: Selection) -> Section {
   claim result.rows.size == peaks.size and every at, peak in peaks {
     if peak.hour is some(hour) { is_row_for(result.rows[at], hour) }
   }
@@ -38,14 +36,18 @@ pub fn own_peaks(peaks: [OwnPeak]) -> Section {
 
   rows = peaks.map(peak => match peak.hour {
     some(hour) => peak_row(hour)
-    none => [peak.site.id, "no fully counted hour"]
+    none => [peak.site.id, selection.qualify("no fully counted hour")]
   })
 
   notes = days.notes(peaks.filter_map(peak => peak.hour?.span))
   Section { title: "Peak hour of each site", notes, columns: peak_columns, rows }
 }
 
-pub fn corridor_peak(peak: List<SiteHour>?) -> Section {
+pub fn why_no_corridor_peak(selection: Selection) -> Text {
+  selection.qualify("no hour of the day is fully counted at every site")
+}
+
+pub fn corridor_peak(peak: List<SiteHour>?, selection: Selection) -> Section {
   // The table has a row for each site's hour and one for their sum, and owns up to their days.
   claim if peak is some(hours) {
     result.rows.size == hours.size + 1
@@ -54,10 +56,8 @@ pub fn corridor_peak(peak: List<SiteHour>?) -> Section {
   }
 
   title = "Peak hour of the corridor"
-  hours = peak else return Section {
-    title,
-    notes: ["There's none: no hour of the day is fully counted at every site."],
-  }
+  hours = peak
+    else return Section { title, notes: ["There's none: {why_no_corridor_peak(selection)}."] }
 
   spans = hours.map(hour => hour.span)
   when = if spans.all(span => span == spans[0]) {

@@ -55,12 +55,15 @@ pub spec fn Selection.covers_hour(self, start: Minute) -> Bool {
     })
 }
 
-pub fn Selection.notes(self) -> List<Text> {
-  var notes = List<Text>()
-  if @period is some(period) { notes.push("Only hours within {period} are considered.") }
-  if not @dates.is_empty() {
-    notes.push("Only hours on {@dates.map(date => "{date}").join(", ")} are considered.")
-  }
+// Each phrase can follow the word "hours", as in "within 07:00-09:00".
+pub fn Selection.phrases(self) -> List<Text> {
+  var phrases = List<Text>()
+  if @period is some(period) { phrases.push("within {period}") }
+  if not @dates.is_empty() { phrases.push("on {@dates.map(date => "{date}").join(", ")}") }
+  phrases
+}
 
-  notes
+// Limits a statement about hours to the selected ones, since it may be false of the others.
+pub fn Selection.qualify(self, statement: Str) -> Text {
+  ([Text(statement)] + @phrases()).join(" ")
 }
