@@ -47,7 +47,8 @@ fn Section.to_text(self) -> Text {
 
 // Leaves out the diagrams, but keeps the notes, which say when a table combines days.
 pub fn to_csv(sections: [Section]) -> Text {
-  var writer = csv.Writer.for_people(',')
+  // The first column has the sites' ids, which mustn't be taken for numbers.
+  var writer = csv.Writer.for_people(',', columns: [:words])
   for position, section in sections {
     if position > 0 { writer.write_row([""]) }
     for line in [section.title] + section.notes { writer.write_row([line]) }
