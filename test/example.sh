@@ -10,8 +10,17 @@ run_example() {
 run_example > report.txt
 diff "$example/report.txt" report.txt
 
-if [ -e /dev/full ]; then
+expect_lost_report() {
   code=0
-  run_example > /dev/full || code=$?
-  [ "$code" = 3 ] || { echo "a lost report exited with $code"; exit 1; }
+  run_example || code=$?
+  [ "$code" = 3 ] || { echo "a report lost to $1 exited with $code" >&2; exit 1; }
+}
+
+if [ -e /dev/full ]; then
+  expect_lost_report "a full disk" > /dev/full
 fi
+
+# The pipe's only reader has gone before the program starts.
+mkfifo pipe
+true < pipe &
+{ wait; expect_lost_report "a closed pipe"; } > pipe
