@@ -85,7 +85,7 @@ fn main() -> u8 {
   options = cli.read<Options>(program) catch e { return cli.report(e) }
   made = make_report(options) catch e { return complain(:bad_input, e.message) }
   text = if options.csv { sections.to_csv(made.sections) } else { sections.to_text(made.sections) }
-  io.with_stdout(add => add(text)) catch e {
+  io.write_stdout(text) catch e {
     return complain(:lost_output, "the report is incomplete: {e.unquoted()}")
   }
 
