@@ -71,6 +71,13 @@ test "a mistake is reported with its file, and no report is printed" with scenar
     == CommandResult { exit_code: 2, stderr: "peak-hour: {message}\n" }
 }
 
+test "a cell that's quoted in an error can't control the terminal" with scenarios {
+  outcome = run_on(rows("\"\u{1b}[8mash\ndone\"", 1, [1]))
+  message = `site must be an id from the layout, not "\x1b[8mash\ndone"`
+  expect outcome
+    == CommandResult { exit_code: 2, stderr: "peak-hour: counts.csv: line 2: {message}\n" }
+}
+
 test "a bad option is a mistake in the input, and no report is printed" with scenarios {
   (option, value) =
     each(("--period", "07:00-07:30"), ("--date", "2026-09-31"), ("--tolerance", "101"))
