@@ -1,6 +1,7 @@
 // The command. It's the only module that reads files or prints.
 import cli
 import io
+import system
 import time
 import ./counts
 import ./coverage
@@ -77,8 +78,7 @@ fn make_report(options: Options) -> Report {
 }
 
 fn complain(failure: Failure, message: Str) -> u8 {
-  io.print_error("{program}: {message}")
-  failure.exit_code
+  io.report(failure.exit_code, system.unquoted_line("{program}: {message}"))
 }
 
 fn main() -> u8 {

@@ -73,7 +73,7 @@ test "a mistake is reported with its file, and no report is printed" with scenar
 
 test "a cell that's quoted in an error can't control the terminal" with scenarios {
   outcome = run_on(rows("\"\u{1b}[8mash\ndone\"", 1, [1]))
-  message = `site must be an id from the layout, not "\x1b[8mash\ndone"`
+  message = `site must be an id from the layout, not "\x1b[8mash\x0adone"`
   expect outcome
     == CommandResult { exit_code: 2, stderr: "peak-hour: counts.csv: line 2: {message}\n" }
 }
