@@ -16,3 +16,7 @@ expect is_name("Rue de l'Église")
 test "a name can't upset a table" {
   expect not is_name(each("", " Oak", "Oak\tAve", "Oak\nAve", "\u{1b}[2J"))
 }
+
+test "a space outside ASCII is still a space" {
+  expect not is_name(each("\u{a0}", "Oak\u{a0}", "\u{3000}Oak"))
+}

@@ -17,6 +17,12 @@ test "a spreadsheet's habits are accepted" {
     == [VehicleClass { name: "bus", weight: 2, is_heavy: true }]
 }
 
+test "a no-break space around a cell is dropped like any other" {
+  expect parse("class,weight\u{a0},heavy\nbus\u{a0},\u{a0}2,yes")
+    == [VehicleClass { name: "bus", weight: 2, is_heavy: true }]
+  expect refusal_of("{three_classes}car\u{a0},1,no") == "line 5: car already has a weight"
+}
+
 test "a weight is refused rather than rounded" {
   weight = each("-1", "100.01", "0.333", "two", "")
   expect refusal_of("{three_classes}bus,{weight},yes")
