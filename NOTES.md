@@ -27,5 +27,5 @@
 - A table combines days if its rows are from different days, or if one of its hours crosses midnight.
 - An hour has to lie wholly within `--period`, which may run past midnight, and wholly on the dates given by `--date`. Neither narrows the list of what was counted.
 - Shares and factors are rounded half up, and car equivalents are never rounded. A mismatch is judged before rounding.
-- In CSV input, columns may be in any order and be separated by commas, semicolons or tabs. Case only matters in a site's id and outside ASCII.
+- In CSV input, columns may be in any order and be separated by commas, semicolons or tabs. Spaces around a cell are dropped, including no-break ones. Case only matters in a site's id and outside ASCII.
 - In CSV output, a `'` is put before an id or a name that a spreadsheet would run as a formula or change as a number, such as `007` or `3-4`.

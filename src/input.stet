@@ -1,4 +1,5 @@
 // What the readers of input files share.
+import unicode
 
 // A mistake in an input file. The message doesn't name the file.
 pub data InputError { message: Text }
@@ -8,7 +9,9 @@ pub type Name = Text
   where is_name(it), "can't be blank, start or end with a space, or have control characters"
 
 pub fn is_name(text: Str) -> Bool {
-  not text.is_empty() and text == text.trim() and not text.chars.any(c => c.is_unsafe_to_print())
+  not text.is_empty()
+    and text == unicode.trim(text)
+    and not text.chars.any(c => c.is_unsafe_to_print())
 }
 
 expect is_name("Rue de l'Église")

@@ -1,5 +1,6 @@
 // Reads a CSV file that a person keeps, and says on which line a mistake is.
 import csv
+import unicode
 import ./input { InputError }
 
 pub type Sheet { reader: csv.Reader }
@@ -7,7 +8,7 @@ pub type Sheet { reader: csv.Reader }
 // The header must have exactly these columns, in any order and in any case.
 pub fn Sheet.new(text: Str, columns: [Text]) -> Sheet {
   var reader = csv.named_reader(text, csv.guess_separator(text)) catch e { fail malformed(e) }
-  reader.rename_columns(name => name.trim().lower_ascii()) catch e { fail malformed(e) }
+  reader.rename_columns(name => unicode.trim(name).lower_ascii()) catch e { fail malformed(e) }
 
   expected = "the columns must be {columns.join(", ")}"
   if columns.first_where(name => not reader.names.has(name)) is some(name) {
@@ -36,7 +37,7 @@ pub fn Sheet.next(edit self) -> Bool {
 }
 
 pub fn Sheet.cell(self, column: Str) -> Str {
-  (@reader.get(column) else panic("the header was checked for every column")).trim()
+  unicode.trim(@reader.get(column) else panic("the header was checked for every column"))
 }
 
 pub fn Sheet.error(self, message: Str) -> InputError {
