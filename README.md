@@ -58,7 +58,7 @@ All files are UTF-8.
 ## What's proved, and what's tested
 
 These are proved, each of the function that does the job:
-- **Counts.** A row is marked as having a blank exactly if a class's cell is empty. A site accepts a row unless it repeats one, overlaps another interval or has a different length. Its vehicles are then added once, to its own movement and interval, and with a blank that movement stays uncounted. A count times its class's weight gives its car equivalents exactly.
+- **Counts.** A row is marked as having a blank exactly if a class's cell is empty. Its vehicles and heavy vehicles are the sums of those classes' cells, and its car equivalents are exactly the sum of each cell times its class's weight. A site accepts a row unless it repeats one, overlaps another interval or has a different length. Its vehicles are then added once, to its own movement and interval, and with a blank that movement stays uncounted.
 - **Intervals.** An interval is used exactly if every allowed movement was counted. Each of the others is kept as a gap, with the movements that it lacks.
 - **A site's peak.** The hours that compete are exactly its runs of sixty consecutive minutes of such intervals that `--period` and `--date` admit. The busiest is the one chosen for that site, and a tie goes to the earliest.
 - **The corridor's peak.** It has one of those hours from each site, all at one time of day, and there's one whenever the sites share a time of day. A site uses the day with the most sites, then the busiest, then the earliest. The busiest time wins, and a tie goes to the earliest. So days are never mixed if one day covers every site at that time, and no hour that all sites counted on one day is busier than the peak.

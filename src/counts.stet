@@ -61,6 +61,9 @@ fn read_observation(sheet: Sheet, classes: [VehicleClass]) -> Observation {
     result.has_blank == any class in classes { sheet.cell(class.name).is_empty() }
   }
 
+  // The row has the traffic of every class, each at its own weight.
+  claim if succeeds { is_traffic_of(result.volume, sheet, classes) }
+
   minutes = parse_length(sheet.cell("minutes"))
     else fail sheet.bad_cell("minutes", "a whole number that divides 60")
   start = read_start(sheet)
@@ -94,6 +97,7 @@ fn read_start(sheet: Sheet) -> Minute {
 // Returns none for a blank cell.
 fn read_volume(sheet: Sheet, class: VehicleClass) -> Volume? {
   claim if succeeds { (result is none) == sheet.cell(class.name).is_empty() }
+  claim if succeeds { is_traffic_of(result else Volume {}, sheet, [class]) }
 
   cell = sheet.cell(class.name)
   if cell.is_empty() { return none }
@@ -104,3 +108,15 @@ fn read_volume(sheet: Sheet, class: VehicleClass) -> Volume? {
 
 fn parse_length(text: Str) -> IntervalLength? { IntervalLength.of(try text.to_int()) }
 fn parse_count(text: Str) -> Count? { Count.of(try text.to_int()) }
+
+spec fn is_traffic_of(volume: Volume, sheet: Sheet, classes: [VehicleClass]) -> Bool {
+  volume.vehicles == classes.sum(class => number_for(class, sheet))
+    and volume.heavy
+      == classes.sum(class => if class.is_heavy { number_for(class, sheet) } else { 0 })
+    and volume.equivalents.units
+      == classes.sum(class => number_for(class, sheet) * class.weight.units)
+}
+
+spec fn number_for(class: VehicleClass, sheet: Sheet) -> Int {
+  sheet.cell(class.name).to_int() else 0
+}
