@@ -62,9 +62,9 @@ These are proved, each of the function that does the job:
 - **Intervals.** An interval is used exactly if every allowed movement was counted. Each of the others is kept as a gap, with the movements that it lacks.
 - **A site's peak.** The hours that compete are exactly its runs of sixty consecutive minutes of such intervals that `--period` and `--date` admit. The busiest is the one chosen for that site, and a tie goes to the earliest.
 - **The corridor's peak.** It has one of those hours from each site, all at one time of day, and there's one whenever the sites share a time of day. A site uses the day with the most sites, then the busiest, then the earliest. The busiest time wins, and a tie goes to the earliest. So days are never mixed if one day covers every site at that time, and no hour that all sites counted on one day is busier than the peak.
-- **Turns.** A chosen hour's turns are the sum of just that hour's intervals, and add up to the traffic for which it was chosen. Each turn leaves by the correct leg, and each leg's totals are those of its own movements. The vehicles, heavy vehicles and car equivalents entering a site equal those leaving it, as do the totals in a turning table. A heavy share is rounded half up.
+- **Turns.** A chosen hour's turns are the sum of just that hour's intervals, and add up to the traffic for which it was chosen. Each turn leaves by the correct leg, and each leg's totals are those of its own movements. The vehicles, heavy vehicles and car equivalents entering a site equal those leaving it. Each hour that's asked for has a turning table, with its site's name and its total in each measure, which is the same entering as leaving. A heavy share is rounded half up.
 - **Peak tables.** Each site's row has its id, and its hour's time, vehicles and car equivalents.
-- **Neighbors.** Each link has a row for each direction, with the vehicles that left by one leg and entered by the other. It says `MISMATCH` exactly if they differ by more than the tolerance.
+- **Neighbors.** Each link has a row for each direction, which names both sites and legs, with the vehicles that left by one leg and entered by the other. It says `MISMATCH` exactly if they differ by more than the tolerance.
 - **Days.** If either table of peaks, the neighbors' table or a turning table uses hours that aren't all on one day, it has a `DIFFERENT DAYS` note with just their dates. The text report includes every note.
 
 The proofs cover calls that return. Arithmetic is checked for overflow at run time, and a claim says nothing of a sum that overflows. The limits on counts and weights keep real sums far below that.

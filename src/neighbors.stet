@@ -121,8 +121,8 @@ spec fn disagree(sent: Int, received: Int, tolerance: Tolerance) -> Bool {
 spec fn is_row_for(row: [Text], flow: Flow, tolerance: Tolerance) -> Bool {
   opaque
   row is [from, to, sent, received, _, _, verdict, _]
-    and from.starts_with(flow.from.site)
-    and to.starts_with(flow.to.site)
+    and from == "{flow.from.site} ({flow.from.leg.name})"
+    and to == "{flow.to.site} ({flow.to.leg.name})"
     and sent == "{flow.sent}"
     and received == "{flow.received}"
     and verdict == if disagree(flow.sent, flow.received, tolerance) { "MISMATCH" } else { "ok" }

@@ -29,7 +29,10 @@ pub fn introduction(corridor: Str, classes: [VehicleClass], selection: Selection
 
 pub fn own_peaks(peaks: [OwnPeak], selection: Selection) -> Section {
   claim result.rows.size == peaks.size and every at, peak in peaks {
-    if peak.hour is some(hour) { is_row_for(result.rows[at], hour) }
+    match peak.hour {
+      some(hour) => is_row_for(result.rows[at], hour)
+      none => result.rows[at] is [site, _] and site == peak.site.id
+    }
   }
 
   claim days.are_disclosed(result.notes, peaks.filter_map(peak => peak.hour?.span))
@@ -72,23 +75,33 @@ pub fn corridor_peak(peak: List<SiteHour>?, selection: Selection) -> Section {
 
 // The sites' own peak hours are also used if the corridor has none.
 pub fn turns(study: Study, wants_own_peaks: Bool) -> List<Section> {
-  // There's a table for each hour that's asked for, which owns up to that hour's days.
-  spec shown = if not wants_own_peaks and study.corridor_peak is some(hours) {
-    hours
+  // There's a table for each hour that's asked for.
+  claim if not wants_own_peaks and study.corridor_peak is some(hours) {
+    are_tables_for(result, hours)
   } else {
-    study.own_peaks.filter_map(peak => peak.hour)
+    are_tables_for(result, hours_of(study.own_peaks))
   }
-
-  claim result.size == shown.size
-    and every at, hour in shown { days.are_disclosed(result[at].notes, [hour.span]) }
 
   if not wants_own_peaks and study.corridor_peak is some(hours) {
-    return hours.map(hour => turning_report.section(hour, "The corridor's peak hour"))
+    return turning_tables(hours, "The corridor's peak hour")
   }
 
-  study.own_peaks
-    .filter_map(peak => peak.hour)
-    .map(hour => turning_report.section(hour, "The site's own peak hour"))
+  turning_tables(hours_of(study.own_peaks), "The site's own peak hour")
+}
+
+fn hours_of(peaks: [OwnPeak]) -> List<SiteHour> {
+  claim result.size == peaks.count(peak => peak.hour is not none)
+  claim every hour: SiteHour {
+    result.has(hour) == any peak in peaks { peak.hour == hour }
+  }
+
+  peaks.filter_map(peak => peak.hour)
+}
+
+fn turning_tables(hours: [SiteHour], which_hour: Str) -> List<Section> {
+  claim are_tables_for(result, hours)
+
+  hours.map(hour => turning_report.section(hour, which_hour))
 }
 
 fn peak_row(hour: SiteHour) -> List<Text> {
@@ -116,4 +129,10 @@ spec fn is_row_for(row: [Text], hour: SiteHour) -> Bool {
     and when == hour.span.describe()
     and vehicles == "{hour.turns.total().vehicles}"
     and equivalents == "{hour.turns.total().equivalents}"
+}
+
+spec fn are_tables_for(tables: [Section], hours: [SiteHour]) -> Bool {
+  opaque
+  tables.size == hours.size
+    and every at, hour in hours { turning_report.is_table_for(tables[at], hour) }
 }

@@ -22,10 +22,7 @@ fn Measure.cell(self, volume: Volume) -> Text {
 
 // `which_hour` says how the hour was chosen.
 pub fn section(hour: SiteHour, which_hour: Str) -> Section {
-  claim days.are_disclosed(result.notes, [hour.span])
-
-  // The totals that are printed as entering and as leaving are the same.
-  claim every row in result.rows { is_balanced(row) }
+  claim is_table_for(result, hour)
 
   Section {
     title: "Turns at {hour.site.id}: {hour.site.name}",
@@ -40,15 +37,26 @@ pub fn section(hour: SiteHour, which_hour: Str) -> Section {
       numbers("Entering"),
       numbers("Leaving"),
     ],
-    rows: Measure.all.flat_map(measure => measure_rows(hour, measure)),
+    rows: all_rows(hour),
   }
+}
+
+fn all_rows(hour: SiteHour) -> List<List<Text>> {
+  claim has_totals(result, hour, Measure.all)
+
+  var rows = List<List<Text>>()
+  for done, measure in Measure.all {
+    invariant has_totals(rows, hour, Measure.all[..done])
+
+    rows += measure_rows(hour, measure)
+  }
+
+  rows
 }
 
 fn measure_rows(hour: SiteHour, measure: Measure) -> List<List<Text>> {
   claim every row in result { is_balanced(row) }
-  claim result.last() is some([title, "all", _, _, _, entering, _])
-    and title == measure.title
-    and entering == measure.cell(hour.turns.total())
+  claim result.last() is some(row) and is_total(row, hour, measure)
 
   var rows = List<List<Text>>()
   for leg in Leg.all {
@@ -78,6 +86,28 @@ fn violations(hour: SiteHour) -> List<Text> {
   }
 
   notes
+}
+
+// The table names the hour's site, owns up to its days, and has its totals.
+pub spec fn is_table_for(shown: Section, hour: SiteHour) -> Bool {
+  opaque
+  shown.title == "Turns at {hour.site.id}: {hour.site.name}"
+    and days.are_disclosed(shown.notes, [hour.span])
+    and has_totals(shown.rows, hour, Measure.all)
+}
+
+// Each measure has a row with the hour's total, which is the same entering as leaving.
+spec fn has_totals(rows: [List<Text>], hour: SiteHour, measures: [Measure]) -> Bool {
+  (every row in rows { is_balanced(row) }) and every measure in measures {
+    any row in rows { is_total(row, hour, measure) }
+  }
+}
+
+spec fn is_total(row: [Text], hour: SiteHour, measure: Measure) -> Bool {
+  opaque
+  row is [title, "all", _, _, _, entering, _]
+    and title == measure.title
+    and entering == measure.cell(hour.turns.total())
 }
 
 spec fn is_balanced(row: [Text]) -> Bool {
