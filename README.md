@@ -52,14 +52,14 @@ All files are UTF-8.
 ## Reading the report
 
 - The busiest hour is the one with the most car equivalents entering. For the corridor that's the sum over its sites, so a vehicle counts at each site that it passes.
-- PHF, the peak hour factor, is the hour's car equivalents divided by four times those of its busiest 15 minutes. Even traffic gives 1.00, and a lower number means a sharper peak.
+- PHF, the peak hour factor, is the hour's car equivalents divided by four times those of its busiest 15 minutes. Even traffic gives 1.00, and a lower number means a sharper peak. If the intervals can't make up 15 minutes, as with 10 or 30, it's taken over the length shown under `Busiest part`, and can't be compared with a 15-minute factor.
 - Sites that were counted on different days are matched by the time of day. A table that combines days says `DIFFERENT DAYS`, and names them.
 
 ## What's proved, and what's tested
 
 These are proved, each of the function that does the job:
 - **Counts.** A row is marked as having a blank exactly if a class's cell is empty. Its vehicles and heavy vehicles are the sums of those classes' cells, and its car equivalents are exactly the sum of each cell times its class's weight. A site accepts a row unless it repeats one, overlaps another interval or has a different length. Its vehicles are then added once, to its own movement and interval, and with a blank that movement stays uncounted.
-- **Intervals.** An interval is used exactly if every allowed movement was counted. Each of the others is kept as a gap, with the movements that it lacks.
+- **Intervals.** An interval is used exactly if every allowed movement was counted. Any other that has a row is kept as a gap, with the movements that it lacks.
 - **A site's peak.** The hours that compete are exactly its runs of sixty consecutive minutes of such intervals that `--period` and `--date` admit. The busiest is the one chosen for that site, and a tie goes to the earliest.
 - **The corridor's peak.** It has one of those hours from each site, all at one time of day, and there's one whenever the sites share a time of day. A site uses the day with the most sites, then the busiest, then the earliest. The busiest time wins, and a tie goes to the earliest. So days are never mixed if one day covers every site at that time, and no hour that all sites counted on one day is busier than the peak.
 - **Turns.** A chosen hour's turns are the sum of just that hour's intervals, and add up to the traffic for which it was chosen. Each turn leaves by the correct leg, and each leg's totals are those of its own movements. The vehicles, heavy vehicles and car equivalents entering a site equal those leaving it. Each hour that's asked for has a turning table, with its site's name and its total in each measure, which is the same entering as leaving. A heavy share is rounded half up.
@@ -71,9 +71,9 @@ The proofs cover calls that return. Arithmetic is checked for overflow at run ti
 
 The rest is only tested:
 - Reading the files and options: splitting rows into cells, reading numbers, dates and times, handing each row to its site, and which movements a layout allows.
-- Passing the study, the links and the options to the tables.
-- Peak hour factors, the busiest part, the row for the sum of sites, and a link's difference and share.
-- Which number goes in which cell of a turning table, the diagrams, and the list of what was counted.
-- How times are written, lining up the text, CSV output with its notes, and the exit codes.
+- Passing each site's intervals to the study, and the study, the links and the options to the tables.
+- Peak hour factors, the busiest part, a peak row's heavy share, the row for the sum of sites, a link's difference, share and dates, and the number of mismatches above the neighbors' table.
+- How a turning table's numbers are written, its rows for each leg, its notes on prohibited movements, the diagrams, and the list of what was counted.
+- How times are written, that the text report prints every row, lining up the text, CSV output with its notes, and the exit codes.
 
 The tests compare every cell and note of the report, as text and as CSV, with a brute-force model. Its surveys have up to four sites and three days, with drawn layouts, weights, intervals and options. On the same surveys, each number in a diagram is read back by its place and its arrow, and compared with the table below it. A script runs a week of one-minute counts at twelve sites.
