@@ -45,12 +45,7 @@ fn all_rows(hour: SiteHour) -> List<List<Text>> {
   claim has_totals(result, hour, Measure.all)
 
   var rows = List<List<Text>>()
-  for done, measure in Measure.all {
-    invariant has_totals(rows, hour, Measure.all[..done])
-
-    rows += measure_rows(hour, measure)
-  }
-
+  for measure in Measure.all { rows += measure_rows(hour, measure) }
   rows
 }
 
