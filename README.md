@@ -21,7 +21,7 @@ That prints [example/report.txt](example/report.txt): the peak hour of each site
 
 | Option | Effect |
 |-|-|
-| `--period 07:00-09:00` | Only considers hours within this part of the day, as for a morning peak. |
+| `--period 07:00-09:00` | Only considers hours within this part of the day, as for a morning peak. It can only be given once, so run the command again for the evening. |
 | `--date 2026-09-15` | Only considers hours on this date. It can be repeated. |
 | `--tolerance 10` | Flags neighbors that differ by more than this percentage of the larger count. The default is 5. |
 | `--own-peaks` | Shows the turns in each site's own peak hour, and not in the corridor's. |

@@ -45,6 +45,18 @@ Options is cli.Cli {
 
 fn Options.selection(self) -> Selection { Selection { period: @period, dates: @dates } }
 
+// cli.read keeps just the last period. Its `reject_repeats` would cover every option, and if this
+// one were a List, the help would say that it can be repeated.
+fn periods_given() -> Int {
+  var given = 0
+  for argument in Env.args() {
+    if argument == "--" { break }
+    if argument == "--period" or argument.starts_with("--period=") { given += 1 }
+  }
+
+  given
+}
+
 // Passes a file's text to `parse`, and adds the file's name to any mistake that it finds.
 fn parse_file<T: Owned>(file: cli.File, parse: fn(Str) -> T fails InputError) -> T {
   text = io.read_text(file.path()) catch e { fail InputError { message: "{e.unquoted()}" } }
@@ -83,6 +95,10 @@ fn complain(failure: Failure, message: Str) -> u8 {
 
 fn main() -> u8 {
   options = cli.read<Options>(program) catch e { return cli.report(e) }
+  if periods_given() > 1 {
+    return complain(:bad_input, "--period can only be given once")
+  }
+
   made = make_report(options) catch e { return complain(:bad_input, e.message) }
   text = if options.csv { sections.to_csv(made.sections) } else { sections.to_text(made.sections) }
   io.write_stdout(text) catch e {

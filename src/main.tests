@@ -85,6 +85,23 @@ test "a bad option is a mistake in the input, and no report is printed" with sce
   expect outcome.exit_code == 2 and outcome.stdout == "" and outcome.stderr.contains(option)
 }
 
+test "a second period is refused, even if it's the same" with scenarios {
+  second = each("--period 16:00-18:00", "--period 07:00-09:00", "--csv --period=16:00-18:00")
+  counted = rows("oak", 1, [1, 1, 1, 1]) + rows("elm", 1, [1, 1, 1, 1])
+  expect run_on(counted, "--period 07:00-09:00 {second}")
+    == CommandResult { exit_code: 2, stderr: "peak-hour: --period can only be given once\n" }
+}
+
+test "a file that's named like the option isn't a second period" with scenarios {
+  outcome = run_on(rows("oak", 1, [1]), "--period 07:00-09:00 -- --period")
+  expect outcome.stderr == "peak-hour: --period: no such file or folder\n"
+}
+
+test "a second tolerance replaces the first" with scenarios {
+  counted = rows("oak", 1, [1, 1, 1, 1]) + rows("elm", 1, [1, 1, 1, 1])
+  expect run_on(counted, "--tolerance 1 --tolerance 2") == run_on(counted, "--tolerance 2")
+}
+
 test "the corridor has one peak hour" with scenarios {
   outcome = run_on(rows("oak", 1, [40, 10, 10, 10, 10]) + rows("elm", 1, [10, 10, 10, 10, 20]))
   expect shows(outcome, """
