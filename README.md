@@ -52,7 +52,7 @@ All files are UTF-8.
 ## Reading the report
 
 - The busiest hour is the one with the most car equivalents entering. For the corridor that's the sum over its sites, so a vehicle counts at each site that it passes.
-- PHF, the peak hour factor, is the hour's car equivalents divided by four times those of its busiest 15 minutes. Even traffic gives 1.00, and a lower number means a sharper peak. If the intervals can't make up 15 minutes, as with 10 or 30, it's taken over the length shown under `Busiest part`, and can't be compared with a 15-minute factor.
+- PHF, the peak hour factor, is the hour's car equivalents divided by four times those of its busiest 15 minutes. Even traffic gives 1.00, and a lower number means a sharper peak. If the intervals can't make up 15 minutes, as with 10 or 30, its cell gives the length that it's taken over, as in `0.88 (30 min)`, and it can't be compared with a 15-minute factor.
 - Sites that were counted on different days are matched by the time of day. A table that combines days says `DIFFERENT DAYS`, and names them.
 
 ## What's proved, and what's tested

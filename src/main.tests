@@ -1,9 +1,10 @@
 // These tests run the real main on a simulated machine.
 import csv
 import server/scenarios { CommandResult, run_command }
+import ./clock { Minute }
 import ./diagram_reader { read_diagram, read_table }
 import ./model { Table }
-import ./samples { three_classes, two_sites }
+import ./samples { on_leap_day, straight_road, three_classes, two_sites }
 import ./surveys { Survey }
 
 const header = "site,date,start,minutes,from,turn,car,truck,bicycle\n"
@@ -25,13 +26,31 @@ fn rows(site: Str, day: Int, cars: [Int]) -> Text {
   text
 }
 
-fn run_on(counted: Str, options: Str = "") -> CommandResult {
+// Rows for a site on a straight road. The same number of cars go west in every interval.
+fn road_rows(
+  site: Str,
+  start: Minute,
+  eastbound: [Int],
+  westbound: Int,
+  minutes: Int = 15,
+) -> Text {
+  var text = ""
+  for position, cars in eastbound {
+    begins = start + position * minutes
+    interval = "{site},{clock.date_of(begins)},{surveys.time(begins)},{minutes}"
+    text.add("{interval},west,straight,{cars},0,0\n{interval},east,straight,{westbound},0,0\n")
+  }
+
+  text
+}
+
+fn run_on(counted: Str, options: Str = "", layout: Str = two_sites) -> CommandResult {
   var outcome = CommandResult {}
   scenarios.run(
     main,
     autostart: false,
     files: [
-      ("layout.json", two_sites),
+      ("layout.json", layout),
       ("weights.csv", three_classes),
       ("counts.csv", header + counted),
     ],
@@ -110,6 +129,22 @@ test "the corridor has one peak hour" with scenarios {
     Sum of sites 2026-09-01 07:00-08:00 134 132.40 6.0% 0.60 07:00-07:15
     """)
   expect not shows(outcome, "DIFFERENT DAYS")
+}
+
+test "a factor that isn't over 15 minutes gives its length, in both peak tables" with scenarios {
+  oak = road_rows("oak", on_leap_day("07:00"), [60, 60, 90, 90], 30)
+  elm = road_rows("elm", on_leap_day("07:00"), [40, 40, 40, 50, 80, 50], 20, minutes: 10)
+  expect shows(run_on(oak + elm, layout: straight_road(["oak", "elm"])), """
+    oak 2028-02-29 07:00-08:00 420 420.00 0.0% 0.88 07:30-07:45
+    elm 2028-02-29 07:00-08:00 420 420.00 0.0% 0.70 (10 min) 07:40-07:50
+
+    Peak hour of the corridor
+    =========================
+    Site Hour Vehicles Car equiv. Heavy PHF Busiest part
+    oak 2028-02-29 07:00-08:00 420 420.00 0.0% 0.88 07:30-07:45
+    elm 2028-02-29 07:00-08:00 420 420.00 0.0% 0.70 (10 min) 07:40-07:50
+    Sum of sites 2028-02-29 07:00-08:00 840 840.00 0.0% 0.88 (30 min) 07:30-08:00
+    """)
 }
 
 test "the corridor's table says when it combines days" with scenarios {

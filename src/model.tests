@@ -170,7 +170,8 @@ fn peaking(hours: [Hour]) -> Text {
 
   if most == 0 or length == 60 { return "-|-" }
   factor = rounded(100 * equivalents(flows) * length, most * 60)
-  "{hundredths(factor)}|{time(start)}-{end_time(start + length)}"
+  mark = if length == 15 { "" } else { " ({length} min)" }
+  "{hundredths(factor)}{mark}|{time(start)}-{end_time(start + length)}"
 }
 
 const peak_headings = "Site|Hour|Vehicles|Car equiv.|Heavy|PHF|Busiest part"
@@ -340,7 +341,7 @@ test "the standard surveys have each hard case at least five times" {
     for (name, is_met) in hard_cases(survey) { times_met.get_or_insert(name, 0) += Int(is_met) }
 
     text = expected(survey).tables.flat_map(part => part.notes + part.rows).join("\n")
-    for words in ["MISMATCH", "|ok|", " vs ", "prohibited", "left out", "no counts"] {
+    for words in ["MISMATCH", "|ok|", " vs ", "prohibited", "left out", "no counts", " min)"] {
       times_met.get_or_insert(words, 0) += Int(text.contains(words))
     }
   }

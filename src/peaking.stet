@@ -13,6 +13,11 @@ pub type Factor = Decimal(2)
 // factor: the hour's traffic, divided by what it would have been at this part's rate.
 pub data Surge { offset: Int, minutes: Int, factor: Factor }
 
+// A factor over any other length can't be compared with the usual one, so it mustn't look like it.
+pub fn Surge.factor_text(self) -> Text {
+  if @minutes == quarter_hour { "{@factor}" } else { "{@factor} ({@minutes} min)" }
+}
+
 // Takes the same hour at one or more sites. Returns none if there was no traffic, or if the
 // intervals are too coarse to show any peaking.
 pub fn surge(profiles: [Profile]) -> Surge? {

@@ -120,7 +120,7 @@ fn traffic_cells(hours: [SiteHour]) -> List<Text> {
   ]
   surge = peaking.surge(hours.map(hour => hour.profile)) else return amounts + [no_value, no_value]
   start = hours[0].span.start + surge.offset
-  amounts + ["{surge.factor}", Span { start, end: start + surge.minutes }.times()]
+  amounts + [surge.factor_text(), Span { start, end: start + surge.minutes }.times()]
 }
 
 spec fn is_row_for(row: [Text], hour: SiteHour) -> Bool {

@@ -13,6 +13,11 @@ pub fn at(day: Int, time_of_day: Str) -> Minute {
   clock.minute_at(date, clock.parse_time(time_of_day) else panic("that isn't a time"))
 }
 
+pub fn on_leap_day(time_of_day: Str) -> Minute {
+  date = time.Date { year: 2028, month: 2, day: 29 }
+  clock.minute_at(date, clock.parse_time(time_of_day) else panic("that isn't a time"))
+}
+
 // Cars going east in one interval after another, where none leaves a gap.
 pub fn series_of(start: Minute, minutes: IntervalLength, cars: [Int?]) -> Series {
   var intervals = List<Interval>()
@@ -45,6 +50,20 @@ pub const two_sites = """
     "links": [\{"from": \{"site": "oak", "leg": "east"}, "to": \{"site": "elm", "leg": "west"}}]
   }
   """
+
+// Sites with no side streets, from west to east. Each is linked to the next.
+pub fn straight_road(ids: [Str]) -> Text {
+  legs = `{"east": "Mill Road", "west": "Mill Road"}`
+  sites = ids.map(id => "\{\"id\": \"{id}\", \"name\": \"{id}\", \"legs\": {legs}}")
+  links = List.filled_by(ids.size - 1, west => """
+    \{"from": \{"site": "{ids[west]}", "leg": "east"},
+     "to": \{"site": "{ids[west + 1]}", "leg": "west"}}
+    """)
+
+  """
+    \{"corridor": "Mill Road", "sites": [{sites.join(", ")}], "links": [{links.join(", ")}]}
+    """
+}
 
 // The message with which `read` refuses its input, or none if it accepts it.
 pub fn refusal(read: fn() fails InputError) -> Text? {
