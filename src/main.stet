@@ -73,7 +73,7 @@ fn make_report(options: Options) -> Report {
 
   sites = reader.finish()
   selection = options.selection()
-  study = studies.analyze(sites, selection)
+  study = studies.analyze(sites, layout.links, selection)
   var parts: List<Section> = [
     report.introduction(layout.corridor, classes, selection),
     report.own_peaks(study.own_peaks, selection),

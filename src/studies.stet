@@ -2,7 +2,7 @@
 import ./clock { Span }
 import ./corridor { CommonHour }
 import ./hours { Hour, Series }
-import ./layouts { Site }
+import ./layouts { Link, LinkEnd, Site }
 import ./movements { Movement }
 import ./peaking { Profile }
 import ./selections { Selection }
@@ -22,10 +22,20 @@ pub fn SiteHour.volume(self, movement: Movement) -> Volume? {
 // `hour` is none if the site has no fully counted hour.
 pub data OwnPeak { site: Site, hour: SiteHour? }
 
-// `corridor_peak` has every site's traffic. It's none if the sites have no hour in common.
-pub data Study { own_peaks: List<OwnPeak>, corridor_peak: List<SiteHour>? }
+// The same hour of the day at a link's two sites.
+pub data Pair { from: SiteHour, to: SiteHour }
 
-pub fn analyze(sites: [SiteCounts], selection: Selection) -> Study {
+// `hours` is none if the link's sites have no hour in common.
+pub data Comparison { link: Link, hours: Pair? }
+
+// `corridor_peak` has every site's traffic. It's none if the sites have no hour in common.
+pub data Study {
+  own_peaks: List<OwnPeak>,
+  corridor_peak: List<SiteHour>?,
+  comparisons: List<Comparison>,
+}
+
+pub fn analyze(sites: [SiteCounts], links: [Link], selection: Selection) -> Study {
   proved require every counts in sites { counts.series.is_in_order() }
 
   // Each site is shown with its own busiest hour, of those that the selection admits.
@@ -41,7 +51,9 @@ pub fn analyze(sites: [SiteCounts], selection: Selection) -> Study {
 
   candidates = sites.map(counts => competing_hours(counts.series, selection))
   own_peaks = List.filled_by(sites.size, at => own_peak(sites[at], candidates[at]))
-  Study { own_peaks, corridor_peak: corridor_peak(sites, candidates) }
+  peak = corridor_peak(sites, candidates)
+  comparisons = links.map(link => compare(link, peak, sites, candidates))
+  Study { own_peaks, corridor_peak: peak, comparisons }
 }
 
 fn competing_hours(series: Series, selection: Selection) -> List<Hour> {
@@ -74,6 +86,29 @@ fn corridor_peak(sites: [SiteCounts], competing: [List<Hour>]) -> List<SiteHour>
 
   peak = try corridor.peak_hour(competing)
   List.filled_by(sites.size, at => site_hour(sites[at], peak.hours[at]))
+}
+
+// A link is compared in the corridor's peak hour if there is one, so that the tables agree.
+fn compare(
+  link: Link,
+  peak: List<SiteHour>?,
+  sites: [SiteCounts],
+  competing: [List<Hour>],
+) -> Comparison {
+  from = sites.find_where(counts => counts.site.id == link.from.site) else panic("links join sites")
+  to = sites.find_where(counts => counts.site.id == link.to.site) else panic("links join sites")
+  if peak is some(parts) {
+    return Comparison { link, hours: Pair { from: parts[from], to: parts[to] } }
+  }
+
+  common = corridor.peak_hour([competing[from], competing[to]])
+    else return Comparison { link, hours: none }
+  pair = Pair {
+    from: site_hour(sites[from], common.hours[0]),
+    to: site_hour(sites[to], common.hours[1]),
+  }
+
+  Comparison { link, hours: pair }
 }
 
 fn site_hour(counts: SiteCounts, hour: Hour) -> SiteHour {
