@@ -78,11 +78,8 @@ fn make_report(options: Options) -> Report {
     report.introduction(layout.corridor, classes, selection),
     report.own_peaks(study.own_peaks, selection),
     report.corridor_peak(study.corridor_peak, selection),
+    neighbors.section(study, selection, options.tolerance),
   ]
-  if study.corridor_peak is some(hours) {
-    parts.push(neighbors.section(layout.links, hours, options.tolerance))
-  }
-
   parts += report.turns(study, options.own_peaks)
   parts.push(coverage.section(sites))
 

@@ -258,6 +258,82 @@ test "a comparison across days says so" with scenarios {
     """)
 }
 
+const three_in_a_row = straight_road(["oak", "elm", "quay"])
+
+fn without_quay() -> Text {
+  road_rows("oak", on_leap_day("07:00"), [130, 100, 100, 100, 100, 10], 50)
+    + road_rows("elm", on_leap_day("07:00"), [10, 90, 90, 90, 90, 120], 50)
+}
+
+test "one failed count doesn't hide a mismatch between the other sites" with scenarios {
+  outcome = run_on(without_quay(), layout: three_in_a_row)
+  expect outcome.exit_code == 1
+  expect outcome.stderr == "peak-hour: no hour of the day is fully counted at every site\n"
+  expect shows(outcome, """
+    There's none: no hour of the day is fully counted at every site.
+
+    Mismatches between neighbors
+    ============================
+    Vehicles in each pair's own peak hour: 1 of 2 differ by more than 5.0% of the larger count.
+    2 of 4 could not be compared.
+    From To Sent Received Difference Share Verdict Counted
+    oak (east) elm (west) 400 360 -40 10.0% MISMATCH 2028-02-29 07:15-08:15
+    elm (west) oak (east) 200 200 0 0.0% ok 2028-02-29 07:15-08:15
+    elm (east) quay (west) - - - - not compared no common hour
+    quay (west) elm (east) - - - - not compared no common hour
+
+    Turns at oak: oak
+    =================
+    The site's own peak hour, 2028-02-29 07:00-08:00.
+    """)
+}
+
+test "in CSV, a link that isn't compared has empty cells" with scenarios {
+  outcome = run_on(without_quay(), "--csv", three_in_a_row)
+  lines = csv.rows(outcome.stdout, ',').map(row => row.join(","))
+  expect lines.has("oak (east),elm (west),400,360,-40,10.0%,MISMATCH,2028-02-29 07:15-08:15")
+  expect lines.has("elm (east),quay (west),,,,,not compared,no common hour")
+}
+
+test "a site may be compared in a different hour with each neighbor" with scenarios {
+  morning = on_leap_day("07:00")
+  evening = on_leap_day("16:00")
+  counted = road_rows("oak", morning, [100; 5], 50)
+    + road_rows("elm", morning, [95; 5], 50)
+    + road_rows("elm", evening, [60; 5], 120)
+    + road_rows("quay", evening + 1440, [60, 60, 60, 60, 40], 100).replace(",40,0,", ",40,15,")
+  expect shows(run_on(counted, layout: three_in_a_row), """
+    Vehicles in each pair's own peak hour: 1 of 4 differ by more than 5.0% of the larger count.
+    DIFFERENT DAYS: this table combines counts from 2028-02-29, 2028-03-01.
+    From To Sent Received Difference Share Verdict Counted
+    oak (east) elm (west) 400 380 -20 5.0% ok 2028-02-29 07:00-08:00
+    elm (west) oak (east) 200 200 0 0.0% ok 2028-02-29 07:00-08:00
+    elm (east) quay (west) 240 235 -5 2.1% ok 2028-02-29 16:15-17:15 vs 2028-03-01 16:15-17:15
+    quay (west) elm (east) 400 480 +80 16.7% MISMATCH 2028-03-01 16:15-17:15 vs 2028-02-29 16:15-17:15
+    """)
+}
+
+test "neighbors whose intervals never start together aren't compared" with scenarios {
+  counted = road_rows("oak", on_leap_day("07:00"), [100; 4], 50)
+    + road_rows("elm", on_leap_day("07:05"), [100; 4], 50)
+  expect shows(run_on(counted, "--period 07:00-09:00", straight_road(["oak", "elm"])), """
+    ============================
+    2 of 2 could not be compared.
+    From To Sent Received Difference Share Verdict Counted
+    oak (east) elm (west) - - - - not compared no common hour within 07:00-09:00
+    elm (west) oak (east) - - - - not compared no common hour within 07:00-09:00
+    """)
+}
+
+test "with no links and no corridor peak, the neighbors' table has just one note" with scenarios {
+  (before_links, _) = straight_road(["oak", "elm"]).cut_text(`"links"`)
+  oak = road_rows("oak", on_leap_day("07:00"), [100, 150], 50, minutes: 30)
+  outcome = run_on(oak, layout: before_links + `"links": []}`)
+  expect outcome.exit_code == 1
+  expect shows(outcome, "oak 2028-02-29 07:00-08:00 350 350.00 0.0% 0.88 (30 min) 07:30-08:00")
+  expect shows(outcome, "============================\nNo two sites are linked.\n\nTurns at oak")
+}
+
 test "a period or a date narrows the search, and the report says so" with scenarios {
   (options, note, peak) = each(
     ("--period 07:15-09:00", "Only hours within 07:15-09:00", "2026-09-01 07:15-08:15"),

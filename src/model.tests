@@ -16,8 +16,8 @@ pub fn expected(survey: Survey) -> Expected {
     introduction(survey),
     own_peak_table(survey, own_peaks),
     corridor_table(survey, peak),
+    neighbor_table(survey, competing, peak),
   ]
-  if peak is some(hours) { tables.push(neighbor_table(survey, hours)) }
 
   if peak is some(hours) and not survey.own_peaks {
     tables += hours.map(hour => turning_table(hour, "The corridor's peak hour"))
@@ -220,38 +220,71 @@ fn corridor_table(survey: Survey, peak: List<Hour>?) -> Table {
   Table { title, notes: day_notes(hours), rows: [peak_headings] + hours.map(peak_row) + [sum] }
 }
 
-fn neighbor_table(survey: Survey, hours: [Hour]) -> Table {
+// The hour that would be the corridor's if a link's two sites were the only ones.
+fn pair_peak(one: End, other: End, competing: [List<Hour>]) -> List<Hour>? {
+  corridor_peak([competing[one.site], competing[other.site]])
+}
+
+fn neighbor_table(survey: Survey, competing: [List<Hour>], peak: List<Hour>?) -> Table {
   title = "Mismatches between neighbors"
   if survey.links.is_empty() { return Table { title, notes: ["No two sites are linked."] } }
 
   tolerance = survey.tolerance else 50
   var rows = List<Text>(), compared = List<Hour>()
   for (one, other) in survey.links {
-    rows += [link_row(one, other, hours, tolerance), link_row(other, one, hours, tolerance)]
-    compared += [hours[one.site], hours[other.site]]
+    pair: List<Hour>? = if peak is some(hours) {
+      [hours[one.site], hours[other.site]]
+    } else {
+      pair_peak(one, other, competing)
+    }
+
+    for sending, (from, to) in [(one, other), (other, one)] {
+      ends = "{survey.sites[from.site].id} ({from.leg})|{survey.sites[to.site].id} ({to.leg})"
+      if pair is some(hours) {
+        sender = hours[sending]
+        receiver = hours[1 - sending]
+        counted = counted_cell(sender.start, receiver.start, with_times: peak is none)
+        rows.push("{ends}|{flow_cells(from, to, sender, receiver, tolerance)}|{counted}")
+        compared.push(sender)
+      } else {
+        rows.push("{ends}|-|-|-|-|not compared|no common hour{limits(survey)}")
+      }
+    }
   }
 
-  flagged = "{rows.count(row => row.contains("MISMATCH"))} of {rows.size}"
-  summary = "{flagged} differ by more than {tenths(tolerance)}% of the larger count"
+  var notes = List<Text>()
+  if compared.size > 0 {
+    whose = if peak is none { "each pair's own" } else { "the corridor's" }
+    flagged = "{rows.count(row => row.contains("MISMATCH"))} of {compared.size}"
+    summary = "{flagged} differ by more than {tenths(tolerance)}% of the larger count"
+    notes.push("Vehicles in {whose} peak hour: {summary}.")
+  }
+
+  skipped = rows.count(row => row.contains("not compared"))
+  if skipped > 0 {
+    notes.push("{skipped} of {rows.size} could not be compared.")
+  }
+
   Table {
     title,
-    notes: ["Vehicles in the corridor's peak hour: {summary}."] + day_notes(compared),
+    notes: notes + day_notes(compared),
     rows: ["From|To|Sent|Received|Difference|Share|Verdict|Counted"] + rows,
   }
 }
 
-fn link_row(from: End, to: End, hours: [Hour], tolerance: Int) -> Text {
-  sender = hours[from.site]
-  receiver = hours[to.site]
+fn counted_cell(sent: Int, received: Int, with_times: Bool) -> Text {
+  starts: List<Int> = if date(sent) == date(received) { [sent] } else { [sent, received] }
+  starts.map(start => if with_times { dated(start, start + 60) } else { date(start) }).join(" vs ")
+}
+
+fn flow_cells(from: End, to: End, sender: Hour, receiver: Hour, tolerance: Int) -> Text {
   sent = vehicles(sender.leaving(from.leg))
   received = vehicles(receiver.entering(to.leg))
   larger = max(sent, received)
   gap = larger - min(sent, received)
   sign = if received > sent { "+" } else if received < sent { "-" } else { "" }
   verdict = if 1000 * gap > tolerance * larger { "MISMATCH" } else { "ok" }
-  versus = if sender.start == receiver.start { "" } else { " vs {date(receiver.start)}" }
-  "{sender.site.id} ({from.leg})|{receiver.site.id} ({to.leg})|{sent}|{received}|{sign}{gap}|"
-    + "{percent(gap, larger)}|{verdict}|{date(sender.start)}{versus}"
+  "{sent}|{received}|{sign}{gap}|{percent(gap, larger)}|{verdict}"
 }
 
 fn turning_table(hour: Hour, which_hour: Str) -> Table {
@@ -311,7 +344,7 @@ fn coverage_table(survey: Survey) -> Table {
 // Whether a survey has each of the cases that a careless change could get wrong.
 fn hard_cases(survey: Survey) -> List<(Text, Bool)> {
   competing = survey.sites.map(site => competing_hours(survey, site))
-  peak = corridor_peak(competing) else return [("no corridor peak", true)]
+  peak = corridor_peak(competing) else return hard_cases_for_pairs(survey, competing)
   var has_busier_day = false, has_equal_day = false
   for at, chosen in peak {
     for rival in competing[at] {
@@ -331,6 +364,20 @@ fn hard_cases(survey: Survey) -> List<(Text, Bool)> {
     ("intervals differ", peak.any(hour => hour.site.minutes != peak[0].site.minutes)),
     ("a period", survey.period is not none),
     ("dates", not survey.dates.is_empty()),
+  ]
+}
+
+fn hard_cases_for_pairs(survey: Survey, competing: [List<Hour>]) -> List<(Text, Bool)> {
+  pairs = survey.links.filter_map(((one, other)) => pair_peak(one, other, competing))
+  [
+    ("no corridor peak", true),
+    ("no corridor peak and no links", survey.links.is_empty()),
+    ("no link is compared", pairs.is_empty() and not survey.links.is_empty()),
+    ("only some links are compared", 0 < pairs.size < survey.links.size),
+    ("a pair mixes days", pairs.any(pair => pair[0].start != pair[1].start)),
+    ("a pair's peak crosses midnight", pairs.any(pair => pair[0].start % 1440 > 1380)),
+    ("a pair in a period", not pairs.is_empty() and survey.period is not none),
+    ("a pair on dates", not pairs.is_empty() and not survey.dates.is_empty()),
   ]
 }
 

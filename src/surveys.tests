@@ -76,7 +76,7 @@ fn pick<T: Copy>(edit rng: Rng, choices: [T]) -> T { choices[rng.below(choices.s
 fn one_in(edit rng: Rng, chances: Int) -> Bool { rng.below(chances) == 0 }
 
 // The surveys with seeds below this have all of the hard cases, as a test of the model checks.
-pub const standard_count = 150
+pub const standard_count = 250
 
 pub fn draw(seed: u64) -> Survey {
   var rng = random.new(seed)
