@@ -112,6 +112,11 @@ fn peak_row(hour: SiteHour) -> List<Text> {
 
 // The traffic of one or more sites in the same hour of the day.
 fn traffic_cells(hours: [SiteHour]) -> List<Text> {
+  claim result is [_, _, _, factor, _] and match peaking.surge(hours.map(hour => hour.profile)) {
+    some(found) => peaking.is_written_as(found, factor)
+    none => factor == "-"
+  }
+
   total = volumes.add_up(hours.map(hour => hour.turns.total()))
   amounts: List<Text> = [
     "{total.vehicles}",

@@ -1,4 +1,6 @@
 // Works out all that the report says.
+part proofs/studies
+
 import ./clock { Span }
 import ./corridor { CommonHour }
 import ./hours { Hour, Series }
@@ -44,9 +46,19 @@ pub fn analyze(sites: [SiteCounts], links: [Link], selection: Selection) -> Stud
   }
 
   // The corridor's peak is chosen from just those hours, and each site is shown with its part.
+  // Each link is compared in that peak, or else in the peak of just its two sites.
   claim any competing: List<List<Hour>> {
     are_competing(competing, sites, selection)
       and is_corridor_peak(result.corridor_peak, sites, competing)
+      and every comparison in result.comparisons {
+        is_in_peak(comparison, result.corridor_peak, sites, competing)
+      }
+  }
+
+  // No other site can stop two neighbors from being compared, and they're only ever compared over
+  // fully counted hours at one time of day.
+  claim result.comparisons.size == links.size and every at, comparison in result.comparisons {
+    comparison.link == links[at] and is_fair(comparison, sites, selection)
   }
 
   candidates = sites.map(counts => competing_hours(counts.series, selection))
@@ -95,14 +107,32 @@ fn compare(
   sites: [SiteCounts],
   competing: [List<Hour>],
 ) -> Comparison {
+  proved require competing.size == sites.size, corridor.has_no_repeats(competing)
+  proved require is_corridor_peak(peak, sites, competing)
+  proved require every at, counted in competing {
+    every hour in counted { sites[at].series.has_hour(hour) }
+  }
+
+  claim result.link == link and is_in_peak(result, peak, sites, competing)
+  claim every selection: Selection {
+    if are_competing(competing, sites, selection) { is_fair(result, sites, selection) }
+  }
+
   from = sites.find_where(counts => counts.site.id == link.from.site) else panic("links join sites")
   to = sites.find_where(counts => counts.site.id == link.to.site) else panic("links join sites")
   if peak is some(parts) {
+    proof parts_start_together(parts, sites, competing, from, to)
     return Comparison { link, hours: Pair { from: parts[from], to: parts[to] } }
   }
 
-  common = corridor.peak_hour([competing[from], competing[to]])
-    else return Comparison { link, hours: none }
+  common = corridor.peak_hour([competing[from], competing[to]]) else {
+    proof no_time_means_no_hour(sites[from].series, sites[to].series, [
+      competing[from],
+      competing[to],
+    ])
+    return Comparison { link, hours: none }
+  }
+
   pair = Pair {
     from: site_hour(sites[from], common.hours[0]),
     to: site_hour(sites[to], common.hours[1]),
@@ -191,6 +221,68 @@ spec fn is_corridor_peak(
         and parts.size == sites.size
         and peak.hours.size == sites.size
         and every at, part in parts { shows(part, sites[at], peak.hours[at].first) }
+    }
+  }
+}
+
+spec fn position_of(end: LinkEnd, sites: [SiteCounts]) -> Int? {
+  sites.find_where(counts => counts.site.id == end.site)
+}
+
+// The link has its sites' parts of the corridor's peak. If there's none, it has what would be the
+// corridor's peak if they were the only sites.
+spec fn is_in_peak(
+  comparison: Comparison,
+  peak: List<SiteHour>?,
+  sites: [SiteCounts],
+  competing: [List<Hour>],
+) -> Bool {
+  opaque
+  from = position_of(comparison.link.from, sites) else return false
+  to = position_of(comparison.link.to, sites) else return false
+  if peak is some(parts) {
+    return comparison.hours is some(pair)
+      and parts.get(from) == pair.from
+      and parts.get(to) == pair.to
+  }
+
+  competing.size == sites.size and match comparison.hours {
+    none => corridor.have_no_common_time([competing[from], competing[to]])
+    some(pair) => any common: CommonHour {
+      corridor.is_peak_of(common, [competing[from], competing[to]])
+        and common.hours.size == 2
+        and shows(pair.from, sites[from], common.hours[0].first)
+        and shows(pair.to, sites[to], common.hours[1].first)
+    }
+  }
+}
+
+// The link is compared over hours that compete, at one time of day, unless its sites have no such
+// hours.
+spec fn is_fair(comparison: Comparison, sites: [SiteCounts], selection: Selection) -> Bool {
+  opaque
+  from = position_of(comparison.link.from, sites) else return false
+  to = position_of(comparison.link.to, sites) else return false
+  match comparison.hours {
+    none => share_no_hour(sites[from].series, sites[to].series, selection)
+    some(pair) => is_usable(pair.from, sites[from], selection)
+      and is_usable(pair.to, sites[to], selection)
+      and pair.from.span.start.floor_mod(1440) == pair.to.span.start.floor_mod(1440)
+  }
+}
+
+spec fn is_usable(shown: SiteHour, counts: SiteCounts, selection: Selection) -> Bool {
+  any first in 0..counts.series.intervals.size {
+    competes(counts.series, first, selection) and shows(shown, counts, first)
+  }
+}
+
+spec fn share_no_hour(one: Series, other: Series, selection: Selection) -> Bool {
+  every first in 0..one.intervals.size {
+    every second in 0..other.intervals.size {
+      if competes(one, first, selection) and competes(other, second, selection) {
+        one.intervals[first].start.floor_mod(1440) != other.intervals[second].start.floor_mod(1440)
+      }
     }
   }
 }

@@ -80,3 +80,12 @@ proof fn respects_shared_days(peak: CommonHour, candidates: [CommonHour], sites:
     }
   }
 }
+
+pub proof fn pair_never_coincides(sites: [List<Hour>]) {
+  require sites.size == 2, have_no_common_time(sites)
+  claim every first in sites[0] {
+    every second in sites[1] { time_of(first.start) != time_of(second.start) }
+  }
+
+  prove every first in sites[0] { not are_all_counted_at(sites, time_of(first.start)) }
+}
