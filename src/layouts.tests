@@ -36,6 +36,11 @@ test "sites that make no sense are refused" {
   expect refusal_with(`"east": "Mill", "south": "Elm", `, "") == "site elm has no way through it"
 }
 
+test "a fifth leg is refused" {
+  expect refusal_with(`"north": "Oak"`, `"north": "Oak", "northeast": "Ash"`)
+    == `"sites[0].legs": line 6: the name at column 32 isn't allowed here. Did you mean north?`
+}
+
 test "links that make no sense are refused" {
   expect refusal_with(`"site": "elm"`, `"site": "ash"`) == "a link names ash, which isn't a site"
   expect refusal_with(`"site": "elm"`, `"site": "oak"`) == "site oak is linked to itself"

@@ -208,6 +208,13 @@ test "vehicles that break a ban are counted, and pointed out" with scenarios {
   expect shows(outcome, "Vehicles east 8 0 - 8 16")
 }
 
+test "a prohibited movement's blank is a zero, even beside a count" with scenarios {
+  oak = rows("oak", 1, [1, 1, 1, 1])
+  outcome = run_on(oak.replace("east,left,0,0,0", "east,left,40,,1"))
+  expect shows(outcome, "Includes 164 going left from east, which is prohibited.")
+  expect outcome == run_on(oak.replace("east,left,0,0,0", "east,left,40,0,1"))
+}
+
 test "turns are shown in the corridor's hour, or else in each site's own" with scenarios {
   (options, expected) = each(
     ("", "The corridor's peak hour, 2026-09-01 07:00-08:00."),

@@ -37,3 +37,13 @@ awk 'BEGIN {
 grep -F 's2,2026-09-01 00:00-01:00,144000000,14400000000.00,50.0%,1.00,00:00-00:15' report.csv
 grep -F 'Sum of sites,2026-09-01 00:01-01:01,1728000000,172800000000.00,50.0%,1.00' report.csv
 grep -F '0 of 22 differ' report.csv
+
+# If the last site's count fails, each other pair is compared in its own peak hour.
+grep -v '^s12,' counts.csv > failed.csv
+code=0
+"$PROGRAM" --layout layout.json --weights weights.csv --csv failed.csv > report.csv || code=$?
+[ "$code" = 1 ]
+grep -F 's1 (east),s2 (west),36000000,36000000,0,0.0%,ok,2026-09-01 00:01-01:01' report.csv
+grep -F 's2 (east),s3 (west),36000000,36000000,0,0.0%,ok,2026-09-01 00:00-01:00' report.csv
+grep -F '0 of 20 differ' report.csv
+grep -F '2 of 22 could not be compared.' report.csv
