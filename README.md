@@ -49,10 +49,13 @@ All files are UTF-8.
 
 **The layout** is JSON, as in [example/layout.json](example/layout.json). It has the `corridor`'s name, its `sites` and its `links`. A site has an `id`, a `name`, and the street on each of its `legs`. It may list one-way legs under `entry_only` and `exit_only`, and movements under `banned`. A link joins a leg of one site to a leg of its neighbor, and is compared in both directions.
 
+A site has at most four legs, and there are no U-turns. A fifth leg in the layout or a U-turn in the counts is refused.
+
 ## Reading the report
 
 - The busiest hour is the one with the most car equivalents entering. For the corridor that's the sum over its sites, so a vehicle counts at each site that it passes.
 - PHF, the peak hour factor, is the hour's car equivalents divided by four times those of its busiest 15 minutes. Even traffic gives 1.00, and a lower number means a sharper peak. If the intervals can't make up 15 minutes, as with 10 or 30, its cell gives the length that it's taken over, as in `0.88 (30 min)`, and it can't be compared with a 15-minute factor.
+- Neighbors are compared in the corridor's peak hour. If there's none, each pair is compared in its own: the hour that would be the corridor's if those two sites were the only ones, which is given under `Counted`. A pair with no hour in common is `not compared`.
 - Sites that were counted on different days are matched by the time of day. A table that combines days says `DIFFERENT DAYS`, and names them.
 
 ## What's proved, and what's tested
@@ -64,16 +67,19 @@ These are proved, each of the function that does the job:
 - **The corridor's peak.** It has one of those hours from each site, all at one time of day, and there's one whenever the sites share a time of day. A site uses the day with the most sites, then the busiest, then the earliest. The busiest time wins, and a tie goes to the earliest. So days are never mixed if one day covers every site at that time, and no hour that all sites counted on one day is busier than the peak.
 - **Turns.** A chosen hour's turns are the sum of just that hour's intervals, and add up to the traffic for which it was chosen. Each turn leaves by the correct leg, and each leg's totals are those of its own movements. The vehicles, heavy vehicles and car equivalents entering a site equal those leaving it. Each hour that's asked for has a turning table, with its site's name and its total in each measure, which is the same entering as leaving. A heavy share is rounded half up.
 - **Peak tables.** Each site's row has its id, and its hour's time, vehicles and car equivalents.
-- **Neighbors.** Each link has a row for each direction, which names both sites and legs, with the vehicles that left by one leg and entered by the other. It says `MISMATCH` exactly if they differ by more than the tolerance.
+- **Factors.** A factor is written as a bare number only if it's taken over 15 minutes. Any other gives the length that it's taken over. Adding up the sites' intervals for it, and finding the busiest part, are only tested.
+- **A link's hour.** A link is compared exactly if its two sites have fully counted hours at the same time of day that `--period` and `--date` admit, and only over such hours. They're the corridor's peak if there is one, and otherwise the peak of just those two sites, by the same rules.
+- **Neighbors.** Each link has a row for each direction, which names both sites and legs. If the link is compared, the row has the vehicles that left by one leg and entered by the other, and says `MISMATCH` exactly if they differ by more than the tolerance. If not, it has no numbers, and says `not compared`.
 - **Days.** If either table of peaks, the neighbors' table or a turning table uses hours that aren't all on one day, it has a `DIFFERENT DAYS` note with just their dates. The text report includes every note.
 
 The proofs cover calls that return. Arithmetic is checked for overflow at run time, and a claim says nothing of a sum that overflows. The limits on counts and weights keep real sums far below that.
 
 The rest is only tested:
-- Reading the files and options: splitting rows into cells, reading numbers, dates and times, handing each row to its site, and which movements a layout allows.
-- Passing each site's intervals to the study, and the study, the links and the options to the tables.
-- Peak hour factors, the busiest part, a peak row's heavy share, the row for the sum of sites, a link's difference, share and dates, and the number of mismatches above the neighbors' table.
+- Reading the files and options: splitting rows into cells, reading numbers, dates and times, handing each row to its site, which movements a layout allows, and refusing a second `--period`.
+- Passing each site's intervals and the links to the study, and the study and the options to the tables.
+- Whether an hour has a factor and over what length, the traffic that it's taken from, its place in the row, the busiest part, a peak row's heavy share, and the row for the sum of sites.
+- A link's difference, share and `Counted`, and the notes on how many rows are mismatched or not compared.
 - How a turning table's numbers are written, its rows for each leg, its notes on prohibited movements, the diagrams, and the list of what was counted.
 - How times are written, that the text report prints every row, lining up the text, CSV output with its notes, and the exit codes.
 
-The tests compare every cell and note of the report, as text and as CSV, with a brute-force model. Its surveys have up to four sites and three days, with drawn layouts, weights, intervals and options. On the same surveys, each number in a diagram is read back by its place and its arrow, and compared with the table below it. A script runs a week of one-minute counts at twelve sites.
+The tests compare every cell and note of the report, as text and as CSV, with a brute-force model. Its surveys have up to four sites and three days, with drawn layouts, weights, intervals and options. On the same surveys, each number in a diagram is read back by its place and its arrow, and compared with the table below it. A script runs a week of one-minute counts at twelve sites, with and without a corridor peak.
