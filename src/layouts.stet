@@ -22,8 +22,9 @@ pub data Streets {
   west: Name? = none,
 }
 
-// The street between two neighbors. It stands for both directions.
-pub data Link { from: LinkEnd, to: LinkEnd }
+// The street between two neighbors. It stands for both directions. If it has driveways, vehicles
+// can join or leave it along the way, so it isn't balanced.
+pub data Link { from: LinkEnd, to: LinkEnd, driveways: Bool = false }
 pub data LinkEnd { site: Name, leg: Leg }
 
 Layout is Json

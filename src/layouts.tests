@@ -51,6 +51,17 @@ test "links that make no sense are refused" {
     == "the east leg of site oak is in two links"
 }
 
+test "a link has no driveways unless it says so" {
+  (field, expected) =
+    each(("", false), (`"driveways": false,`, false), (`"driveways": true,`, true))
+  expect parse(two_sites.replace(`"to":`, field + `"to":`)).links[0].driveways == expected
+}
+
+test "driveways are either true or false" {
+  expect refusal_with(`"to":`, `"driveways": "yes", "to":`) is some(message)
+    and message.contains("links[0].driveways")
+}
+
 test "a misspelled field or a blank name is refused" {
   expect refusal_with("banned", "baned")
     == `"sites[0]": line 8: baned isn't allowed here. Did you mean banned?`
