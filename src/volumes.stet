@@ -32,6 +32,18 @@ pub fn add_up(parts: [Volume]) -> Volume {
   total
 }
 
+// The same mix of traffic, with this many vehicles.
+pub fn Volume.scaled_to(self, vehicles: Int) -> Volume {
+  require @vehicles > 0
+
+  Volume {
+    vehicles,
+    heavy: @heavy.mul_div(vehicles, @vehicles, :half_up) else panic("it's part of the vehicles"),
+    equivalents: @equivalents.mul_div(vehicles, @vehicles, :half_up)
+      else panic("counts and weights are limited"),
+  }
+}
+
 // Returns none if there's no traffic to take a share of.
 pub fn Volume.heavy_share(self) -> Percent? {
   // It's the nearest tenth of a percent, and a half rounds up.
@@ -46,3 +58,5 @@ pub fn Volume.heavy_share(self) -> Percent? {
 
 expect Volume { vehicles: 16, heavy: 1 }.heavy_share() == 6.3
 expect Volume {}.heavy_share() is none
+expect Volume { vehicles: 2, equivalents: 1.25 }.scaled_to(1).equivalents == 0.63
+expect Volume { vehicles: 3, equivalents: 4.3 }.scaled_to(4).equivalents == 5.73
