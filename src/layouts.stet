@@ -29,6 +29,8 @@ pub data LinkEnd { site: Name, leg: Leg }
 
 Layout is Json
 
+pub fn Link.reversed(self) -> Link { Link { from: @to, to: @from, driveways: @driveways } }
+
 pub fn Site.street(self, leg: Leg) -> Name? {
   match leg {
     :north => @legs.north
