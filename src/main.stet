@@ -3,6 +3,8 @@ import cli
 import io
 import system
 import time
+import ./balance_report
+import ./balancing
 import ./counts
 import ./coverage
 import ./input { InputError }
@@ -32,6 +34,8 @@ data Options {
   dates: List<time.Date>,    // only consider hours on this date
   tolerance: Tolerance = 5,  // flag neighbors that differ by more than this
   own_peaks: Bool,           // show the turns in each site's own peak hour, not the corridor's
+  balance: Bool,             // adjust the turns so that each site receives what its neighbor sends
+  holds: List<Text>,         // when balancing, keep this site as counted
   csv: Bool,                 // print the tables as CSV, for a spreadsheet
   counts: Files,             // the turning counts, as CSV
 }
@@ -40,6 +44,7 @@ Options is cli.Cli {
   period as "--period HH:MM-HH:MM",
   dates as "--date DATE",
   tolerance as "--tolerance PERCENT",
+  holds as "--hold SITE",
   counts as "COUNTS"
 }
 
@@ -81,6 +86,11 @@ fn make_report(options: Options) -> Report {
     neighbors.section(study, selection, options.tolerance),
   ]
   parts += report.turns(study, options.own_peaks)
+  if options.balance {
+    balanced = balancing.balance(layout, options.holds, study.corridor_peak)
+    parts += balance_report.tables(balanced, layout.links, options.tolerance)
+  }
+
   parts.push(coverage.section(sites))
 
   Report { sections: parts, has_corridor_peak: study.corridor_peak is not none }
@@ -94,6 +104,10 @@ fn main() -> u8 {
   options = cli.read<Options>(program) catch e { return cli.report(e) }
   if periods_given() > 1 {
     return complain(:bad_input, "--period can only be given once")
+  }
+
+  if not options.balance and not options.holds.is_empty() {
+    return complain(:bad_input, "--hold can only be given with --balance")
   }
 
   made = make_report(options) catch e { return complain(:bad_input, e.message) }

@@ -376,6 +376,207 @@ test "CSV has the same tables, with their notes about days" with scenarios {
   expect not cells.contains("│")
 }
 
+// A site's rows for the hour from 07:00. Each is given as its leg, turn, cars and trucks.
+fn hour_rows(site: Str, counts: Str, date: Str = "2028-02-29") -> Text {
+  counts.words().map(row => "{site},{date},07:00,60,{row},0\n").join("")
+}
+
+fn road_hour(site: Str, eastbound: Int, westbound: Int, start: Str = "07:00") -> Text {
+  road_rows(site, on_leap_day(start), [eastbound], westbound, minutes: 60)
+}
+
+fn site_json(id: Str, legs: Str = "east west", more: Str = "") -> Text {
+  streets = legs.words().map(leg => "\"{leg}\": \"Mill Road\"").join(", ")
+  "\{\"id\": \"{id}\", \"name\": \"The {id}\", \"legs\": \{{streets}}{more}}"
+}
+
+fn link_json(from: Str, from_leg: Str, to: Str, to_leg: Str, more: Str = "") -> Text {
+  """
+    \{"from": \{"site": "{from}", "leg": "{from_leg}"},
+     "to": \{"site": "{to}", "leg": "{to_leg}"}{more}}
+    """
+}
+
+fn layout_json(sites: [Text], links: [Text]) -> Text {
+  "\{\"corridor\": \"Mill\", \"sites\": [{sites.join(", ")}], \"links\": [{links.join(", ")}]}"
+}
+
+const oak_to_quay: List<Text> = [
+  link_json("oak", "east", "elm", "west"),
+  link_json("elm", "east", "quay", "west"),
+]
+
+fn balance_side_streets(options: Str = "") -> CommandResult {
+  sites = [
+    site_json("oak", "north east south west"),
+    site_json("elm", "east south west"),
+    site_json("quay", "north east west"),
+  ]
+  oak = hour_rows(
+    "oak",
+    """
+      north,left,60,0 north,straight,170,5 north,right,47,0
+      east,left,20,0 east,straight,380,14 east,right,52,0
+      south,left,42,0 south,straight,143,0 south,right,66,0
+      west,left,56,0 west,straight,560,22 west,right,64,0
+      """,
+  )
+  elm = hour_rows(
+    "elm",
+    """
+      east,left,49,0 east,straight,370,24 south,left,65,0 south,right,80,5
+      west,straight,585,32 west,right,72,3
+      """,
+  )
+  quay = hour_rows(
+    "quay",
+    """
+      north,left,75,0 north,right,60,0 east,straight,365,13 east,right,38,0
+      west,left,59,0 west,straight,525,11
+      """,
+    "2028-03-01",
+  )
+  run_on(oak + elm + quay, "--balance {options}", layout_json(sites, oak_to_quay))
+}
+
+test "balancing makes each link's ends agree, and points out a large change" with scenarios {
+  outcome = balance_side_streets()
+  expect outcome.exit_code == 0 and outcome.stderr == ""
+  expect shows(outcome, """
+    Balance between neighbors
+    =========================
+    DIFFERENT DAYS: this table combines counts from 2028-02-29, 2028-03-01.
+    From To Sent Received Difference Verdict
+    oak (east) elm (west) 708 708 0 balanced
+    elm (west) oak (east) 466 466 0 balanced
+    elm (east) quay (west) 716 716 0 LARGE CHANGE
+    quay (west) elm (east) 449 449 0 balanced
+    """)
+  expect shows(balance_side_streets("--tolerance 17"), "elm (east) quay (west) 716 716 0 balanced")
+}
+
+fn balance_from_quiet_oak() -> CommandResult {
+  sites = [
+    site_json("oak"),
+    site_json("elm", "north east south west"),
+    site_json("quay", "north east west", `, "banned": [{"from": "west", "turn": "left"}]`),
+  ]
+  links = [link_json("quay", "west", "elm", "east"), link_json("oak", "east", "elm", "west")]
+  elm = hour_rows(
+    "elm",
+    """
+      north,left,0,0 north,straight,30,0 north,right,50,0
+      east,left,10,0 east,straight,300,0 east,right,10,0
+      south,left,50,0 south,straight,30,0 south,right,20,0
+      west,left,100,0 west,straight,95,5 west,right,100,0
+      """,
+    "2028-03-01",
+  )
+  quay = hour_rows(
+    "quay",
+    """
+      north,left,10,0 north,right,0,0 east,straight,330,0 east,right,10,0
+      west,left,6,0 west,straight,110,0
+      """,
+  )
+  run_on(road_hour("oak", 302, 404) + elm + quay, "--balance --hold oak", layout_json(sites, links))
+}
+
+test "a site that's named is held, even if it isn't the busiest" with scenarios {
+  expect shows(balance_from_quiet_oak(), """
+    quay (west) elm (east) 323 323 0 balanced
+    elm (east) quay (west) 121 121 0 balanced
+    oak (east) elm (west) 302 302 0 balanced
+    elm (west) oak (east) 404 404 0 balanced
+    """)
+}
+
+// Two of its four links have driveways, and elm's own peak isn't the corridor's.
+fn balance_ring_road() -> CommandResult {
+  sites = ["oak", "elm", "quay", "yew"].map(id => site_json(id))
+  links = [
+    link_json("oak", "east", "elm", "west"),
+    link_json("elm", "east", "quay", "west", `, "driveways": true`),
+    link_json("quay", "east", "yew", "west", `, "driveways": false`),
+    link_json("yew", "east", "oak", "west", `, "driveways": true`),
+  ]
+  counted = road_hour("oak", 500, 300)
+    + road_hour("elm", 490, 310)
+    + road_hour("elm", 700, 400, "08:00")
+    + road_hour("quay", 400, 320)
+    + hour_rows("yew", "west,straight,370,20 east,straight,315,0")
+  run_on(counted, "--own-peaks --balance", layout_json(sites, links))
+}
+
+test "a link with driveways isn't balanced, and doesn't close a loop" with scenarios {
+  expect shows(balance_ring_road(), """
+    =========================
+    From To Sent Received Difference Verdict
+    oak (east) elm (west) 500 500 0 balanced
+    elm (west) oak (east) 300 300 0 balanced
+    elm (east) quay (west) 500 390 -110 driveways
+    quay (west) elm (east) 315 300 -15 driveways
+    quay (east) yew (west) 390 390 0 balanced
+    yew (west) quay (east) 315 315 0 balanced
+    yew (east) oak (west) 390 500 +110 driveways
+    oak (west) yew (east) 300 315 +15 driveways
+    """)
+}
+
+test "a direction that can't be balanced says so, and the exit code is still 0" with scenarios {
+  one_way = site_json("oak", more: `, "entry_only": ["west"], "exit_only": ["east"]`)
+  layout = layout_json([one_way, site_json("elm"), site_json("quay")], oak_to_quay)
+  counted = road_hour("oak", 490, 3) + road_hour("elm", 500, 2) + road_hour("quay", 0, 2)
+  outcome = run_on(counted, "--balance", layout)
+  expect outcome.exit_code == 0
+  expect shows(outcome, """
+    oak (east) elm (west) 500 500 0 balanced
+    elm (west) oak (east) 2 3 +1 NOT BALANCED
+    elm (east) quay (west) 500 0 -500 NOT BALANCED
+    quay (west) elm (east) 2 2 0 balanced
+    """)
+}
+
+test "with no corridor peak, balancing adds just one note" with scenarios {
+  counted = road_hour("oak", 500, 300) + road_hour("elm", 490, 310)
+  plain = run_on(counted, layout: three_in_a_row)
+  stdout = plain.stdout.replace(
+    "What was counted",
+    """
+      Balance between neighbors
+      =========================
+      There's no corridor peak hour to balance.
+
+      What was counted
+      """,
+  )
+  expect run_on(counted, "--balance", three_in_a_row)
+    == CommandResult { exit_code: 1, stdout, stderr: plain.stderr }
+}
+
+test "a loop is only refused when balancing, with a corridor peak or without" with scenarios {
+  sites = ["oak", "elm", "quay"].map(id => site_json(id))
+  ring = layout_json(sites, oak_to_quay + [link_json("quay", "east", "oak", "west")])
+  (quay, exit_code) = each((road_hour("quay", 400, 320), 0), (Text(""), 1))
+  counted = road_hour("oak", 500, 300) + road_hour("elm", 490, 310) + quay
+  message = "can't balance: links without driveways form a loop through quay and oak"
+  expect run_on(counted, "--balance", ring)
+    == CommandResult { exit_code: 2, stderr: "peak-hour: {message}\n" }
+  expect run_on(counted, layout: ring).exit_code == exit_code
+}
+
+test "a bad hold is refused, with a corridor peak or without" with scenarios {
+  (options, message) = each(
+    ("--hold oak", "can only be given with --balance"),
+    ("--balance --hold ash", "names ash, which isn't a site"),
+    ("--balance --hold oak --hold quay", "names oak and quay, which are in the same group"),
+  )
+  quay = each(road_hour("quay", 400, 320), Text(""))
+  counted = road_hour("oak", 500, 300) + road_hour("elm", 490, 310) + quay
+  expect run_on(counted, options, three_in_a_row)
+    == CommandResult { exit_code: 2, stderr: "peak-hour: --hold {message}\n" }
+}
+
 fn run_survey(survey: Survey, options: Str = "") -> CommandResult {
   var outcome = CommandResult {}
   written = survey.files()

@@ -2,10 +2,12 @@
 import ./clock { Span }
 import ./days
 import ./layouts { LinkEnd }
-import ./sections { Section, no_value, numbers, percent_cell, words }
+import ./sections { Section, no_value, numbers, percent_cell, signed_cell, words }
 import ./selections { Selection }
 import ./studies { Comparison, Pair, SiteHour, Study }
 import ./volumes { Percent }
+
+pub const no_links = "No two sites are linked."
 
 // A share of the larger of two counts.
 pub type Tolerance = Percent where 0 <= it <= 100
@@ -22,7 +24,7 @@ data Direction { from: LinkEnd, to: LinkEnd, flow: Flow? }
 // The vehicles that each end counted.
 data Flow { sent: Int, received: Int, sent_in: Span, received_in: Span }
 
-fn is_mismatch(sent: Int, received: Int, tolerance: Tolerance) -> Bool {
+pub fn is_mismatch(sent: Int, received: Int, tolerance: Tolerance) -> Bool {
   require sent >= 0, received >= 0
 
   claim result == disagree(sent, received, tolerance)
@@ -79,9 +81,7 @@ pub fn section(study: Study, selection: Selection, tolerance: Tolerance) -> Sect
 
   title = "Mismatches between neighbors"
   directions = both_ways(study.comparisons)
-  if directions.is_empty() {
-    return Section { title, notes: ["No two sites are linked."] }
-  }
+  if directions.is_empty() { return Section { title, notes: [no_links] } }
 
   basis: Basis = if study.corridor_peak is none { :pair } else { :corridor }
   pairs = study.comparisons.filter_map(comparison => comparison.hours)
@@ -123,8 +123,8 @@ fn summary(directions: [Direction], basis: Basis, tolerance: Tolerance) -> List<
 fn Direction.row(self, basis: Basis, selection: Selection, tolerance: Tolerance) -> List<Text> {
   claim is_row_for(result, self, tolerance)
 
-  from = "{@from.site} ({@from.leg.name})"
-  to = "{@to.site} ({@to.leg.name})"
+  from = @from.describe()
+  to = @to.describe()
   flow = @flow else {
     reason = selection.qualify("no common hour")
     return [from, to, no_value, no_value, no_value, no_value, "not compared", reason]
@@ -136,7 +136,7 @@ fn Direction.row(self, basis: Basis, selection: Selection, tolerance: Tolerance)
     to,
     "{flow.sent}",
     "{flow.received}",
-    if gained > 0 { "+{gained}" } else { "{gained}" },
+    signed_cell(gained),
     percent_cell(Percent.from_ratio(100 * gained.abs(), max(flow.sent, flow.received), :half_up)),
     if is_mismatch(flow.sent, flow.received, tolerance) { "MISMATCH" } else { "ok" },
     flow.when_counted(basis),

@@ -9,6 +9,10 @@ pub fn percent_cell(percent: Percent?) -> Text {
   if percent is some(known) { "{known}%" } else { no_value }
 }
 
+pub fn signed_cell(change: Int) -> Text {
+  if change > 0 { "+{change}" } else { "{change}" }
+}
+
 pub data Column { heading: Text, align: Align }
 
 pub fn words(heading: Str) -> Column { Column { heading, align: :left } }
