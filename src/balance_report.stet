@@ -4,6 +4,7 @@ import ./days
 import ./layouts { Link, LinkEnd }
 import ./neighbors { Tolerance, is_mismatch }
 import ./sections { Section, numbers, signed_cell, words }
+import ./turning_report
 
 const title = "Balance between neighbors"
 
@@ -12,7 +13,7 @@ pub fn tables(balanced: List<BalancedSite>?, links: [Link], tolerance: Tolerance
   sites =
     balanced else return [Section { title, notes: ["There's no corridor peak hour to balance."] }]
 
-  [links_table(sites, links, tolerance)]
+  [links_table(sites, links, tolerance)] + sites.map(turning_report.balanced_section)
 }
 
 fn links_table(sites: [BalancedSite], links: [Link], tolerance: Tolerance) -> Section {

@@ -401,6 +401,13 @@ fn layout_json(sites: [Text], links: [Text]) -> Text {
   "\{\"corridor\": \"Mill\", \"sites\": [{sites.join(", ")}], \"links\": [{links.join(", ")}]}"
 }
 
+fn balanced_notes(outcome: CommandResult, site: Str) -> List<Text> {
+  blocks = outcome.stdout.split_text("\n\n")
+  heading = blocks.first_where(block => block.starts_with("Balanced turns at {site}: "))
+    else panic("the site has no balanced turns")
+  heading.lines()[2..].map(line => Text(line))
+}
+
 const oak_to_quay: List<Text> = [
   link_json("oak", "east", "elm", "west"),
   link_json("elm", "east", "quay", "west"),
@@ -455,6 +462,55 @@ test "balancing makes each link's ends agree, and points out a large change" wit
   expect shows(balance_side_streets("--tolerance 17"), "elm (east) quay (west) 716 716 0 balanced")
 }
 
+test "balanced turns have the vehicles, their change and the scaled car equivalents"
+    with scenarios {
+  outcome = balance_side_streets()
+  expect shows(outcome, """
+    Measure Leg Left Straight Right Entering Leaving
+    Vehicles east 49 400 - 449 716
+    Vehicles south 66 - 85 151 126
+    Vehicles west - 631 77 708 466
+    Vehicles all 1308 1308
+    Change east 0 +6 - +6 +14
+    Change south +1 - 0 +1 +2
+    Change west - +14 +2 +16 +7
+    Change all +23 +23
+    Car equiv. east 49.00 431.68 - 480.68 765.04
+    Car equiv. south 66.00 - 91.50 157.50 130.00
+    Car equiv. west - 673.54 81.00 754.54 497.68
+    Car equiv. all 1392.72 1392.72
+    """)
+  expect shows(outcome, """
+    Measure Leg Left Straight Right Entering Leaving
+    Vehicles north 75 - 62 137 109
+    Vehicles east - 387 38 425 720
+    Vehicles west 71 645 - 716 449
+    Vehicles all 1278 1278
+    Change north 0 - +2 +2 +12
+    Change east - +9 0 +9 +109
+    Change west +12 +109 - +121 +11
+    Change all +132 +132
+    Car equiv. north 75.00 - 62.00 137.00 109.00
+    Car equiv. east - 404.30 38.00 442.30 737.21
+    Car equiv. west 71.00 662.21 - 733.21 466.30
+    Car equiv. all 1312.51 1312.51
+
+    What was counted
+    """)
+}
+
+test "balanced turns only name the days that they depend on" with scenarios {
+  outcome = balance_side_streets()
+  hour = "The corridor's peak hour, 2028-02-29 07:00-08:00."
+  expect balanced_notes(outcome, "oak") == [hour, "Held as counted."]
+  expect balanced_notes(outcome, "elm") == [hour, "Balanced from oak. These are not counts."]
+  expect balanced_notes(outcome, "quay") == [
+    "The corridor's peak hour, 2028-03-01 07:00-08:00.",
+    "Balanced from oak. These are not counts.",
+    "DIFFERENT DAYS: this table combines counts from 2028-02-29, 2028-03-01.",
+  ]
+}
+
 fn balance_from_quiet_oak() -> CommandResult {
   sites = [
     site_json("oak"),
@@ -491,6 +547,28 @@ test "a site that's named is held, even if it isn't the busiest" with scenarios 
     """)
 }
 
+test "balanced turns break ties in order, and keep a prohibited movement" with scenarios {
+  outcome = balance_from_quiet_oak()
+  expect shows(outcome, """
+    Vehicles north 0 30 51 81 141
+    Vehicles east 10 303 10 323 121
+    Vehicles south 50 30 20 100 140
+    Vehicles west 101 101 100 302 404
+    """)
+  expect shows(outcome, "Car equiv. west 101.00 107.57 100.00 308.57 404.00")
+  expect shows(outcome, "Vehicles west 6 115 - 121 323")
+  expect shows(outcome, "Change west 0 +5 - +5 -7")
+}
+
+test "balanced turns name the day of a site on the way to the held one" with scenarios {
+  expect balanced_notes(balance_from_quiet_oak(), "quay") == [
+    "The corridor's peak hour, 2028-02-29 07:00-08:00.",
+    "Balanced from oak. These are not counts.",
+    "DIFFERENT DAYS: this table combines counts from 2028-02-29, 2028-03-01.",
+    "Includes 6 going left from west, which is prohibited.",
+  ]
+}
+
 // Two of its four links have driveways, and elm's own peak isn't the corridor's.
 fn balance_ring_road() -> CommandResult {
   sites = ["oak", "elm", "quay", "yew"].map(id => site_json(id))
@@ -521,6 +599,16 @@ test "a link with driveways isn't balanced, and doesn't close a loop" with scena
     yew (east) oak (west) 390 500 +110 driveways
     oak (west) yew (east) 300 315 +15 driveways
     """)
+}
+
+test "each group holds a site, in the corridor's peak hour even with --own-peaks" with scenarios {
+  outcome = balance_ring_road()
+  hour = "The corridor's peak hour, 2028-02-29 07:00-08:00."
+  expect shows(outcome, "The site's own peak hour, 2028-02-29 08:00-09:00.")
+  expect balanced_notes(outcome, "oak") == [hour, "Held as counted."]
+  expect balanced_notes(outcome, "elm") == [hour, "Balanced from oak. These are not counts."]
+  expect balanced_notes(outcome, "quay") == [hour, "Balanced from yew. These are not counts."]
+  expect balanced_notes(outcome, "yew") == [hour, "Held as counted."]
 }
 
 test "a direction that can't be balanced says so, and the exit code is still 0" with scenarios {

@@ -1,20 +1,38 @@
 // Lays out one site's turning movements in one hour.
+import ./balancing { BalancedSite }
 import ./days
 import ./diagrams
 import ./movements { Leg, Movement, Turn, all_movements }
-import ./sections { Section, no_value, numbers, percent_cell, words }
+import ./sections { Column, Section, no_value, numbers, percent_cell, signed_cell, words }
 import ./studies { SiteHour }
+import ./turning { TurningTable }
 import ./volumes { Volume }
 
 table Measure | title: Str {
   vehicles    | "Vehicles"
+  change      | "Change"
   equivalents | "Car equiv."
   heavy_share | "Heavy share"
 }
 
-fn Measure.cell(self, volume: Volume) -> Text {
+const counted_measures: List<Measure> = [:vehicles, :equivalents, :heavy_share]
+const balanced_measures: List<Measure> = [:vehicles, :change, :equivalents]
+
+const columns: List<Column> = [
+  words("Measure"),
+  words("Leg"),
+  numbers("Left"),
+  numbers("Straight"),
+  numbers("Right"),
+  numbers("Entering"),
+  numbers("Leaving"),
+]
+
+// `counted` is what the volume was before any balancing.
+fn Measure.cell(self, volume: Volume, counted: Volume) -> Text {
   match self {
     :vehicles => "{volume.vehicles}"
+    :change => signed_cell(volume.vehicles - counted.vehicles)
     :equivalents => "{volume.equivalents}"
     :heavy_share => percent_cell(volume.heavy_share())
   }
@@ -28,48 +46,64 @@ pub fn section(hour: SiteHour, which_hour: Str) -> Section {
     title: "Turns at {hour.site.id}: {hour.site.name}",
     notes: ["{which_hour}, {hour.span.describe()}."] + days.notes([hour.span]) + violations(hour),
     diagram: diagrams.draw(hour),
-    columns: [
-      words("Measure"),
-      words("Leg"),
-      numbers("Left"),
-      numbers("Straight"),
-      numbers("Right"),
-      numbers("Entering"),
-      numbers("Leaving"),
-    ],
-    rows: all_rows(hour),
+    columns,
+    rows: all_rows(hour, hour.turns, counted_measures),
   }
 }
 
-fn all_rows(hour: SiteHour) -> List<List<Text>> {
-  claim has_totals(result, hour, Measure.all)
+pub fn balanced_section(balanced: BalancedSite) -> Section {
+  hour = SiteHour { ..balanced.counted, turns: balanced.turns }
+  origin = if balanced.held == hour.site.id {
+    "Held as counted."
+  } else {
+    "Balanced from {balanced.held}. These are not counts."
+  }
+
+  Section {
+    title: "Balanced turns at {hour.site.id}: {hour.site.name}",
+    notes: ["The corridor's peak hour, {hour.span.describe()}.", origin]
+      + days.notes(balanced.spans)
+      + violations(hour),
+    diagram: diagrams.draw(hour),
+    columns,
+    rows: all_rows(hour, balanced.counted.turns, balanced_measures),
+  }
+}
+
+fn all_rows(hour: SiteHour, counted: TurningTable, measures: [Measure]) -> List<List<Text>> {
+  claim has_totals(result, hour.turns, counted, measures)
 
   var rows = List<List<Text>>()
-  for measure in Measure.all { rows += measure_rows(hour, measure) }
+  for measure in measures { rows += measure_rows(hour, counted, measure) }
   rows
 }
 
-fn measure_rows(hour: SiteHour, measure: Measure) -> List<List<Text>> {
+fn measure_rows(hour: SiteHour, counted: TurningTable, measure: Measure) -> List<List<Text>> {
   claim every row in result { is_balanced(row) }
-  claim result.last() is some(row) and is_total(row, hour, measure)
+  claim result.last() is some(row) and is_total(row, hour.turns, counted, measure)
 
   var rows = List<List<Text>>()
   for leg in Leg.all {
-    if not hour.site.has_leg(leg) { continue }
-    var row: List<Text> = [measure.title, leg.name]
-    for turn in Turn.all {
-      row.push(
-        hour.volume(Movement { from: leg, turn }).map(volume => measure.cell(volume)) else no_value
-      )
-    }
-
-    rows.push(row + [measure.cell(hour.turns.entering(leg)), measure.cell(hour.turns.leaving(leg))])
+    if hour.site.has_leg(leg) { rows.push(leg_row(hour, counted, measure, leg)) }
   }
 
-  entering = measure.cell(hour.turns.total())
-  leaving = measure.cell(hour.turns.total_leaving())
+  entering = measure.cell(hour.turns.total(), counted.total())
+  leaving = measure.cell(hour.turns.total_leaving(), counted.total_leaving())
   rows.push([measure.title, "all", "", "", "", entering, leaving])
   rows
+}
+
+fn leg_row(hour: SiteHour, counted: TurningTable, measure: Measure, leg: Leg) -> List<Text> {
+  var row: List<Text> = [measure.title, leg.name]
+  for turn in Turn.all {
+    movement = Movement { from: leg, turn }
+    cell = hour.volume(movement).map(volume => measure.cell(volume, counted.volume(movement)))
+    row.push(cell else no_value)
+  }
+
+  row.push(measure.cell(hour.turns.entering(leg), counted.entering(leg)))
+  row.push(measure.cell(hour.turns.leaving(leg), counted.leaving(leg)))
+  row
 }
 
 fn violations(hour: SiteHour) -> List<Text> {
@@ -88,21 +122,31 @@ pub spec fn is_table_for(shown: Section, hour: SiteHour) -> Bool {
   opaque
   shown.title == "Turns at {hour.site.id}: {hour.site.name}"
     and days.are_disclosed(shown.notes, [hour.span])
-    and has_totals(shown.rows, hour, Measure.all)
+    and has_totals(shown.rows, hour.turns, hour.turns, [:vehicles, :equivalents, :heavy_share])
 }
 
 // Each measure has a row with the hour's total, which is the same entering as leaving.
-spec fn has_totals(rows: [List<Text>], hour: SiteHour, measures: [Measure]) -> Bool {
+spec fn has_totals(
+  rows: [List<Text>],
+  turns: TurningTable,
+  counted: TurningTable,
+  measures: [Measure],
+) -> Bool {
   (every row in rows { is_balanced(row) }) and every measure in measures {
-    any row in rows { is_total(row, hour, measure) }
+    any row in rows { is_total(row, turns, counted, measure) }
   }
 }
 
-spec fn is_total(row: [Text], hour: SiteHour, measure: Measure) -> Bool {
+spec fn is_total(
+  row: [Text],
+  turns: TurningTable,
+  counted: TurningTable,
+  measure: Measure,
+) -> Bool {
   opaque
   row is [title, "all", _, _, _, entering, _]
     and title == measure.title
-    and entering == measure.cell(hour.turns.total())
+    and entering == measure.cell(turns.total(), counted.total())
 }
 
 spec fn is_balanced(row: [Text]) -> Bool {
