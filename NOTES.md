@@ -40,7 +40,7 @@ There are none.
 - For a tie, an hour of mixed days is dated by its earliest site.
 - The busiest 15 minutes may start at any interval of the hour, and a tie goes to the earliest. If intervals can't make up 15 minutes, the peak hour factor uses the busiest interval, scaled to an hour, and its cell gives that length, as in `0.88 (30 min)`. For the corridor, an interval is the shortest time that splits no site's. There's no factor if that's a whole hour, or if there's no traffic.
 - A table combines days if its rows are from different days, or if one of its hours crosses midnight.
-- An hour has to lie wholly within `--period`, which may run past midnight, and wholly on the dates given by `--date`. Neither narrows the list of what was counted, and a statement that there's no hour names them. A period that ends when it starts is 24 hours long. More than one `--period` is refused, even if they're equal.
+- An hour has to lie wholly within `--period`, which may run past midnight, and wholly on the dates given by `--date`. Neither narrows the list of what was counted, and a statement that there's no hour names them, except for `There's no corridor peak hour to balance.` A period that ends when it starts is 24 hours long. More than one `--period` is refused, even if they're equal.
 - Shares and factors are rounded half up, and counted car equivalents are never rounded. A balanced movement's are rounded half up to two places, and totals are sums of movements. A mismatch is judged before rounding.
 - In CSV input, columns may be in any order and be separated by commas, semicolons or tabs. Spaces around a cell are dropped, including no-break ones. Case only matters in a site's id and outside ASCII.
 - In CSV output, a `'` is put before an id or a name that a spreadsheet would run as a formula or change as a number, such as `007` or `3-4`. An id that looks like a month and a number, such as `JUN1`, doesn't get one, and may be read as a date.

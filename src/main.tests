@@ -713,6 +713,11 @@ fn check_against_model(survey: Survey) {
   expected = model.expected(survey)
   as_csv = run_survey(survey, "--csv")
   expect as_csv.exit_code == expected.exit_code
+  if expected.tables.is_empty() {
+    expect as_csv.stdout == ""
+    return
+  }
+
   expect csv.rows(as_csv.stdout, ',') == spreadsheet_rows(expected.tables)
 
   as_text = run_survey(survey)
@@ -734,6 +739,23 @@ test "the whole report agrees with a brute-force model" (seed: u64) with scenari
 // A slow test gets few generated inputs, so these are always tried.
 test "the model agrees on the standard surveys" with scenarios {
   check_against_model(surveys.draw(u64(each(0..surveys.standard_count))))
+}
+
+test "balancing agrees with the model" (seed: u64) with scenarios {
+  check_against_model(surveys.draw_network(seed))
+}
+
+test "the model agrees on the standard networks" with scenarios {
+  check_against_model(surveys.draw_network(u64(each(0..surveys.network_count))))
+}
+
+test "balancing and driveways change nothing else in the report" (seed: u64) with scenarios {
+  survey = surveys.draw(seed)
+  balanced = run_survey(Survey { ..survey, balance: true })
+  (before, _) = balanced.stdout.cut_text("Balance between neighbors")
+  (_, some(after)) = balanced.stdout.cut_text("What was counted") else panic("it's always there")
+  expect run_survey(Survey { ..survey, balance: false, driveways: [] })
+    == CommandResult { ..balanced, stdout: "{before}What was counted{after}" }
 }
 
 // Whether a line says that some hour is lacking.
@@ -763,6 +785,9 @@ test "an hour that's only lacking because of the options is reported with them" 
   true_of_all_counts = denials(run_survey(Survey { ..survey, period: none, dates: [] }))
   for line in denials(run_survey(survey)) {
     if true_of_all_counts.has(line) { continue }
+
+    // This note's words are fixed. The corridor's table gives the reason, with the options.
+    if line == "There's no corridor peak hour to balance." { continue }
     expect survey.dates.all(date => line.contains(date))
     if survey.period is some((start, _)) { expect line.contains("{surveys.time(start)}-") }
   }

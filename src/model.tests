@@ -8,6 +8,8 @@ pub data Table { title: Text, notes: List<Text> = [], rows: List<Text> = [] }
 pub data Expected { tables: List<Table>, exit_code: Int }
 
 pub fn expected(survey: Survey) -> Expected {
+  if refusal(survey) is not none { return Expected { tables: [], exit_code: 2 } }
+
   competing = survey.sites.map(site => competing_hours(survey, site))
   own_peaks = competing.map(hours => hours.min_by(hour => (-hour.equivalents(), hour.start)))
   peak = corridor_peak(competing)
@@ -27,12 +29,21 @@ pub fn expected(survey: Survey) -> Expected {
     }
   }
 
+  if survey.balance { tables += balance_tables(survey, peak) }
   tables.push(coverage_table(survey))
   Expected { tables, exit_code: if peak is none { 1 } else { 0 } }
 }
 
 // What one row adds to an hour, `offset` minutes into it. Equivalents are in hundredths of a car.
-data Flow { offset: Int, route: Route, vehicles: Int, heavy: Int, equivalents: Int }
+// A correction comes from balancing, and not from a row.
+data Flow {
+  offset: Int,
+  route: Route,
+  vehicles: Int,
+  heavy: Int,
+  equivalents: Int,
+  is_correction: Bool = false,
+}
 
 data Hour { site: Site, start: Int, flows: List<Flow> }
 
@@ -287,8 +298,10 @@ fn flow_cells(from: End, to: End, sender: Hour, receiver: Hour, tolerance: Int) 
   "{sent}|{received}|{sign}{gap}|{percent(gap, larger)}|{verdict}"
 }
 
-fn turning_table(hour: Hour, which_hour: Str) -> Table {
-  var notes = ["{which_hour}, {dated(hour.start, hour.start + 60)}."] + day_notes([hour])
+const turning_headings = "Measure|Leg|Left|Straight|Right|Entering|Leaving"
+
+fn prohibited_notes(hour: Hour) -> List<Text> {
+  var notes = List<Text>()
   for route in routes {
     made = vehicles(hour.making(route))
     if made > 0 and not hour.site.allows(route) {
@@ -296,7 +309,14 @@ fn turning_table(hour: Hour, which_hour: Str) -> Table {
     }
   }
 
-  rows = ["Measure|Leg|Left|Straight|Right|Entering|Leaving"]
+  notes
+}
+
+fn turning_table(hour: Hour, which_hour: Str) -> Table {
+  notes = ["{which_hour}, {dated(hour.start, hour.start + 60)}."]
+    + day_notes([hour])
+    + prohibited_notes(hour)
+  rows = [turning_headings]
     + turning_rows(hour, "Vehicles", flows => "{vehicles(flows)}")
     + turning_rows(hour, "Car equiv.", flows => hundredths(equivalents(flows)))
     + turning_rows(hour, "Heavy share", heavy_share)
@@ -314,6 +334,165 @@ fn turning_rows(hour: Hour, measure: Str, cell: fn([Flow]) -> Text) -> List<Text
   })
 
   by_leg + ["{measure}|all||||{cell(hour.flows)}|{cell(hour.flows)}"]
+}
+
+// One direction of a link.
+data Hop { link: Int, from: End, to: End }
+
+fn hops(survey: Survey) -> List<Hop> {
+  var all = List<Hop>()
+  for link, (one, other) in survey.links {
+    all += [Hop { link, from: one, to: other }, Hop { link, from: other, to: one }]
+  }
+
+  all
+}
+
+// Every way from one site to another that passes no driveways, and uses no link twice.
+fn ways(survey: Survey, from: Int, to: Int, so_far: List<Hop> = []) -> List<List<Hop>> {
+  var found: List<List<Hop>> = if from == to { [so_far] } else { [] }
+  for hop in hops(survey) {
+    is_closed = survey.driveways.has(hop.link) or so_far.any(taken => taken.link == hop.link)
+    if hop.from.site == from and not is_closed {
+      found += ways(survey, hop.to.site, to, so_far + [hop])
+    }
+  }
+
+  found
+}
+
+fn positions(survey: Survey) -> List<Int> { List.filled_by(survey.sites.size, site => Int(site)) }
+
+fn group_of(survey: Survey, site: Int) -> List<Int> {
+  positions(survey).filter(other => not ways(survey, site, other).is_empty())
+}
+
+fn named_in_group(survey: Survey, site: Int) -> List<Int> {
+  group_of(survey, site).filter(other => survey.holds.has(survey.sites[other].id))
+}
+
+type Refusal = unknown_hold | has_loop | two_holds
+
+fn refusal(survey: Survey) -> Refusal? {
+  if not survey.balance { return none }
+  if survey.holds.any(id => survey.sites.all(site => site.id != id)) { return :unknown_hold }
+  if positions(survey).any(site => ways(survey, site, site).size > 1) { return :has_loop }
+  if positions(survey).any(site => named_in_group(survey, site).size > 1) { return :two_holds }
+  none
+}
+
+fn held_for(survey: Survey, peak: [Hour], site: Int) -> Int {
+  by_traffic = group_of(survey, site).sorted_by(other => (-peak[other].equivalents(), other))
+  (named_in_group(survey, site) + by_traffic)[0]
+}
+
+// The way to a site from the one that's held.
+fn way_to(survey: Survey, peak: [Hour], site: Int) -> List<Hop> {
+  ways(survey, held_for(survey, peak, site), site)[0]
+}
+
+// Balancing keeps an hour's flows, and adds these to bring the routes to the total.
+fn corrections(hour: Hour, direction: [Route], total: Int) -> List<Flow> {
+  allowed = direction.filter(route => hour.site.allows(route))
+  prohibited = direction.filter(route => not hour.site.allows(route))
+  rest = total - prohibited.sum(route => vehicles(hour.making(route)))
+  counts = allowed.map(route => vehicles(hour.making(route)))
+  if rest < 0 or counts.all(count => count == 0) { return [] }
+
+  fractions = counts.map(count => rest * count % counts.sum())
+  spare = fractions.sum() / counts.sum()
+  var flows = List<Flow>()
+  for at, route in allowed {
+    ahead = fractions[..at].count(other => other >= fractions[at])
+      + fractions[at + 1..].count(other => other > fractions[at])
+    share = rest * counts[at] / counts.sum() + Int(ahead < spare)
+    if share == counts[at] { continue }
+    before = equivalents(hour.making(route))
+    flows.push(Flow {
+      offset: 0,
+      route,
+      vehicles: share - counts[at],
+      heavy: 0,
+      equivalents: rounded(before * share, counts[at]) - before,
+      is_correction: true,
+    })
+  }
+
+  flows
+}
+
+fn balanced_hour(survey: Survey, peak: [Hour], site: Int) -> Hour {
+  var hour = peak[held_for(survey, peak, site)]
+  for hop in way_to(survey, peak, site) {
+    sent = vehicles(hour.leaving(hop.from.leg))
+    received = vehicles(hour.entering(hop.from.leg))
+    counted = peak[hop.to.site]
+    flows = counted.flows
+      + corrections(counted, routes.filter(route => route.from == hop.to.leg), sent)
+      + corrections(counted, routes.filter(route => route.to == hop.to.leg), received)
+    hour = Hour { ..counted, flows }
+  }
+
+  hour
+}
+
+fn signed(number: Int) -> Text { "{if number > 0 { "+" } else { "" }}{number}" }
+
+fn balance_row(survey: Survey, peak: [Hour], hop: Hop) -> Text {
+  (from, to) = (hop.from, hop.to)
+  sent = vehicles(balanced_hour(survey, peak, from.site).leaving(from.leg))
+  received = vehicles(balanced_hour(survey, peak, to.site).entering(to.leg))
+  counts = [vehicles(peak[from.site].leaving(from.leg)), vehicles(peak[to.site].entering(to.leg))]
+  tolerance = survey.tolerance else 50
+  verdict = if survey.driveways.has(hop.link) {
+    "driveways"
+  } else if sent != received {
+    "NOT BALANCED"
+  } else if counts.any(count => 1000 * (count - sent).abs() > tolerance * max(count, sent)) {
+    "LARGE CHANGE"
+  } else {
+    "balanced"
+  }
+
+  ends = "{survey.sites[from.site].id} ({from.leg})|{survey.sites[to.site].id} ({to.leg})"
+  "{ends}|{sent}|{received}|{signed(received - sent)}|{verdict}"
+}
+
+fn balanced_turning_table(survey: Survey, peak: [Hour], site: Int) -> Table {
+  hour = balanced_hour(survey, peak, site)
+  held = peak[held_for(survey, peak, site)]
+  passed = way_to(survey, peak, site).map(hop => peak[hop.to.site])
+  origin = if passed.is_empty() {
+    "Held as counted."
+  } else {
+    "Balanced from {held.site.id}. These are not counts."
+  }
+
+  notes = ["The corridor's peak hour, {dated(hour.start, hour.start + 60)}.", origin]
+    + day_notes([held] + passed)
+    + prohibited_notes(peak[site])
+  rows = [turning_headings]
+    + turning_rows(hour, "Vehicles", flows => "{vehicles(flows)}")
+    + turning_rows(
+      hour,
+      "Change",
+      flows => signed(vehicles(flows.filter(flow => flow.is_correction))),
+    )
+    + turning_rows(hour, "Car equiv.", flows => hundredths(equivalents(flows)))
+  Table { title: "Balanced turns at {hour.site.id}: The {hour.site.id}", notes, rows }
+}
+
+fn balance_tables(survey: Survey, peak: List<Hour>?) -> List<Table> {
+  title = "Balance between neighbors"
+  hours = peak else return [Table { title, notes: ["There's no corridor peak hour to balance."] }]
+  turns = positions(survey).map(site => balanced_turning_table(survey, hours, site))
+  if survey.links.is_empty() {
+    return [Table { title, notes: ["No two sites are linked."] }] + turns
+  }
+
+  notes = day_notes(hops(survey).map(hop => hours[hop.to.site]))
+  rows = hops(survey).map(hop => balance_row(survey, hours, hop))
+  [Table { title, notes, rows: ["From|To|Sent|Received|Difference|Verdict"] + rows }] + turns
 }
 
 fn status(site: Site, interval: Interval) -> Text {
@@ -389,6 +568,44 @@ test "the standard surveys have each hard case at least five times" {
 
     text = expected(survey).tables.flat_map(part => part.notes + part.rows).join("\n")
     for words in ["MISMATCH", "|ok|", " vs ", "prohibited", "left out", "no counts", " min)"] {
+      times_met.get_or_insert(words, 0) += Int(text.contains(words))
+    }
+  }
+
+  expect times_met.keys().filter(name => times_met[name] < 5) == []
+}
+
+fn hard_cases_for_balancing(survey: Survey) -> List<(Text, Bool)> {
+  refused = refusal(survey)
+  if refused is not none {
+    return Refusal.all.map(reason => (Text(reason.name), refused == reason))
+  }
+
+  peak = corridor_peak(survey.sites.map(site => competing_hours(survey, site))) else return []
+  paths = positions(survey).map(site => way_to(survey, peak, site)).filter(way => way.size > 0)
+  chains = paths.map(way => [peak[way[0].from.site]] + way.map(hop => peak[hop.to.site]))
+  has_tie = chains.any(chain => chain[0].equivalents() == chain[chain.size - 1].equivalents())
+  has_odd_day = chains.any(
+    chain => chain is [held, middle, end] and held.start == end.start and middle.start != end.start
+  )
+  [
+    ("a site is three links from the held one", paths.any(way => way.size >= 3)),
+    ("two sites tie to be held", has_tie and survey.holds.is_empty()),
+    ("only a site on the way has another day", has_odd_day),
+    ("two groups have a named site", Set.of(survey.holds).size == 2),
+  ]
+}
+
+test "the standard networks have each hard case at least five times" {
+  var times_met = Map<Text, Int>()
+  for seed in 0..surveys.network_count {
+    survey = surveys.draw_network(u64(seed))
+    for (name, is_met) in hard_cases_for_balancing(survey) {
+      times_met.get_or_insert(name, 0) += Int(is_met)
+    }
+
+    text = expected(survey).tables.flat_map(part => part.notes + part.rows).join("\n")
+    for words in ["|driveways", "NOT BALANCED", "LARGE CHANGE", "|balanced", "hour to balance"] {
       times_met.get_or_insert(words, 0) += Int(text.contains(words))
     }
   }

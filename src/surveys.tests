@@ -61,15 +61,18 @@ pub fn Site.allows(self, route: Route) -> Bool {
 pub data End { site: Int, leg: Text }
 
 // `period` is a start and an end, which may be past midnight. `tolerance` is in tenths of a
-// percent.
+// percent. `driveways` has the positions of the links that have them.
 pub data Survey {
   sites: List<Site>,
   links: List<(End, End)>,
   classes: List<Class>,
-  period: (Int, Int)?,
-  dates: List<Text>,
+  period: (Int, Int)? = none,
+  dates: List<Text> = [],
   tolerance: Int?,
-  own_peaks: Bool,
+  own_peaks: Bool = false,
+  driveways: List<Int>,
+  balance: Bool,
+  holds: List<Text>,
 }
 
 fn pick<T: Copy>(edit rng: Rng, choices: [T]) -> T { choices[rng.below(choices.size)] }
@@ -77,14 +80,11 @@ fn one_in(edit rng: Rng, chances: Int) -> Bool { rng.below(chances) == 0 }
 
 // The surveys with seeds below this have all of the hard cases, as a test of the model checks.
 pub const standard_count = 250
+pub const network_count = 400
 
 pub fn draw(seed: u64) -> Survey {
   var rng = random.new(seed)
-  classes: List<Class> = [
-    Class { name: "car", weight: 100, is_heavy: false },
-    Class { name: "truck", weight: pick(edit rng, [100, 230, 10000]), is_heavy: true },
-    Class { name: "bicycle", weight: pick(edit rng, [0, 25]), is_heavy: one_in(edit rng, 5) },
-  ]
+  classes = draw_classes(edit rng)
 
   // Counting starts at the same times on each of three days, and from 22:30 it passes midnight.
   times: List<Int> = pick(edit rng, [[420], [1350], [420, 1350]])
@@ -116,7 +116,71 @@ pub fn draw(seed: u64) -> Survey {
     dates: if one_in(edit rng, 3) { chosen_dates } else { [] },
     tolerance: pick(edit rng, [none, some(0), some(333), some(500), some(1000)]),
     own_peaks: one_in(edit rng, 3),
+    driveways: draw_driveways(edit rng, links.size),
+    balance: one_in(edit rng, 2),
+    holds: [],
   }
+}
+
+// A survey to balance. It has more sites and fewer counts, and its links may branch or form loops.
+pub fn draw_network(seed: u64) -> Survey {
+  var rng = random.new(seed)
+  classes = draw_classes(edit rng)
+  time_of_day = pick(edit rng, [420, 420, 1350])
+  traffic = pick(edit rng, Traffic.all)
+  var sites = List<Site>()
+  for id in ["oak", "elm", "ash", "fir", "yew", "bay", "box"].first_items(1 + rng.below(7)) {
+    var site = Site { ..draw_site(edit rng, id), minutes: 60 }
+    day = pick(edit rng, [0, 0, 0, 1, 2])
+    site.intervals = draw_session(edit rng, site, 1440 * day + time_of_day, traffic)
+    sites.push(site)
+  }
+
+  var links = List<(End, End)>()
+  for site in 1..sites.size {
+    try_link(edit rng, edit links, sites, site)
+    if one_in(edit rng, 10) { try_link(edit rng, edit links, sites, site) }
+  }
+
+  rng.shuffle(edit links)
+  var holds = List.filled_by(pick(edit rng, [0, 0, 0, 1, 1, 2]), _ => pick(edit rng, sites).id)
+  if one_in(edit rng, 25) { holds.push("gum") }
+  Survey {
+    sites,
+    links,
+    classes,
+    tolerance: pick(edit rng, [none, some(0), some(333), some(500), some(1000)]),
+    driveways: draw_driveways(edit rng, links.size),
+    balance: true,
+    holds,
+  }
+}
+
+// Links a site to any earlier one, if both have a leg that's free.
+fn try_link(edit rng: Rng, edit links: List<(End, End)>, sites: [Site], later: Int) {
+  var ends = List<End>()
+  for site in [rng.below(later), later] {
+    free = sites[site].legs
+      .map(leg => End { site, leg })
+      .filter(end => links.all(link => link.0 != end and link.1 != end))
+    if free.is_empty() { return }
+    ends.push(pick(edit rng, free))
+  }
+
+  rng.shuffle(edit ends)
+  links.push((ends[0], ends[1]))
+}
+
+fn draw_driveways(edit rng: Rng, links: Size) -> List<Int> {
+  List.filled_by(links, link => Int(link)).filter(_ => one_in(edit rng, 4))
+}
+
+fn draw_classes(edit rng: Rng) -> List<Class> {
+  [
+    Class { name: "car", weight: 100, is_heavy: false },
+    Class { name: "truck", weight: pick(edit rng, [100, 230, 10000]), is_heavy: true },
+    Class { name: "bicycle", weight: pick(edit rng, [0, 25]), is_heavy: one_in(edit rng, 5) },
+  ]
 }
 
 fn draw_site(edit rng: Rng, id: Str) -> Site {
@@ -203,10 +267,16 @@ fn Survey.end_json(self, end: End) -> Text {
   "\{\"site\": \"{@sites[end.site].id}\", \"leg\": \"{end.leg}\"}"
 }
 
+fn Survey.link_json(self, link: Int) -> Text {
+  (from, to) = @links[link]
+  more = if @driveways.has(link) { `, "driveways": true` } else { "" }
+  "\{\"from\": {@end_json(from)}, \"to\": {@end_json(to)}{more}}"
+}
+
 // The counts are shuffled, and split between two files.
 pub fn Survey.files(self) -> List<(Text, Text)> {
   sites = @sites.map(site => site.json()).join(", ")
-  links = @links.map(((from, to)) => "\{\"from\": {@end_json(from)}, \"to\": {@end_json(to)}}")
+  links = List.filled_by(@links.size, link => @link_json(link))
   weights = @classes.map(class => {
     "{class.name},{hundredths(class.weight)},{if class.is_heavy { "yes" } else { "no" }}\n"
   })
@@ -242,5 +312,7 @@ pub fn Survey.arguments(self) -> Text {
   for chosen in @dates { arguments.add(" --date {chosen}") }
   if @tolerance is some(units) { arguments.add(" --tolerance {tenths(units)}") }
   if @own_peaks { arguments.add(" --own-peaks") }
+  if @balance { arguments.add(" --balance") }
+  for id in @holds { arguments.add(" --hold {id}") }
   arguments
 }
