@@ -36,11 +36,25 @@ pub fn add_up(parts: [Volume]) -> Volume {
 pub fn Volume.scaled_to(self, vehicles: Int) -> Volume {
   require @vehicles > 0
 
+  claim result.vehicles == vehicles and is_scaled(result, self)
+
   Volume {
     vehicles,
     heavy: @heavy.mul_div(vehicles, @vehicles, :half_up) else panic("it's part of the vehicles"),
     equivalents: @equivalents.mul_div(vehicles, @vehicles, :half_up)
       else panic("counts and weights are limited"),
+  }
+}
+
+// The car equivalents are in proportion to the vehicles, to the nearest hundredth, and a half
+// rounds up.
+pub spec fn is_scaled(after: Volume, before: Volume) -> Bool {
+  opaque
+  exact = before.equivalents.units * after.vehicles
+  rounded = after.equivalents.units
+  if before.equivalents >= 0 and after.vehicles >= 0 {
+    rounded >= 0
+      and (2 * rounded - 1) * before.vehicles <= 2 * exact < (2 * rounded + 1) * before.vehicles
   }
 }
 
