@@ -1,4 +1,6 @@
 // Adjusts the corridor's peak hour, so that each site receives what its neighbor sends.
+part proofs/balancing
+
 import ./clock { Span }
 import ./groups { Plan }
 import ./layouts { Layout, Link, LinkEnd }
@@ -12,20 +14,95 @@ pub data BalancedSite { counted: SiteHour, turns: TurningTable, held: Text, span
 
 // Returns none if there's no peak, but still refuses a loop or a bad choice of sites to hold.
 pub fn balance(layout: Layout, named: [Text], peak: List<SiteHour>?) -> List<BalancedSite>? {
+  claim if succeeds { (result is none) == (peak is none) }
+
+  // Nothing changes that mustn't, and each group holds its named site, or else its busiest.
+  claim if succeeds and result is some(sites) and peak is some(hours) {
+    are_safe(sites, hours) and every site in sites { has_right_holder(site, named, hours) }
+  }
+
+  // One end of each link without driveways is fitted to the other's final numbers.
+  claim if succeeds
+      and result is some(sites)
+      and peak is some(hours)
+      and start_at_sites(layout.links, hours) {
+    are_followed(layout.links, sites, hours)
+  }
+
   hours = peak else {
     _ = groups.plan(layout.links, named, layout.sites.map(site => Text(site.id)))
     return none
   }
 
-  carry_out(groups.plan(layout.links, named, busiest_first(hours)), hours)
+  ranked = busiest_first(hours)
+  plan = groups.plan(layout.links, named, ranked)
+  prove every hour in hours { ranked.has(hour.site.id) }
+  prove if start_at_sites(layout.links, hours) {
+    groups.accounts_for(plan.outward, [], layout.links)
+  }
+
+  balanced = carry_out(plan, hours)
+  prove every link: Link {
+    if plan.outward.has(link) { is_followed(link, balanced, hours) }
+  }
+
+  prove if start_at_sites(layout.links, hours) {
+    every link in layout.links {
+      link.driveways or plan.outward.has(link) or plan.outward.has(link.reversed())
+    }
+  }
+
+  prove if start_at_sites(layout.links, hours) {
+    every link in layout.links {
+      link.driveways
+        or is_followed(link, balanced, hours)
+        or is_followed(link.reversed(), balanced, hours)
+    }
+  }
+
+  balanced
 }
 
 // The sort is stable, so a tie goes to the layout's first.
 fn busiest_first(hours: [SiteHour]) -> List<Text> {
-  hours.sorted_by(hour => -hour.turns.total().equivalents).map(hour => Text(hour.site.id))
+  claim every hour in hours {
+    any at in 0..result.size {
+      result[at] == hour.site.id and every id in result[..at + 1] { is_as_busy(id, hour, hours) }
+    }
+  }
+
+  totals = hours.map(hour => (Text(hour.site.id), hour.turns.total().equivalents.units))
+  prove every at, hour in hours {
+    totals[at].0 == hour.site.id and totals[at].1 == hour.turns.hundredths()
+  }
+
+  sorted = totals.sorted_by(((_, traffic)) => -traffic)
+  prove every late in 0..sorted.size {
+    every early in 0..late { sorted[early].1 >= sorted[late].1 }
+  }
+
+  prove every total in sorted {
+    any hour in hours {
+      total.0 == hour.site.id and total.1 == hour.turns.hundredths()
+    }
+  }
+
+  prove every hour in hours {
+    any total in sorted {
+      total.0 == hour.site.id and total.1 == hour.turns.hundredths()
+    }
+  }
+
+  sorted.map(((id, _)) => id)
 }
 
 fn carry_out(plan: Plan, hours: [SiteHour]) -> List<BalancedSite> {
+  proved require plan.is_sound()
+
+  claim are_safe(result, hours)
+  claim every site in result { plan.held.get(site.counted.site.id) == site.held }
+  claim every link in plan.outward { is_followed(link, result, hours) }
+
   var sites = hours.map(hour => BalancedSite {
     counted: hour,
     turns: hour.turns,
@@ -33,9 +110,20 @@ fn carry_out(plan: Plan, hours: [SiteHour]) -> List<BalancedSite> {
     spans: [hour.span],
   })
 
-  for link in plan.outward {
+  for done, link in plan.outward {
+    invariant are_safe(sites, hours)
+    invariant every site in sites { plan.held.get(site.counted.site.id) == site.held }
+    invariant every early in 0..done { is_followed(plan.outward[early], sites, hours) }
+
+    from = position_of(link.from, hours)
     to = position_of(link.to, hours)
-    sites[to] = sites[to].fitted_to(sites[position_of(link.from, hours)], link)
+    spec before = sites
+    sites[to] = sites[to].fitted_to(sites[from], link)
+    prove from != to
+    prove is_followed(link, sites, hours)
+    prove every early in 0..done { is_followed(plan.outward[early], sites, hours) } by {
+      stays_followed(plan.outward[early], before, sites, hours, to)
+    }
   }
 
   sites
@@ -47,6 +135,10 @@ fn position_of(end: LinkEnd, hours: [SiteHour]) -> Size {
 
 // The link leads from the neighbor to this site.
 fn BalancedSite.fitted_to(self, neighbor: BalancedSite, link: Link) -> BalancedSite {
+  claim result.counted == @counted and result.held == @held
+  claim scaling.does_no_harm(result.turns, @counted.site, @counted.turns)
+  claim result.follows(neighbor, link) and result.spans.has(@counted.span)
+
   target = Target {
     leg: link.to.leg,
     entering: neighbor.turns.leaving(link.from.leg).vehicles,
@@ -56,4 +148,69 @@ fn BalancedSite.fitted_to(self, neighbor: BalancedSite, link: Link) -> BalancedS
   var spans = neighbor.spans
   spans.push_unique(@counted.span)
   BalancedSite { ..self, turns: scaling.fit_leg(@counted.site, @counted.turns, target), spans }
+}
+
+// Each site has its own counts, and only changes as it may. One that's held doesn't change at all.
+spec fn are_safe(sites: [BalancedSite], hours: [SiteHour]) -> Bool {
+  sites.size == hours.size and every at, site in sites {
+    hour = hours[at]
+    site.counted == hour
+      and site.spans.has(hour.span)
+      and scaling.does_no_harm(site.turns, hour.site, hour.turns)
+      and if site.held == hour.site.id { site.turns == hour.turns and site.spans == [hour.span] }
+  }
+}
+
+spec fn has_right_holder(site: BalancedSite, named: [Text], hours: [SiteHour]) -> Bool {
+  if named.has(site.counted.site.id) {
+    site.held == site.counted.site.id
+  } else {
+    named.has(site.held) or is_as_busy(site.held, site.counted, hours)
+  }
+}
+
+spec fn is_as_busy(id: Text, other: SiteHour, hours: [SiteHour]) -> Bool {
+  opaque
+  any hour in hours {
+    hour.site.id == id and hour.turns.hundredths() >= other.turns.hundredths()
+  }
+}
+
+// A layout is refused if a link names an unknown site.
+spec fn start_at_sites(links: [Link], hours: [SiteHour]) -> Bool {
+  every link in links {
+    any hour in hours { hour.site.id == link.from.site }
+  }
+}
+
+spec fn are_followed(links: [Link], sites: [BalancedSite], hours: [SiteHour]) -> Bool {
+  opaque
+  every link in links {
+    link.driveways or is_followed(link, sites, hours) or is_followed(link.reversed(), sites, hours)
+  }
+}
+
+// The link's sites have the same held site, and the one that it leads to follows the other.
+spec fn is_followed(link: Link, sites: [BalancedSite], hours: [SiteHour]) -> Bool {
+  opaque
+  from = hours.find_where(hour => hour.site.id == link.from.site) else return false
+  to = hours.find_where(hour => hour.site.id == link.to.site) else return false
+  sites.size == hours.size
+    and sites[to].held == sites[from].held
+    and sites[to].follows(sites[from], link)
+}
+
+// The site is fitted to what its neighbor sends and receives, and depends on the same hours, as
+// well as its own.
+spec fn BalancedSite.follows(self, neighbor: BalancedSite, link: Link) -> Bool {
+  opaque
+  target = Target {
+    leg: link.to.leg,
+    entering: neighbor.turns.leaving(link.from.leg).vehicles,
+    leaving: neighbor.turns.entering(link.from.leg).vehicles,
+  }
+
+  scaling.is_fitted(@turns, @counted.site, @counted.turns, target) and every span: Span {
+    @spans.has(span) == (span == @counted.span or neighbor.spans.has(span))
+  }
 }

@@ -31,6 +31,8 @@ Layout is Json
 
 pub fn Link.reversed(self) -> Link { Link { from: @to, to: @from, driveways: @driveways } }
 
+pub fn Link.joins(self, id: Str) -> Bool { @from.site == id or @to.site == id }
+
 pub fn LinkEnd.describe(self) -> Text { "{@site} ({@leg.name})" }
 
 pub fn Site.street(self, leg: Leg) -> Name? {

@@ -158,7 +158,7 @@ fn Basis.describe(self, hour: Span) -> Text {
 }
 
 // One count falls short of the other by more than the tolerance.
-spec fn disagree(sent: Int, received: Int, tolerance: Tolerance) -> Bool {
+pub spec fn disagree(sent: Int, received: Int, tolerance: Tolerance) -> Bool {
   1000 * sent < (1000 - tolerance.units) * received
     or 1000 * received < (1000 - tolerance.units) * sent
 }

@@ -2,6 +2,7 @@
 import ./balancing { BalancedSite }
 import ./days
 import ./diagrams
+import ./layouts { Site }
 import ./movements { Leg, Movement, Turn, all_movements }
 import ./sections { Column, Section, no_value, numbers, percent_cell, signed_cell, words }
 import ./studies { SiteHour }
@@ -52,6 +53,8 @@ pub fn section(hour: SiteHour, which_hour: Str) -> Section {
 }
 
 pub fn balanced_section(balanced: BalancedSite) -> Section {
+  claim is_balanced_table_for(result, balanced)
+
   hour = SiteHour { ..balanced.counted, turns: balanced.turns }
   origin = if balanced.held == hour.site.id {
     "Held as counted."
@@ -72,6 +75,7 @@ pub fn balanced_section(balanced: BalancedSite) -> Section {
 
 fn all_rows(hour: SiteHour, counted: TurningTable, measures: [Measure]) -> List<List<Text>> {
   claim has_totals(result, hour.turns, counted, measures)
+  claim if measures.has(:vehicles) { has_legs(result, hour.site, hour.turns) }
 
   var rows = List<List<Text>>()
   for measure in measures { rows += measure_rows(hour, counted, measure) }
@@ -81,6 +85,7 @@ fn all_rows(hour: SiteHour, counted: TurningTable, measures: [Measure]) -> List<
 fn measure_rows(hour: SiteHour, counted: TurningTable, measure: Measure) -> List<List<Text>> {
   claim every row in result { is_balanced(row) }
   claim result.last() is some(row) and is_total(row, hour.turns, counted, measure)
+  claim if measure == :vehicles { has_legs(result, hour.site, hour.turns) }
 
   var rows = List<List<Text>>()
   for leg in Leg.all {
@@ -94,6 +99,9 @@ fn measure_rows(hour: SiteHour, counted: TurningTable, measure: Measure) -> List
 }
 
 fn leg_row(hour: SiteHour, counted: TurningTable, measure: Measure, leg: Leg) -> List<Text> {
+  claim is_balanced(result)
+  claim if measure == :vehicles { is_leg_row(result, leg, hour.turns) }
+
   var row: List<Text> = [measure.title, leg.name]
   for turn in Turn.all {
     movement = Movement { from: leg, turn }
@@ -123,6 +131,43 @@ pub spec fn is_table_for(shown: Section, hour: SiteHour) -> Bool {
   shown.title == "Turns at {hour.site.id}: {hour.site.name}"
     and days.are_disclosed(shown.notes, [hour.span])
     and has_totals(shown.rows, hour.turns, hour.turns, [:vehicles, :equivalents, :heavy_share])
+}
+
+// The table names its site, says whether it's held, and owns up to the days that it depends on. It
+// has each leg's vehicles after balancing, and the totals.
+pub spec fn is_balanced_table_for(shown: Section, balanced: BalancedSite) -> Bool {
+  opaque
+  site = balanced.counted.site
+  shown.title == "Balanced turns at {site.id}: {site.name}"
+    and shown.notes.get(1) is some(origin)
+    and (if balanced.held == site.id {
+      origin == "Held as counted."
+    } else {
+      origin == "Balanced from {balanced.held}. These are not counts."
+    })
+    and days.are_disclosed(shown.notes, balanced.spans)
+    and has_legs(shown.rows, site, balanced.turns)
+    and has_totals(shown.rows, balanced.turns, balanced.counted.turns, [
+      :vehicles,
+      :change,
+      :equivalents,
+    ])
+}
+
+spec fn has_legs(rows: [List<Text>], site: Site, turns: TurningTable) -> Bool {
+  every leg: Leg {
+    if site.has_leg(leg) {
+      any row in rows { is_leg_row(row, leg, turns) }
+    }
+  }
+}
+
+spec fn is_leg_row(row: [Text], leg: Leg, turns: TurningTable) -> Bool {
+  opaque
+  row is ["Vehicles", name, _, _, _, entering, leaving]
+    and name == leg.name
+    and entering == "{turns.entering(leg).vehicles}"
+    and leaving == "{turns.leaving(leg).vehicles}"
 }
 
 // Each measure has a row with the hour's total, which is the same entering as leaving.
