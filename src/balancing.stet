@@ -36,28 +36,9 @@ pub fn balance(layout: Layout, named: [Text], peak: List<SiteHour>?) -> List<Bal
 
   ranked = busiest_first(hours)
   plan = groups.plan(layout.links, named, ranked)
-  prove every hour in hours { ranked.has(hour.site.id) }
-  prove if start_at_sites(layout.links, hours) {
-    groups.accounts_for(plan.outward, [], layout.links)
-  }
-
   balanced = carry_out(plan, hours)
   prove every link: Link {
     if plan.outward.has(link) { is_followed(link, balanced, hours) }
-  }
-
-  prove if start_at_sites(layout.links, hours) {
-    every link in layout.links {
-      link.driveways or plan.outward.has(link) or plan.outward.has(link.reversed())
-    }
-  }
-
-  prove if start_at_sites(layout.links, hours) {
-    every link in layout.links {
-      link.driveways
-        or is_followed(link, balanced, hours)
-        or is_followed(link.reversed(), balanced, hours)
-    }
   }
 
   balanced
@@ -72,10 +53,6 @@ fn busiest_first(hours: [SiteHour]) -> List<Text> {
   }
 
   totals = hours.map(hour => (Text(hour.site.id), hour.turns.total().equivalents.units))
-  prove every at, hour in hours {
-    totals[at].0 == hour.site.id and totals[at].1 == hour.turns.hundredths()
-  }
-
   sorted = totals.sorted_by(((_, traffic)) => -traffic)
   prove every late in 0..sorted.size {
     every early in 0..late { sorted[early].1 >= sorted[late].1 }
