@@ -47,3 +47,11 @@ grep -F 's1 (east),s2 (west),36000000,36000000,0,0.0%,ok,2026-09-01 00:01-01:01'
 grep -F 's2 (east),s3 (west),36000000,36000000,0,0.0%,ok,2026-09-01 00:00-01:00' report.csv
 grep -F '0 of 20 differ' report.csv
 grep -F '2 of 22 could not be compared.' report.csv
+
+# If it counts just one truck for each movement in each minute, balancing scales them 200,000 times.
+sed '/^s12,/s/100000,100000$/0,1/' counts.csv > quiet.csv
+"$PROGRAM" --layout layout.json --weights weights.csv --csv --balance quiet.csv > report.csv
+grep -F 's11 (east),s12 (west),36000000,36000000,0,LARGE CHANGE' report.csv
+grep -F '"Change","west","+11999940","+11999940","+11999940","+35999820","+35999820"' report.csv
+grep -F 'Car equiv.,all,,,,7200036000.00,7200036000.00' report.csv
+[ "$(grep -c ',0,balanced' report.csv)" = 20 ]
