@@ -1,6 +1,6 @@
 # peak-hour
 
-Rolls short-interval vehicle counts into turning tables and a common peak hour for a street corridor, and shows where neighboring intersections disagree.
+Rolls short-interval vehicle counts into turning tables and a common peak hour for a street corridor, and shows where neighboring intersections disagree. It can also balance them for a traffic model.
 
 Build it, and try it on the example:
 
@@ -25,9 +25,11 @@ That prints [example/report.txt](example/report.txt): the peak hour of each site
 | `--date 2026-09-15` | Only considers hours on this date. It can be repeated. |
 | `--tolerance 10` | Flags neighbors that differ by more than this percentage of the larger count. The default is 5. |
 | `--own-peaks` | Shows the turns in each site's own peak hour, and not in the corridor's. |
+| `--balance` | Adds turns that are [balanced](#balancing), so that each site receives what its neighbor sends. |
+| `--hold oak` | Keeps this site as counted when balancing. It can be repeated, for one site in each group. |
 | `--csv` | Prints the tables for a spreadsheet, without the diagrams. |
 
-The exit code is 0 for a full report, even one with mismatches. It's 1 if the sites have no hour in common, in which case the rest of the report is still printed, 2 for a mistake in the input, and 3 if the report couldn't be written.
+The exit code is 0 for a full report, even one with mismatches or links that couldn't be balanced. It's 1 if the sites have no hour in common, in which case the rest of the report is still printed, 2 for a mistake in the input, and 3 if the report couldn't be written.
 
 ## Input
 
@@ -47,7 +49,7 @@ All files are UTF-8.
     truck,2.3,yes
     bicycle,0.2,no
 
-**The layout** is JSON, as in [example/layout.json](example/layout.json). It has the `corridor`'s name, its `sites` and its `links`. A site has an `id`, a `name`, and the street on each of its `legs`. It may list one-way legs under `entry_only` and `exit_only`, and movements under `banned`. A link joins a leg of one site to a leg of its neighbor, and is compared in both directions.
+**The layout** is JSON, as in [example/layout.json](example/layout.json). It has the `corridor`'s name, its `sites` and its `links`. A site has an `id`, a `name`, and the street on each of its `legs`. It may list one-way legs under `entry_only` and `exit_only`, and movements under `banned`. A link joins a leg of one site to a leg of its neighbor, and is compared in both directions. If it says `"driveways": true`, it's still compared, but isn't balanced.
 
 A site has at most four legs, and there are no U-turns. A fifth leg in the layout or a U-turn in the counts is refused.
 
@@ -57,6 +59,23 @@ A site has at most four legs, and there are no U-turns. A fifth leg in the layou
 - PHF, the peak hour factor, is the hour's car equivalents divided by four times those of its busiest 15 minutes. Even traffic gives 1.00, and a lower number means a sharper peak. If the intervals can't make up 15 minutes, as with 10 or 30, its cell gives the length that it's taken over, as in `0.88 (30 min)`, and it can't be compared with a 15-minute factor.
 - Neighbors are compared in the corridor's peak hour. If there's none, each pair is compared in its own: the hour that would be the corridor's if those two sites were the only ones, which is given under `Counted`. A pair with no hour in common is `not compared`.
 - Sites that were counted on different days are matched by the time of day. A table that combines days says `DIFFERENT DAYS`, and names them.
+
+## Balancing
+
+`--balance` adds "Balance between neighbors" and each site's "Balanced turns" to the report, and changes nothing else in it. It uses the corridor's peak hour, even with `--own-peaks`. If there's none, it just says so.
+
+Sites that are connected by links without driveways form a group, as does a lone site. Each group holds one site as counted: the one named by `--hold`, or else the one with the most car equivalents in that hour. A tie goes to the layout's first. If those links form a loop, as two between the same sites do, `--balance` is refused. So is `--hold` without `--balance`, with an unknown site, or with two sites of one group.
+
+The other sites are balanced outward from the held one. On a site's leg toward it, the vehicles entering are made equal to what the neighbor now sends, and those leaving to what it now receives. Prohibited movements keep their counts, and the allowed ones share the rest in proportion to theirs. If the rest is negative, or those counts are all zero, that direction is left as counted. A movement's car equivalents scale with its vehicles, and `Change` is its balanced vehicles minus those counted.
+
+Each direction of a link gets the first verdict that applies:
+
+| Verdict | Meaning |
+|-|-|
+| `driveways` | The link isn't balanced, since vehicles can join or leave it. |
+| `NOT BALANCED` | Its ends still differ. |
+| `LARGE CHANGE` | The result differs from either end's count by more than `--tolerance`, judged like a mismatch. |
+| `balanced` | Its ends agree, and are within the tolerance of both counts. |
 
 ## What's proved, and what's tested
 
@@ -71,15 +90,18 @@ These are proved, each of the function that does the job:
 - **A link's hour.** A link is compared exactly if its two sites have fully counted hours at the same time of day that `--period` and `--date` admit, and only over such hours. They're the corridor's peak if there is one, and otherwise the peak of just those two sites, by the same rules.
 - **Neighbors.** Each link has a row for each direction, which names both sites and legs. If the link is compared, the row has the vehicles that left by one leg and entered by the other, and says `MISMATCH` exactly if they differ by more than the tolerance. If not, it has no numbers, and says `not compared`.
 - **Days.** If either table of peaks, the neighbors' table or a turning table uses hours that aren't all on one day, it has a `DIFFERENT DAYS` note with just their dates. The text report includes every note.
+- **Balancing.** Unless it's refused, a site named by `--hold` is held, and any other's held site is either named or at least as busy as it is. Held sites, prohibited movements and movements counted as zero never change, and no movement becomes negative. The two ends of a link without driveways have the same held site, and one of them is fitted to the other's final numbers, on that leg alone. Each direction then agrees exactly, unless the rest is negative or the allowed counts are all zero, when it's left as counted. An allowed movement is less than one vehicle from its exact share, and its car equivalents scale with it, rounded half up.
+- **Balanced tables.** Each link has a row for each direction, with the first verdict that applies. Its vehicles are the same as those leaving and entering by those legs in both sites' balanced turns. Every site has balanced turns, which say whether it's held, and whose totals are the same entering as leaving. A table has a `DIFFERENT DAYS` note if its sites' hours aren't all on one day. For the links that's every linked site, and for balanced turns it's the site, the held site and all between them.
 
 The proofs cover calls that return. Arithmetic is checked for overflow at run time, and a claim says nothing of a sum that overflows. The limits on counts and weights keep real sums far below that.
 
 The rest is only tested:
 - Reading the files and options: splitting rows into cells, reading numbers, dates and times, handing each row to its site, which movements a layout allows, and refusing a second `--period`.
-- Passing each site's intervals and the links to the study, and the study and the options to the tables.
+- Passing each site's intervals and the links to the study, and the study and the options to balancing and the tables.
 - Whether an hour has a factor and over what length, the traffic that it's taken from, its place in the row, the busiest part, a peak row's heavy share, and the row for the sum of sites.
 - A link's difference, share and `Counted`, and the notes on how many rows are mismatched or not compared.
-- How a turning table's numbers are written, its rows for each leg, its notes on prohibited movements, the diagrams, and the list of what was counted.
+- In balancing, when a loop or a `--hold` is refused, which site is held in a tie, which movements get the spare vehicles, a link's difference, the values of `Change`, and the notes for no links or no peak.
+- How a turning table's numbers are written, its rows for each leg (but for a balanced leg's vehicles entering and leaving), its notes on prohibited movements, the diagrams, and the list of what was counted.
 - How times are written, that the text report prints every row, lining up the text, CSV output with its notes, and the exit codes.
 
-The tests compare every cell and note of the report, as text and as CSV, with a brute-force model. Its surveys have up to four sites and three days, with drawn layouts, weights, intervals and options. On the same surveys, each number in a diagram is read back by its place and its arrow, and compared with the table below it. A script runs a week of one-minute counts at twelve sites, with and without a corridor peak.
+The tests compare every cell and note of the report, as text and as CSV, with a brute-force model. Its surveys have up to four sites and three days, with drawn layouts, weights, intervals and options. Those for balancing have up to seven sites, whose links may branch or form loops. On the same surveys, each number in a diagram is read back by its place and its arrow, and compared with the table below it. A script runs a week of one-minute counts at twelve sites, with and without a corridor peak, and balances it.
