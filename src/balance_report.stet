@@ -1,7 +1,8 @@
-// Lays out the corridor's peak hour after balancing.
+// Lays out the corridor's peak hour after balancing and any growth.
 import ./balancing { BalancedSite }
 import ./clock { Span }
 import ./days
+import ./growing { Growth }
 import ./layouts { Link, LinkEnd }
 import ./neighbors { Tolerance, is_mismatch }
 import ./sections { Section, numbers, signed_cell, words }
@@ -10,11 +11,20 @@ import ./turning_report
 const title = "Balance between neighbors"
 
 // `balanced` is none if the corridor has no peak hour.
-pub fn tables(balanced: List<BalancedSite>?, links: [Link], tolerance: Tolerance) -> List<Section> {
+pub fn tables(
+  balanced: List<BalancedSite>?,
+  links: [Link],
+  tolerance: Tolerance,
+  growth: Growth,
+) -> List<Section> {
   claim if balanced is some(sites) {
-    result.size == sites.size + 1
-      and is_links_table(result[0], sites, links, tolerance)
-      and every at, site in sites { turning_report.is_balanced_table_for(result[at + 1], site) }
+    result.size == sites.size + 1 and any grown: List<BalancedSite> {
+      growing.are_grown(grown, sites, growth)
+        and is_links_table(result[0], grown, links, tolerance, growth)
+        and every at, site in grown {
+          turning_report.is_balanced_table_for(result[at + 1], site, growth)
+        }
+    }
   } else {
     result.size == 1 and result[0].rows.is_empty()
   }
@@ -22,18 +32,26 @@ pub fn tables(balanced: List<BalancedSite>?, links: [Link], tolerance: Tolerance
   sites =
     balanced else return [Section { title, notes: ["There's no corridor peak hour to balance."] }]
 
-  [links_table(sites, links, tolerance)] + sites.map(turning_report.balanced_section)
+  grown = growing.grow_sites(sites, growth)
+  turns = grown.map(site => turning_report.balanced_section(site, growth))
+  [links_table(grown, links, tolerance, growth)] + turns
 }
 
-fn links_table(sites: [BalancedSite], links: [Link], tolerance: Tolerance) -> Section {
-  claim is_links_table(result, sites, links, tolerance)
+fn links_table(
+  sites: [BalancedSite],
+  links: [Link],
+  tolerance: Tolerance,
+  growth: Growth,
+) -> Section {
+  claim is_links_table(result, sites, links, tolerance, growth)
 
   if links.is_empty() { return Section { title, notes: [neighbors.no_links] } }
 
   spans = linked_spans(sites, links)
+  growth_notes: List<Text> = if growth > 0 { ["Grown by {growth}%."] } else { [] }
   Section {
     title,
-    notes: days.notes(spans),
+    notes: growth_notes + days.notes(spans),
     columns: [
       words("From"),
       words("To"),
@@ -42,7 +60,7 @@ fn links_table(sites: [BalancedSite], links: [Link], tolerance: Tolerance) -> Se
       numbers("Difference"),
       words("Verdict"),
     ],
-    rows: link_rows(sites, links, tolerance),
+    rows: link_rows(sites, links, tolerance, growth),
   }
 }
 
@@ -53,15 +71,20 @@ fn linked_spans(sites: [BalancedSite], links: [Link]) -> List<Span> {
   linked.map(site => site.counted.span)
 }
 
-fn link_rows(sites: [BalancedSite], links: [Link], tolerance: Tolerance) -> List<List<Text>> {
-  claim are_rows_for(result, sites, links, tolerance)
+fn link_rows(
+  sites: [BalancedSite],
+  links: [Link],
+  tolerance: Tolerance,
+  growth: Growth,
+) -> List<List<Text>> {
+  claim are_rows_for(result, sites, links, tolerance, growth)
 
   var rows = List<List<Text>>()
   for done, link in links {
-    invariant are_rows_for(rows, sites, links[..done], tolerance)
+    invariant are_rows_for(rows, sites, links[..done], tolerance, growth)
 
-    rows.push(direction_row(link, sites, tolerance))
-    rows.push(direction_row(link.reversed(), sites, tolerance))
+    rows.push(direction_row(link, sites, tolerance, growth))
+    rows.push(direction_row(link.reversed(), sites, tolerance, growth))
   }
 
   rows
@@ -72,16 +95,23 @@ fn site_at(end: LinkEnd, sites: [BalancedSite]) -> read BalancedSite {
 }
 
 // The row for the vehicles that go from `link.from` to `link.to`.
-fn direction_row(link: Link, sites: [BalancedSite], tolerance: Tolerance) -> List<Text> {
-  claim is_row_for(result, link.from, link.to, link.driveways, sites, tolerance)
+fn direction_row(
+  link: Link,
+  sites: [BalancedSite],
+  tolerance: Tolerance,
+  growth: Growth,
+) -> List<Text> {
+  claim is_row_for(result, link.from, link.to, link.driveways, sites, tolerance, growth)
 
   sender = site_at(link.from, sites)
   receiver = site_at(link.to, sites)
   sent = sender.turns.leaving(link.from.leg).vehicles
   received = receiver.turns.entering(link.to.leg).vehicles
+
+  // The counts are grown too, so that growth itself isn't a large change.
   counts = [
-    sender.counted.turns.leaving(link.from.leg).vehicles,
-    receiver.counted.turns.entering(link.to.leg).vehicles,
+    growing.grow(sender.counted.turns, sender.counted, growth).leaving(link.from.leg).vehicles,
+    growing.grow(receiver.counted.turns, receiver.counted, growth).entering(link.to.leg).vehicles,
   ]
 
   is_large = counts.any(count => is_mismatch(count, sent, tolerance))
@@ -102,17 +132,22 @@ table verdict(has_driveways: Bool, ends_differ: Bool, is_large: Bool) -> Str {
   _    | _    | _    => "balanced"
 }
 
-// Each link has a row for each direction, and the table owns up to the days of the linked sites.
+// Each link has a row for each direction, and the table owns up to any growth and to the days of
+// the linked sites.
 spec fn is_links_table(
   shown: Section,
   sites: [BalancedSite],
   links: [Link],
   tolerance: Tolerance,
+  growth: Growth,
 ) -> Bool {
   opaque
-  are_rows_for(shown.rows, sites, links, tolerance) and any spans: List<Span> {
-    are_linked(spans, sites, links) and days.are_disclosed(shown.notes, spans)
-  }
+  tells_of_growth = growth == 0 or links.is_empty() or shown.notes.first() == "Grown by {growth}%."
+  are_rows_for(shown.rows, sites, links, tolerance, growth)
+    and tells_of_growth
+    and any spans: List<Span> {
+      are_linked(spans, sites, links) and days.are_disclosed(shown.notes, spans)
+    }
 }
 
 spec fn are_linked(spans: [Span], sites: [BalancedSite], links: [Link]) -> Bool {
@@ -129,10 +164,11 @@ spec fn are_rows_for(
   sites: [BalancedSite],
   links: [Link],
   tolerance: Tolerance,
+  growth: Growth,
 ) -> Bool {
   rows.size == 2 * links.size and every at, link in links {
-    is_row_for(rows[2 * at], link.from, link.to, link.driveways, sites, tolerance)
-      and is_row_for(rows[2 * at + 1], link.to, link.from, link.driveways, sites, tolerance)
+    is_row_for(rows[2 * at], link.from, link.to, link.driveways, sites, tolerance, growth)
+      and is_row_for(rows[2 * at + 1], link.to, link.from, link.driveways, sites, tolerance, growth)
   }
 }
 
@@ -144,14 +180,19 @@ spec fn is_row_for(
   has_driveways: Bool,
   sites: [BalancedSite],
   tolerance: Tolerance,
+  growth: Growth,
 ) -> Bool {
   opaque
   sender = sites.first_where(site => site.counted.site.id == from.site) else return false
   receiver = sites.first_where(site => site.counted.site.id == to.site) else return false
   sent = sender.turns.leaving(from.leg).vehicles
   received = receiver.turns.entering(to.leg).vehicles
-  is_large = neighbors.disagree(sender.counted.turns.leaving(from.leg).vehicles, sent, tolerance)
-    or neighbors.disagree(receiver.counted.turns.entering(to.leg).vehicles, received, tolerance)
+  sender_count =
+    growing.grown_count(sender.counted, growth, movement => movement.exit() == from.leg)
+  receiver_count =
+    growing.grown_count(receiver.counted, growth, movement => movement.from == to.leg)
+  is_large = neighbors.disagree(sender_count, sent, tolerance)
+    or neighbors.disagree(receiver_count, received, tolerance)
   row is [from_cell, to_cell, sent_cell, received_cell, _, verdict_cell]
     and from_cell == "{from.site} ({from.leg.name})"
     and to_cell == "{to.site} ({to.leg.name})"

@@ -1,6 +1,5 @@
 import ./clock { Span }
 import ./layouts { Site, Streets }
-import ./movements { Movement }
 
 const eastbound = Movement { from: :west, turn: :straight }
 

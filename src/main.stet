@@ -7,6 +7,7 @@ import ./balance_report
 import ./balancing
 import ./counts
 import ./coverage
+import ./growing { Growth }
 import ./input { InputError }
 import ./layouts
 import ./neighbors { Tolerance }
@@ -36,6 +37,7 @@ data Options {
   own_peaks: Bool,           // show the turns in each site's own peak hour, not the corridor's
   balance: Bool,             // adjust the turns so that each site receives what its neighbor sends
   holds: List<Text>,         // when balancing, keep this site as counted
+  growth: Growth?,           // when balancing, grow the turns by this much
   csv: Bool,                 // print the tables as CSV, for a spreadsheet
   counts: Files,             // the turning counts, as CSV
 }
@@ -45,6 +47,7 @@ Options is cli.Cli {
   dates as "--date DATE",
   tolerance as "--tolerance PERCENT",
   holds as "--hold SITE",
+  growth as "--growth PERCENT",
   counts as "COUNTS"
 }
 
@@ -88,7 +91,7 @@ fn make_report(options: Options) -> Report {
   parts += report.turns(study, options.own_peaks)
   if options.balance {
     balanced = balancing.balance(layout, options.holds, study.corridor_peak)
-    parts += balance_report.tables(balanced, layout.links, options.tolerance)
+    parts += balance_report.tables(balanced, layout.links, options.tolerance, options.growth else 0)
   }
 
   parts.push(coverage.section(sites))
@@ -108,6 +111,10 @@ fn main() -> u8 {
 
   if not options.balance and not options.holds.is_empty() {
     return complain(:bad_input, "--hold can only be given with --balance")
+  }
+
+  if not options.balance and options.growth is not none {
+    return complain(:bad_input, "--growth can only be given with --balance")
   }
 
   made = make_report(options) catch e { return complain(:bad_input, e.message) }

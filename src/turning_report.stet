@@ -2,6 +2,7 @@
 import ./balancing { BalancedSite }
 import ./days
 import ./diagrams
+import ./growing { Growth }
 import ./layouts { Site }
 import ./movements { Leg, Movement, Turn, all_movements }
 import ./sections { Column, Section, no_value, numbers, percent_cell, signed_cell, words }
@@ -29,7 +30,7 @@ const columns: List<Column> = [
   numbers("Leaving"),
 ]
 
-// `counted` is what the volume was before any balancing.
+// `counted` is what the volume was before any balancing or growth.
 fn Measure.cell(self, volume: Volume, counted: Volume) -> Text {
   match self {
     :vehicles => "{volume.vehicles}"
@@ -52,24 +53,29 @@ pub fn section(hour: SiteHour, which_hour: Str) -> Section {
   }
 }
 
-pub fn balanced_section(balanced: BalancedSite) -> Section {
-  claim is_balanced_table_for(result, balanced)
+// The site's turns have already been grown.
+pub fn balanced_section(balanced: BalancedSite, growth: Growth) -> Section {
+  claim is_balanced_table_for(result, balanced, growth)
 
   hour = SiteHour { ..balanced.counted, turns: balanced.turns }
-  origin = if balanced.held == hour.site.id {
-    "Held as counted."
-  } else {
-    "Balanced from {balanced.held}. These are not counts."
-  }
-
   Section {
     title: "Balanced turns at {hour.site.id}: {hour.site.name}",
-    notes: ["The corridor's peak hour, {hour.span.describe()}.", origin]
+    notes: ["The corridor's peak hour, {hour.span.describe()}.", origin_note(balanced, growth)]
       + days.notes(balanced.spans)
       + violations(hour),
     diagram: diagrams.draw(hour),
     columns,
     rows: all_rows(hour, balanced.counted.turns, balanced_measures),
+  }
+}
+
+fn origin_note(balanced: BalancedSite, growth: Growth) -> Text {
+  is_held = balanced.held == balanced.counted.site.id
+  match (is_held, growth > 0) {
+    (true, false) => "Held as counted."
+    (true, true) => "Held, and grown by {growth}%. These are not counts."
+    (false, false) => "Balanced from {balanced.held}. These are not counts."
+    (false, true) => "Balanced from {balanced.held}, and grown by {growth}%. These are not counts."
   }
 }
 
@@ -133,17 +139,21 @@ pub spec fn is_table_for(shown: Section, hour: SiteHour) -> Bool {
     and has_totals(shown.rows, hour.turns, hour.turns, [:vehicles, :equivalents, :heavy_share])
 }
 
-// The table names its site, says whether it's held, and owns up to the days that it depends on. It
-// has each leg's vehicles after balancing, and the totals.
-pub spec fn is_balanced_table_for(shown: Section, balanced: BalancedSite) -> Bool {
+// The table names its site, says whether it's held, and owns up to any growth and to the days that
+// it depends on. It has each leg's vehicles, and the totals.
+pub spec fn is_balanced_table_for(shown: Section, balanced: BalancedSite, growth: Growth) -> Bool {
   opaque
   site = balanced.counted.site
   shown.title == "Balanced turns at {site.id}: {site.name}"
     and shown.notes.get(1) is some(origin)
-    and (if balanced.held == site.id {
+    and (if growth == 0 and balanced.held == site.id {
       origin == "Held as counted."
-    } else {
+    } else if growth == 0 {
       origin == "Balanced from {balanced.held}. These are not counts."
+    } else if balanced.held == site.id {
+      origin == "Held, and grown by {growth}%. These are not counts."
+    } else {
+      origin == "Balanced from {balanced.held}, and grown by {growth}%. These are not counts."
     })
     and days.are_disclosed(shown.notes, balanced.spans)
     and has_legs(shown.rows, site, balanced.turns)
