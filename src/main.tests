@@ -915,13 +915,40 @@ test "the model agrees on the standard networks" with scenarios {
   check_against_model(surveys.draw_network(u64(each(0..surveys.network_count))))
 }
 
+test "growth agrees with the model" (seed: u64) with scenarios {
+  check_against_model(surveys.draw_growing_network(seed))
+}
+
+test "the model agrees on the standard networks when they grow" with scenarios {
+  check_against_model(surveys.draw_growing_network(u64(each(0..surveys.network_count))))
+}
+
+fn without_balancing(outcome: CommandResult) -> CommandResult {
+  (before, _) = outcome.stdout.cut_text("Balance between neighbors")
+  (_, some(after)) = outcome.stdout.cut_text("What was counted") else panic("it's always there")
+  CommandResult { ..outcome, stdout: "{before}What was counted{after}" }
+}
+
 test "balancing and driveways change nothing else in the report" (seed: u64) with scenarios {
   survey = surveys.draw(seed)
   balanced = run_survey(Survey { ..survey, balance: true })
-  (before, _) = balanced.stdout.cut_text("Balance between neighbors")
-  (_, some(after)) = balanced.stdout.cut_text("What was counted") else panic("it's always there")
   expect run_survey(Survey { ..survey, balance: false, driveways: [] })
-    == CommandResult { ..balanced, stdout: "{before}What was counted{after}" }
+    == without_balancing(balanced)
+}
+
+// Each site's `Held` or `Balanced from oak`.
+fn origins(outcome: CommandResult) -> List<Text> {
+  notes =
+    unpadded(outcome).filter(line => line.starts_with("Held") or line.starts_with("Balanced from"))
+  notes.map(note => Text(note.replace(" as counted", "").replace(",", ".").cut('.').0))
+}
+
+test "growth changes no held site, and nothing else in the report" (seed: u64, growth: Growth)
+    with scenarios {
+  survey = Survey { ..surveys.draw(seed), balance: true }
+  grown = run_survey(Survey { ..survey, growth: growth.units })
+  expect origins(grown) == origins(run_survey(survey))
+  expect without_balancing(grown) == run_survey(Survey { ..survey, balance: false })
 }
 
 // Whether a line says that some hour is lacking.

@@ -35,7 +35,7 @@ pub fn expected(survey: Survey) -> Expected {
 }
 
 // What one row adds to an hour, `offset` minutes into it. Equivalents are in hundredths of a car.
-// A correction comes from balancing, and not from a row.
+// A correction comes from balancing or growth, and not from a row.
 data Flow {
   offset: Int,
   route: Route,
@@ -406,19 +406,21 @@ fn corrections(hour: Hour, direction: [Route], total: Int) -> List<Flow> {
     ahead = fractions[..at].count(other => other >= fractions[at])
       + fractions[at + 1..].count(other => other > fractions[at])
     share = rest * counts[at] / counts.sum() + Int(ahead < spare)
-    if share == counts[at] { continue }
-    before = equivalents(hour.making(route))
-    flows.push(Flow {
-      offset: 0,
-      route,
-      vehicles: share - counts[at],
-      heavy: 0,
-      equivalents: rounded(before * share, counts[at]) - before,
-      is_correction: true,
-    })
+    if share != counts[at] { flows.push(correction(route, hour.making(route), share)) }
   }
 
   flows
+}
+
+fn correction(route: Route, count: [Flow], wanted: Int) -> Flow {
+  Flow {
+    offset: 0,
+    route,
+    vehicles: wanted - vehicles(count),
+    heavy: 0,
+    equivalents: rounded(equivalents(count) * wanted, vehicles(count)) - equivalents(count),
+    is_correction: true,
+  }
 }
 
 fn balanced_hour(survey: Survey, peak: [Hour], site: Int) -> Hour {
@@ -436,13 +438,36 @@ fn balanced_hour(survey: Survey, peak: [Hour], site: Int) -> Hour {
   hour
 }
 
+// Starts again from the counts, and corrects each allowed route to its vehicles in `hour`, grown.
+fn grown_hour(survey: Survey, counted: Hour, hour: Hour) -> Hour {
+  var flows = counted.flows
+  for route in routes.filter(route => counted.site.allows(route)) {
+    count = counted.making(route)
+    grown = rounded(vehicles(hour.making(route)) * (1000 + (survey.growth else 0)), 1000)
+    if grown != vehicles(count) { flows.push(correction(route, count, grown)) }
+  }
+
+  Hour { ..counted, flows }
+}
+
+fn shown_hour(survey: Survey, peak: [Hour], site: Int) -> Hour {
+  grown_hour(survey, peak[site], balanced_hour(survey, peak, site))
+}
+
+fn growth_percent(survey: Survey) -> Text? {
+  if survey.growth is some(units) and units > 0 { "{tenths(units)}%" } else { none }
+}
+
 fn signed(number: Int) -> Text { "{if number > 0 { "+" } else { "" }}{number}" }
 
 fn balance_row(survey: Survey, peak: [Hour], hop: Hop) -> Text {
   (from, to) = (hop.from, hop.to)
-  sent = vehicles(balanced_hour(survey, peak, from.site).leaving(from.leg))
-  received = vehicles(balanced_hour(survey, peak, to.site).entering(to.leg))
-  counts = [vehicles(peak[from.site].leaving(from.leg)), vehicles(peak[to.site].entering(to.leg))]
+  sent = vehicles(shown_hour(survey, peak, from.site).leaving(from.leg))
+  received = vehicles(shown_hour(survey, peak, to.site).entering(to.leg))
+  counts = [
+    vehicles(grown_hour(survey, peak[from.site], peak[from.site]).leaving(from.leg)),
+    vehicles(grown_hour(survey, peak[to.site], peak[to.site]).entering(to.leg)),
+  ]
   tolerance = survey.tolerance else 50
   verdict = if survey.driveways.has(hop.link) {
     "driveways"
@@ -459,10 +484,13 @@ fn balance_row(survey: Survey, peak: [Hour], hop: Hop) -> Text {
 }
 
 fn balanced_turning_table(survey: Survey, peak: [Hour], site: Int) -> Table {
-  hour = balanced_hour(survey, peak, site)
+  hour = shown_hour(survey, peak, site)
   held = peak[held_for(survey, peak, site)]
   passed = way_to(survey, peak, site).map(hop => peak[hop.to.site])
-  origin = if passed.is_empty() {
+  origin = if growth_percent(survey) is some(growth) {
+    source = if passed.is_empty() { "Held" } else { "Balanced from {held.site.id}" }
+    "{source}, and grown by {growth}. These are not counts."
+  } else if passed.is_empty() {
     "Held as counted."
   } else {
     "Balanced from {held.site.id}. These are not counts."
@@ -490,7 +518,8 @@ fn balance_tables(survey: Survey, peak: List<Hour>?) -> List<Table> {
     return [Table { title, notes: ["No two sites are linked."] }] + turns
   }
 
-  notes = day_notes(hops(survey).map(hop => hours[hop.to.site]))
+  var notes = day_notes(hops(survey).map(hop => hours[hop.to.site]))
+  if growth_percent(survey) is some(growth) { notes.insert(0, "Grown by {growth}.") }
   rows = hops(survey).map(hop => balance_row(survey, hours, hop))
   [Table { title, notes, rows: ["From|To|Sent|Received|Difference|Verdict"] + rows }] + turns
 }
@@ -611,4 +640,24 @@ test "the standard networks have each hard case at least five times" {
   }
 
   expect times_met.keys().filter(name => times_met[name] < 5) == []
+}
+
+fn balance_verdicts(survey: Survey) -> List<Text> {
+  links = expected(survey).tables.filter(part => part.title == "Balance between neighbors")
+  links.flat_map(part => part.rows).filter_map(row => row.split('|').last().map(cell => Text(cell)))
+}
+
+test "in the standard networks, growth keeps each verdict and pulls links apart" {
+  var met = List<(Text, Text)>()
+  for seed in 0..surveys.network_count {
+    survey = surveys.draw_growing_network(u64(seed))
+    if survey.growth == 0 { continue }
+    before = balance_verdicts(Survey { ..survey, growth: none })
+    for at, after in balance_verdicts(survey) { met.push((before[at], after)) }
+  }
+
+  expect met.count(pair => pair == ("balanced", "NOT BALANCED")) >= 5
+  for verdict in ["driveways", "NOT BALANCED", "LARGE CHANGE", "balanced"] {
+    expect met.count(pair => pair == (verdict, verdict)) >= 5
+  }
 }

@@ -60,8 +60,8 @@ pub fn Site.allows(self, route: Route) -> Bool {
 // `site` is a position among the survey's sites.
 pub data End { site: Int, leg: Text }
 
-// `period` is a start and an end, which may be past midnight. `tolerance` is in tenths of a
-// percent. `driveways` has the positions of the links that have them.
+// `period` is a start and an end, which may be past midnight. `tolerance` and `growth` are in
+// tenths of a percent. `driveways` has the positions of the links that have them.
 pub data Survey {
   sites: List<Site>,
   links: List<(End, End)>,
@@ -73,6 +73,7 @@ pub data Survey {
   driveways: List<Int>,
   balance: Bool,
   holds: List<Text>,
+  growth: Int? = none,
 }
 
 fn pick<T: Copy>(edit rng: Rng, choices: [T]) -> T { choices[rng.below(choices.size)] }
@@ -153,6 +154,15 @@ pub fn draw_network(seed: u64) -> Survey {
     driveways: draw_driveways(edit rng, links.size),
     balance: true,
     holds,
+  }
+}
+
+pub fn draw_growing_network(seed: u64) -> Survey {
+  var rng = random.new(~seed)
+  any_growth = rng.below(1001)
+  Survey {
+    ..draw_network(seed),
+    growth: pick(edit rng, [0, 1, 100, 500, 1000, any_growth, any_growth]),
   }
 }
 
@@ -314,5 +324,6 @@ pub fn Survey.arguments(self) -> Text {
   if @own_peaks { arguments.add(" --own-peaks") }
   if @balance { arguments.add(" --balance") }
   for id in @holds { arguments.add(" --hold {id}") }
+  if @growth is some(units) { arguments.add(" --growth {tenths(units)}") }
   arguments
 }
