@@ -34,7 +34,13 @@ pub fn tables(
 
   grown = growing.grow_sites(sites, growth)
   turns = grown.map(site => turning_report.balanced_section(site, growth))
-  [links_table(grown, links, tolerance, growth)] + turns
+  shown = [links_table(grown, links, tolerance, growth)] + turns
+  prove is_links_table(shown[0], grown, links, tolerance, growth)
+  prove every at, site in grown {
+    turning_report.is_balanced_table_for(shown[at + 1], site, growth)
+  }
+
+  shown
 }
 
 fn links_table(
@@ -110,8 +116,8 @@ fn direction_row(
 
   // The counts are grown too, so that growth itself isn't a large change.
   counts = [
-    growing.grow(sender.counted.turns, sender.counted, growth).leaving(link.from.leg).vehicles,
-    growing.grow(receiver.counted.turns, receiver.counted, growth).entering(link.to.leg).vehicles,
+    growing.grow_counts(sender.counted, growth).leaving(link.from.leg).vehicles,
+    growing.grow_counts(receiver.counted, growth).entering(link.to.leg).vehicles,
   ]
 
   is_large = counts.any(count => is_mismatch(count, sent, tolerance))
@@ -187,10 +193,8 @@ spec fn is_row_for(
   receiver = sites.first_where(site => site.counted.site.id == to.site) else return false
   sent = sender.turns.leaving(from.leg).vehicles
   received = receiver.turns.entering(to.leg).vehicles
-  sender_count =
-    growing.grown_count(sender.counted, growth, movement => movement.exit() == from.leg)
-  receiver_count =
-    growing.grown_count(receiver.counted, growth, movement => movement.from == to.leg)
+  sender_count = growing.grown_leaving(from.leg, sender.counted, growth)
+  receiver_count = growing.grown_entering(to.leg, receiver.counted, growth)
   is_large = neighbors.disagree(sender_count, sent, tolerance)
     or neighbors.disagree(receiver_count, received, tolerance)
   row is [from_cell, to_cell, sent_cell, received_cell, _, verdict_cell]
