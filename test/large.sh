@@ -55,3 +55,10 @@ grep -F 's11 (east),s12 (west),36000000,36000000,0,LARGE CHANGE' report.csv
 grep -F '"Change","west","+11999940","+11999940","+11999940","+35999820","+35999820"' report.csv
 grep -F 'Car equiv.,all,,,,7200036000.00,7200036000.00' report.csv
 [ "$(grep -c ',0,balanced' report.csv)" = 20 ]
+
+# The most growth doubles all of that, and isn't a large change itself.
+"$PROGRAM" --layout layout.json --weights weights.csv --csv --balance --growth 100 quiet.csv > report.csv
+grep -F 's11 (east),s12 (west),72000000,72000000,0,LARGE CHANGE' report.csv
+grep -F 'Car equiv.,all,,,,14400072000.00,14400072000.00' report.csv
+[ "$(grep -c ',0,balanced' report.csv)" = 20 ]
+[ "$(grep -ciF 'grown by 100.0%' report.csv)" = 13 ]
