@@ -1,6 +1,6 @@
 # peak-hour
 
-Rolls short-interval vehicle counts into turning tables and a common peak hour for a street corridor, and shows where neighboring intersections disagree. It can also balance them for a traffic model.
+Rolls short-interval vehicle counts into turning tables and a common peak hour for a street corridor, and shows where neighboring intersections disagree. It can also balance them for a traffic model, and grow them to a design year.
 
 Build it, and try it on the example:
 
@@ -27,6 +27,7 @@ That prints [example/report.txt](example/report.txt): the peak hour of each site
 | `--own-peaks` | Shows the turns in each site's own peak hour, and not in the corridor's. |
 | `--balance` | Adds turns that are [balanced](#balancing), so that each site receives what its neighbor sends. |
 | `--hold oak` | Keeps this site as counted when balancing. It can be repeated, for one site in each group. |
+| `--growth 12.5` | [Grows](#growth) the balanced turns by this percentage, from 0 to 100 with at most one decimal place. It needs `--balance`. |
 | `--csv` | Prints the tables for a spreadsheet, without the diagrams. |
 
 The exit code is 0 for a full report, even one with mismatches or links that couldn't be balanced. It's 1 if the sites have no hour in common, in which case the rest of the report is still printed, 2 for a mistake in the input, and 3 if the report couldn't be written.
@@ -77,6 +78,14 @@ Each direction of a link gets the first verdict that applies:
 | `LARGE CHANGE` | The result differs from either end's count by more than `--tolerance`, judged like a mismatch. |
 | `balanced` | Its ends agree, and are within the tolerance of both counts. |
 
+## Growth
+
+`--balance --growth 10` balances the counts, and then grows every site's allowed movements by 10%, whether it's held or not. Each is rounded to whole vehicles, and a half goes up. Prohibited movements keep their counts. `Change` includes the growth, and car equivalents scale from the count to the vehicles shown. Each table with grown numbers says so and gives the percentage, and nothing else in the report changes. `--growth 0` is the same as no growth.
+
+"Balance between neighbors" has the grown vehicles, and judges a `LARGE CHANGE` against the counts, grown in the same way.
+
+Links aren't balanced again afterward. Rounding often leaves their ends a vehicle or two apart, and a prohibited movement can leave them further. That direction then says `NOT BALANCED`.
+
 ## What's proved, and what's tested
 
 These are proved, each of the function that does the job:
@@ -91,17 +100,18 @@ These are proved, each of the function that does the job:
 - **Neighbors.** Each link has a row for each direction, which names both sites and legs. If the link is compared, the row has the vehicles that left by one leg and entered by the other, and says `MISMATCH` exactly if they differ by more than the tolerance. If not, it has no numbers, and says `not compared`.
 - **Days.** If either table of peaks, the neighbors' table or a turning table uses hours that aren't all on one day, it has a `DIFFERENT DAYS` note with just their dates. The text report includes every note.
 - **Balancing.** Unless it's refused, a site named by `--hold` is held, and any other's held site is either named or at least as busy as it is. Held sites, prohibited movements and movements counted as zero never change, and no movement becomes negative. The two ends of a link without driveways have the same held site, and one of them is fitted to the other's final numbers, on that leg alone. Each direction then agrees exactly, unless the rest is negative or the allowed counts are all zero, when it's left as counted. An allowed movement is less than one vehicle from its exact share, and its car equivalents scale with it, rounded half up.
-- **Balanced tables.** Each link has a row for each direction, with the first verdict that applies. Its vehicles are the same as those leaving and entering by those legs in both sites' balanced turns. Every site has balanced turns, which say whether it's held, and whose totals are the same entering as leaving. A table has a `DIFFERENT DAYS` note if its sites' hours aren't all on one day. For the links that's every linked site, and for balanced turns it's the site, the held site and all between them.
+- **Growth.** Each allowed movement of each site grows by the percentage, rounded half up, and its car equivalents scale from its count, rounded once. Prohibited movements and those counted as zero don't change, no movement loses vehicles, and each site keeps its hour and its held site.
+- **Balanced tables.** They show the grown turns, and with any growth, each table that has numbers has a note with the percentage. Each link has a row for each direction, with the first verdict that applies, where `LARGE CHANGE` is judged against the grown counts. Its vehicles are the same as those leaving and entering by those legs in both sites' balanced turns. Every site has balanced turns, which say whether it's held, and whose totals are the same entering as leaving. A table has a `DIFFERENT DAYS` note if its sites' hours aren't all on one day. For the links that's every linked site, and for balanced turns it's the site, the held site and all between them.
 
 The proofs cover calls that return. Arithmetic is checked for overflow at run time, and a claim says nothing of a sum that overflows. The limits on counts and weights keep real sums far below that.
 
 The rest is only tested:
-- Reading the files and options: splitting rows into cells, reading numbers, dates and times, handing each row to its site, which movements a layout allows, and refusing a second `--period`.
-- Passing each site's intervals and the links to the study, and the study and the options to balancing and the tables.
+- Reading the files and options: splitting rows into cells, reading numbers, dates and times, handing each row to its site, which movements a layout allows, and refusing a second `--period` or a bad `--growth`.
+- Passing each site's intervals and the links to the study, and the study and the options to balancing and the tables, and so that growth changes no other section.
 - Whether an hour has a factor and over what length, the traffic that it's taken from, its place in the row, the busiest part, a peak row's heavy share, and the row for the sum of sites.
 - A link's difference, share and `Counted`, and the notes on how many rows are mismatched or not compared.
 - In balancing, when a loop or a `--hold` is refused, which site is held in a tie, which movements get the spare vehicles, a link's difference, the values of `Change`, and the notes for no links or no peak.
 - How a turning table's numbers are written, its rows for each leg (but for a balanced leg's vehicles entering and leaving), its notes on prohibited movements, the diagrams, and the list of what was counted.
 - How times are written, that the text report prints every row, lining up the text, CSV output with its notes, and the exit codes.
 
-The tests compare every cell and note of the report, as text and as CSV, with a brute-force model. Its surveys have up to four sites and three days, with drawn layouts, weights, intervals and options. Those for balancing have up to seven sites, whose links may branch or form loops. On the same surveys, each number in a diagram is read back by its place and its arrow, and compared with the table below it. A script runs a week of one-minute counts at twelve sites, with and without a corridor peak, and balances it.
+The tests compare every cell and note of the report, as text and as CSV, with a brute-force model. Its surveys have up to four sites and three days, with drawn layouts, weights, intervals and options. Those for balancing have up to seven sites, whose links may branch or form loops, and are run with growth and without. On the same surveys, each number in a diagram is read back by its place and its arrow, and compared with the table below it. A script runs a week of one-minute counts at twelve sites, with and without a corridor peak, and balances and grows it.
