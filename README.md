@@ -88,30 +88,33 @@ Links aren't balanced again afterward. Rounding often leaves their ends a vehicl
 
 ## What's proved, and what's tested
 
-These are proved, each of the function that does the job:
-- **Counts.** A row is marked as having a blank exactly if a class's cell is empty. Its vehicles and heavy vehicles are the sums of those classes' cells, and its car equivalents are exactly the sum of each cell times its class's weight. A site accepts a row unless it repeats one, overlaps another interval or has a different length. Its vehicles are then added once, to its own movement and interval, and with a blank that movement stays uncounted.
+Each rule below is proved of the function that does the job. Reading the input, passing it from one job to the next and printing the report are mostly just tested, as the second list says.
+- **Counts.** A blank is never taken for a zero in an allowed movement, or a zero for a blank. A row's vehicles and heavy vehicles are the sums of those classes' cells, and its car equivalents are exactly the sum of each cell times its class's weight. A valid row is accepted unless it repeats one, overlaps another of its site's intervals or differs from them in length. Its vehicles are then added once, to its own movement and interval.
 - **Intervals.** An interval is used exactly if every allowed movement was counted. Any other that has a row is kept as a gap, with the movements that it lacks.
-- **A site's peak.** The hours that compete are exactly its runs of sixty consecutive minutes of such intervals that `--period` and `--date` admit. The busiest is the one chosen for that site, and a tie goes to the earliest.
-- **The corridor's peak.** It has one of those hours from each site, all at one time of day, and there's one whenever the sites share a time of day. A site uses the day with the most sites, then the busiest, then the earliest. The busiest time wins, and a tie goes to the earliest. So days are never mixed if one day covers every site at that time, and no hour that all sites counted on one day is busier than the peak.
-- **Turns.** A chosen hour's turns are the sum of just that hour's intervals, and add up to the traffic for which it was chosen. Each turn leaves by the correct leg, and each leg's totals are those of its own movements. The vehicles, heavy vehicles and car equivalents entering a site equal those leaving it. Each hour that's asked for has a turning table, with its site's name and its total in each measure, which is the same entering as leaving. A heavy share is rounded half up.
+- **A site's peak.** An hour is *usable* exactly if it's sixty consecutive minutes of fully counted intervals, and `--period` and `--date` admit it. A site's peak is its busiest usable hour, and a tie goes to the earliest.
+- **The corridor's peak.** It has a usable hour from each site, all at one time of day, and there's a peak whenever that's possible. If a site has that hour on several days, it uses the day on which the most sites have it, then the busiest day, then the earliest. The busiest time wins, and a tie goes to the earliest. So days are never mixed if one day covers every site at that time, and no usable hour that all sites share on one day is busier than the peak.
+- **Turns.** A chosen hour's turns are the sum of just that hour's intervals, and add up to the traffic for which it was chosen. Each turn leaves by the correct leg, and each leg's totals are those of its own movements. The vehicles, heavy vehicles and car equivalents entering a site equal those leaving it. A heavy share is rounded half up.
+- **Turning tables.** Each site that has a peak has a table of its turns, and one of balanced turns if the corridor is balanced. Each table names its site, and its totals read the same entering as leaving. Most of the numbers in these tables are only tested.
 - **Peak tables.** Each site's row has its id, and its hour's time, vehicles and car equivalents.
-- **Factors.** A factor is written as a bare number only if it's taken over 15 minutes. Any other gives the length that it's taken over. Adding up the sites' intervals for it, and finding the busiest part, are only tested.
-- **A link's hour.** A link is compared exactly if its two sites have fully counted hours at the same time of day that `--period` and `--date` admit, and only over such hours. They're the corridor's peak if there is one, and otherwise the peak of just those two sites, by the same rules.
+- **Factors.** A peak hour factor is written as a bare number only if it's taken over 15 minutes. Any other gives the length that it's taken over.
+- **A link's hour.** A link is compared exactly if its two sites have usable hours at the same time of day, and only over such hours. They're the corridor's peak if there is one, and otherwise the peak of just those two sites, by the same rules.
 - **Neighbors.** Each link has a row for each direction, which names both sites and legs. If the link is compared, the row has the vehicles that left by one leg and entered by the other, and says `MISMATCH` exactly if they differ by more than the tolerance. If not, it has no numbers, and says `not compared`.
-- **Days.** If either table of peaks, the neighbors' table or a turning table uses hours that aren't all on one day, it has a `DIFFERENT DAYS` note with just their dates. The text report includes every note.
-- **Balancing.** Unless it's refused, a site named by `--hold` is held, and any other's held site is either named or at least as busy as it is. Held sites, prohibited movements and movements counted as zero never change, and no movement becomes negative. The two ends of a link without driveways have the same held site, and one of them is fitted to the other's final numbers, on that leg alone. Each direction then agrees exactly, unless the rest is negative or the allowed counts are all zero, when it's left as counted. An allowed movement is less than one vehicle from its exact share, and its car equivalents scale with it, rounded half up.
-- **Growth.** Each allowed movement of each site grows by the percentage, rounded half up, and its car equivalents scale from its count, rounded once. Prohibited movements and those counted as zero don't change, no movement loses vehicles, and each site keeps its hour and its held site.
-- **Balanced tables.** They show the grown turns, and with any growth, each table that has numbers has a note with the percentage. Each link has a row for each direction, with the first verdict that applies, where `LARGE CHANGE` is judged against the grown counts. Its vehicles are the same as those leaving and entering by those legs in both sites' balanced turns. Every site has balanced turns, which say whether it's held, and whose totals are the same entering as leaving. A table has a `DIFFERENT DAYS` note if its sites' hours aren't all on one day. For the links that's every linked site, and for balanced turns it's the site, the held site and all between them.
+- **Held sites.** A site named by `--hold` is held. Any other is held itself, or balanced from a site that's named or at least as busy. The two ends of a link without driveways have the same held site.
+- **Balancing, before any growth.** Held sites, prohibited movements and movements counted as zero don't change, and no movement becomes negative. One end of each link without driveways is fitted to the other, on that leg alone. Each direction then agrees exactly, but is left as counted if that end's prohibited movements alone exceed the neighbor's number, or its allowed ones were all zero. A fitted movement is less than one vehicle from its exact share, and its car equivalents scale with it, rounded half up.
+- **Growth.** Each allowed movement of each site, held or not, grows by the percentage, rounded half up. Its car equivalents scale from its count, and are rounded once. Prohibited movements and those counted as zero don't change, no movement loses vehicles, and each site keeps its hour and its held site. A link's ends may no longer agree.
+- **Balance between neighbors.** Each link has a row for each direction, with the first verdict that applies, where `LARGE CHANGE` is judged against the grown counts. The row has the balanced and grown vehicles, and both sites' balanced turns show the same numbers leaving and entering by those legs.
+- **Notes.** Balanced turns say whether their site is held. With any growth, each balanced table that has numbers gives the percentage. A table of peaks, neighbors or turns whose hours aren't all on one day says `DIFFERENT DAYS`, with just their dates. For "Balance between neighbors" that covers every linked site, and for balanced turns it covers the site, its held site and all between them. The text report prints every note.
 
-The proofs cover calls that return. Arithmetic is checked for overflow at run time, and a claim says nothing of a sum that overflows. The limits on counts and weights keep real sums far below that.
+The proofs don't rule out a crash. Arithmetic is checked for overflow at run time, and the limits on counts and weights keep real sums far below that.
 
 The rest is only tested:
-- Reading the files and options: splitting rows into cells, reading numbers, dates and times, handing each row to its site, which movements a layout allows, and refusing a second `--period` or a bad `--growth`.
-- Passing each site's intervals and the links to the study, and the study and the options to balancing and the tables, and so that growth changes no other section.
+- Reading the files and options: splitting rows into cells, reading numbers, dates and times, which rows are valid, handing each row to its site, which movements a layout allows, and refusing a second `--period` or a bad `--growth`.
+- Passing the counts, links and options from one job to the next, and so the rule that growth changes no other section, nor the exit code.
+- That a turning table shows the right numbers, whether they're counted, balanced or grown. This includes each movement's vehicles, `Change`, car equivalents, heavy shares and the totals. Only a balanced leg's vehicles under `Entering` and `Leaving` are proved.
+- The diagrams, the notes on prohibited movements, and the list of what was counted.
 - Whether an hour has a factor and over what length, the traffic that it's taken from, its place in the row, the busiest part, a peak row's heavy share, and the row for the sum of sites.
 - A link's difference, share and `Counted`, and the notes on how many rows are mismatched or not compared.
-- In balancing, when a loop or a `--hold` is refused, which site is held in a tie, which movements get the spare vehicles, a link's difference, the values of `Change`, and the notes for no links or no peak.
-- How a turning table's numbers are written, its rows for each leg (but for a balanced leg's vehicles entering and leaving), its notes on prohibited movements, the diagrams, and the list of what was counted.
+- In balancing, refusing a loop or a bad `--hold` and nothing else, which site is held in a tie, which movements get the spare vehicles, and the notes for no links or no peak.
 - How times are written, that the text report prints every row, lining up the text, CSV output with its notes, and the exit codes.
 
 The tests compare every cell and note of the report, as text and as CSV, with a brute-force model. Its surveys have up to four sites and three days, with drawn layouts, weights, intervals and options. Those for balancing have up to seven sites, whose links may branch or form loops, and are run with growth and without. On the same surveys, each number in a diagram is read back by its place and its arrow, and compared with the table below it. A script runs a week of one-minute counts at twelve sites, with and without a corridor peak, and balances and grows it.
