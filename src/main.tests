@@ -776,7 +776,7 @@ test "a large change is judged against the grown counts" with scenarios {
 }
 
 // Going east, two halves are rounded up. Going west, half of what oak receives is prohibited.
-test "a link whose ends grow apart says that it isn't balanced" with scenarios {
+test "a link is balanced even if its ends grow by different amounts" with scenarios {
   sites = [
     site_json("oak", "east south west", `, "banned": [{"from": "east", "turn": "left"}]`),
     site_json("elm"),
@@ -791,12 +791,52 @@ test "a link whose ends grow apart says that it isn't balanced" with scenarios {
     """)
   outcome = run_on(counted, "--balance --growth 10", layout)
   expect outcome.exit_code == 0
-  expect shows(outcome, """
-    oak (east) elm (west) 12 11 -1 NOT BALANCED
-    elm (west) oak (east) 220 210 -10 NOT BALANCED
-    """)
+  expect shows(outcome, "oak (east) elm (west) 12 12 0 ")
+  expect shows(outcome, "elm (west) oak (east) 210 210 0 balanced")
   expect shows(outcome, "Vehicles east 100 110 - 210 12")
-  expect shows(outcome, "Vehicles west - 11 - 11 220")
+  expect shows(outcome, "Vehicles west - 12 - 12 210")
+}
+
+test "the counts are grown first, and then balanced" with scenarios {
+  sites = [
+    site_json("oak", "north east south west", `, "banned": [{"from": "east", "turn": "left"}]`),
+    site_json("elm", "east south west"),
+  ]
+  oak = hour_rows(
+    "oak",
+    """
+      north,left,65,0 north,straight,170,5 north,right,47,0
+      east,left,20,0 east,straight,356,14 east,right,50,0
+      south,left,42,0 south,straight,143,0 south,right,75,0
+      west,left,56,0 west,straight,553,22 west,right,64,0
+      """,
+  )
+  elm = hour_rows(
+    "elm",
+    """
+      east,left,49,0 east,straight,342,24 south,left,61,0 south,right,80,5
+      west,straight,500,32 west,right,60,3
+      """,
+  )
+  outcome = run_on(oak + elm, "--balance --growth 10", layout_json(sites, oak_to_quay[..1]))
+  expect shows(outcome, """
+    oak (east) elm (west) 788 788 0 LARGE CHANGE
+    elm (west) oak (east) 482 482 0 balanced
+    """)
+  expect shows(outcome, """
+    Vehicles east 54 413 - 467 799
+    Vehicles south 69 - 94 163 137
+    Vehicles west - 705 83 788 482
+    Vehicles all 1418 1418
+    Change east +5 +47 - +52 +182
+    Change south +8 - +9 +17 +25
+    Change west - +173 +20 +193 +55
+    Change all +262 +262
+    Car equiv. east 54.00 448.21 - 502.21 861.32
+    Car equiv. south 69.00 - 101.19 170.19 142.14
+    Car equiv. west - 760.13 88.14 848.27 517.21
+    Car equiv. all 1520.67 1520.67
+    """)
 }
 
 test "a growth of 0 changes nothing, and a second growth replaces the first" with scenarios {
