@@ -5,7 +5,7 @@ import ./clock { Minute }
 import ./diagram_reader { read_diagram, read_table }
 import ./model { Table }
 import ./samples { on_leap_day, straight_road, three_classes, two_sites }
-import ./surveys { Survey }
+import ./surveys { Route, Survey }
 
 const header = "site,date,start,minutes,from,turn,car,truck,bicycle\n"
 
@@ -963,6 +963,67 @@ test "the model agrees on the standard networks when they grow" with scenarios {
   check_against_model(surveys.draw_growing_network(u64(each(0..surveys.network_count))))
 }
 
+// A row of "Balance between neighbors".
+data Direction { sent: Int, received: Int, verdict: Text }
+
+fn number(cell: Str) -> Int { cell.to_int() else panic("that isn't a number") }
+
+fn balanced_directions(report: [List<Text>]) -> List<Direction> {
+  report.filter_map(row => {
+    [from, _, sent, received, _, verdict] = row else return none
+    if from == "From" { return none }
+    Direction { sent: number(sent), received: number(received), verdict }
+  })
+}
+
+// The vehicles that a site's balanced turns show on these routes.
+fn balanced_vehicles(report: [List<Text>], site: Str, routes: [Route]) -> Int {
+  title = report.find_where(row => row[0].starts_with("Balanced turns at {site}:"))
+    else panic("the site has no balanced turns")
+  routes.sum(route => {
+    row = report[title..].first_where(
+      row => row is ["Vehicles", leg, ..] and (leg == route.from or leg == "all")
+    ) else panic("the table has a total")
+    cell = row[
+      match route.turn {
+        "left" => 2
+        "straight" => 3
+        else => 4
+      }
+    ]
+    if cell.is_empty() { 0 } else { number(cell) }
+  })
+}
+
+// This reads just the printed numbers, so it doesn't depend on how the model balances or grows.
+test "a direction is only left unbalanced if its allowed movements can't make up the number"
+    with scenarios {
+  survey = surveys.draw_growing_network(u64(each(0..surveys.network_count)))
+  outcome = run_survey(survey, "--csv")
+  report = csv.rows(outcome.stdout, ',')
+  notes = report.map(row => row[0]).filter(cell => is_origin(cell))
+  held = List.filled_by(notes.size, site => site).filter(site => notes[site].starts_with("Held"))
+  for at, direction in balanced_directions(report) {
+    if direction.verdict != "NOT BALANCED" { continue }
+
+    // The receiver is the end being balanced if the way to it from a held site passes the sender.
+    hop = model.hops(survey)[at]
+    is_receiver = held.any(site => model.ways(survey, site, hop.to.site).any(way => way.has(hop)))
+    (end, wanted) = if is_receiver {
+      (hop.to, direction.sent)
+    } else {
+      (hop.from, direction.received)
+    }
+
+    site = survey.sites[end.site]
+    routes =
+      surveys.routes.filter(route => end.leg == if is_receiver { route.from } else { route.to })
+    allowed = balanced_vehicles(report, site.id, routes.filter(route => site.allows(route)))
+    prohibited = balanced_vehicles(report, site.id, routes.filter(route => not site.allows(route)))
+    expect prohibited > wanted or allowed == 0
+  }
+}
+
 fn without_balancing(outcome: CommandResult) -> CommandResult {
   (before, _) = outcome.stdout.cut_text("Balance between neighbors")
   (_, some(after)) = outcome.stdout.cut_text("What was counted") else panic("it's always there")
@@ -976,10 +1037,13 @@ test "balancing and driveways change nothing else in the report" (seed: u64) wit
     == without_balancing(balanced)
 }
 
+fn is_origin(note: Str) -> Bool {
+  note.starts_with("Held") or note.starts_with("Balanced from")
+}
+
 // Each site's `Held` or `Balanced from oak`.
 fn origins(outcome: CommandResult) -> List<Text> {
-  notes =
-    unpadded(outcome).filter(line => line.starts_with("Held") or line.starts_with("Balanced from"))
+  notes = unpadded(outcome).filter(line => is_origin(line))
   notes.map(note => Text(note.replace(" as counted", "").replace(",", ".").cut('.').0))
 }
 

@@ -337,9 +337,9 @@ fn turning_rows(hour: Hour, measure: Str, cell: fn([Flow]) -> Text) -> List<Text
 }
 
 // One direction of a link.
-data Hop { link: Int, from: End, to: End }
+pub data Hop { link: Int, from: End, to: End }
 
-fn hops(survey: Survey) -> List<Hop> {
+pub fn hops(survey: Survey) -> List<Hop> {
   var all = List<Hop>()
   for link, (one, other) in survey.links {
     all += [Hop { link, from: one, to: other }, Hop { link, from: other, to: one }]
@@ -349,7 +349,7 @@ fn hops(survey: Survey) -> List<Hop> {
 }
 
 // Every way from one site to another that passes no driveways, and uses no link twice.
-fn ways(survey: Survey, from: Int, to: Int, so_far: List<Hop> = []) -> List<List<Hop>> {
+pub fn ways(survey: Survey, from: Int, to: Int, so_far: List<Hop> = []) -> List<List<Hop>> {
   var found: List<List<Hop>> = if from == to { [so_far] } else { [] }
   for hop in hops(survey) {
     is_closed = survey.driveways.has(hop.link) or so_far.any(taken => taken.link == hop.link)
