@@ -1,7 +1,7 @@
 # Notes
 
 ## Open questions
-- Should links be balanced again after `--growth`? Each movement is rounded on its own, and prohibited ones don't grow, so ends that agreed can come apart. At 10%, 5 + 5 sent become 12, and 10 received become 11. The ticket gives every movement's number, held or not, so they aren't balanced again, and that direction says `NOT BALANCED`, as rule 10 asks. Balancing again would close the gap, but some movements would then not grow by the percentage.
+None.
 
 ## Rules that must always hold
 1. A peak hour is sixty minutes of consecutive, fully counted intervals. A missing count of an allowed movement is never taken for zero.
@@ -13,11 +13,12 @@
 7. Every link has a row for each direction. It's compared whenever its two sites share a usable hour of the day, and is then flagged exactly if its counts differ by more than the tolerance.
 8. Neighbors are only compared over fully counted hours at the same time of day, and never across days without the table saying so.
 9. A factor that's printed as a bare number is always taken over 15 minutes.
-10. After balancing and any growth, each direction of a link without driveways receives exactly the vehicles that were sent, or says `NOT BALANCED`. These numbers match both sites' balanced turns.
+10. After any growth and balancing, each direction of a link without driveways receives exactly the vehicles that were sent, or says `NOT BALANCED`. These numbers match both sites' balanced turns.
 11. Balancing never changes a held site, a prohibited movement or a movement that was counted as zero, and no movement is negative. Growth does change a held site, but never those movements.
 12. In balanced turns, the vehicles entering equal those leaving exactly, and so do their car equivalents.
 13. Growth never changes the peak hour, which sites are held, the exit code, or any section that's printed without `--balance`.
 14. A table with grown numbers always says so, and gives the percentage, in text and in CSV.
+15. With or without growth, a direction says `NOT BALANCED` only if, at the end being balanced, its prohibited vehicles exceed the neighbor's number or its allowed movements add up to zero.
 
 ## Other rules
 - For each time of day, a site that was counted on several days uses the day on which the most sites fully counted that hour, then the day on which those sites were busiest, then the earliest. So days are only mixed when no one day covers the corridor at that time. A busier hour of mixed days beats a quieter one that was counted on one day. Days are never averaged.
@@ -28,11 +29,10 @@
 - A link whose sites share no hour has no numbers, the verdict `not compared`, and `no common hour` under `Counted`.
 - The neighbors' notes give the mismatches out of the compared rows, if any were compared, then the rows that weren't out of all rows, if there are any, and then `DIFFERENT DAYS` for all of the compared hours together. With no links, the only note is `No two sites are linked.`
 - In balancing, each allowed movement's share is rounded down, and the spare vehicles go, one each, to the largest fractions. A tie goes to the first in the turning table, read row by row.
-- A direction is left as counted if its prohibited movements alone exceed the neighbor's number, or if its allowed ones were all counted as zero. The sites beyond it are still balanced, to the numbers that it's left with.
+- A direction is left as counted, apart from any growth, if its prohibited movements alone exceed the neighbor's number, or if its allowed ones were all counted as zero. The sites beyond it are still balanced, to the numbers that it's left with.
 - A site that isn't held says `Balanced from`, even if none of its numbers changed. Its `DIFFERENT DAYS` note covers itself, the held site and all between them. The note of "Balance between neighbors" covers every linked site, with driveways or without.
 - `--hold` may name one site twice. A bad `--hold` or a loop is refused even if there's no corridor peak. A loop is only refused with `--balance`.
 - With no corridor peak, `--balance` adds only the note `There's no corridor peak hour to balance.`, even if there are no links. With a peak and no links, the note is `No two sites are linked.`, and every site is held.
-- Growth comes after balancing, and applies to each allowed movement, even in a direction that was left as counted. A link's numbers are sums of grown movements, and its verdict is on those.
 - Any `--growth` above 0 is given in the notes, even if it's too small to change a number. `--growth 0` is still refused without `--balance`.
 - Bicycles are vehicles. They're in the total that the heavy share is taken of, and in the comparison of neighbors.
 - A site has at most four legs and three turns from each. A U-turn or a fifth leg is refused.

@@ -27,7 +27,7 @@ That prints [example/report.txt](example/report.txt): the peak hour of each site
 | `--own-peaks` | Shows the turns in each site's own peak hour, and not in the corridor's. |
 | `--balance` | Adds turns that are [balanced](#balancing), so that each site receives what its neighbor sends. |
 | `--hold oak` | Keeps this site as counted when balancing. It can be repeated, for one site in each group. |
-| `--growth 12.5` | [Grows](#growth) the balanced turns by this percentage, from 0 to 100 with at most one decimal place. It needs `--balance`. |
+| `--growth 12.5` | [Grows](#growth) the turns by this percentage before balancing them. It can be from 0 to 100 with at most one decimal place. It needs `--balance`. |
 | `--csv` | Prints the tables for a spreadsheet, without the diagrams. |
 
 The exit code is 0 for a full report, even one with mismatches or links that couldn't be balanced. It's 1 if the sites have no hour in common, in which case the rest of the report is still printed, 2 for a mistake in the input, and 3 if the report couldn't be written.
@@ -80,11 +80,9 @@ Each direction of a link gets the first verdict that applies:
 
 ## Growth
 
-`--balance --growth 10` balances the counts, and then grows every site's allowed movements by 10%, whether it's held or not. Each is rounded to whole vehicles, and a half goes up. Prohibited movements keep their counts. `Change` includes the growth, and car equivalents scale from the count to the vehicles shown. Each table with grown numbers says so and gives the percentage, and nothing else in the report changes. `--growth 0` is the same as no growth.
+`--balance --growth 10` grows every site's allowed movements by 10%, whether it's held or not. Each is rounded to whole vehicles, and a half goes up. Prohibited movements keep their counts. The grown numbers are then balanced as if they were the counts, but held sites are still chosen from the real ones. `Change` includes the growth, and car equivalents scale from the count to the vehicles shown. Each table with grown numbers says so and gives the percentage, and nothing else in the report changes. `--growth 0` is the same as no growth.
 
 "Balance between neighbors" has the grown vehicles, and judges a `LARGE CHANGE` against the counts, grown in the same way.
-
-Links aren't balanced again afterward. Rounding often leaves their ends a vehicle or two apart, and a prohibited movement can leave them further. That direction then says `NOT BALANCED`.
 
 ## What's proved, and what's tested
 
@@ -99,9 +97,9 @@ Each rule below is proved of the function that does the job. Reading the input, 
 - **Factors.** A peak hour factor is written as a bare number only if it's taken over 15 minutes. Any other gives the length that it's taken over.
 - **A link's hour.** A link is compared exactly if its two sites have usable hours at the same time of day, and only over such hours. They're the corridor's peak if there is one, and otherwise the peak of just those two sites, by the same rules.
 - **Neighbors.** Each link has a row for each direction, which names both sites and legs. If the link is compared, the row has the vehicles that left by one leg and entered by the other, and says `MISMATCH` exactly if they differ by more than the tolerance. If not, it has no numbers, and says `not compared`.
-- **Held sites.** A site named by `--hold` is held. Any other is held itself, or balanced from a site that's named or at least as busy. The two ends of a link without driveways have the same held site.
-- **Balancing, before any growth.** Held sites, prohibited movements and movements counted as zero don't change, and no movement becomes negative. One end of each link without driveways is fitted to the other, on that leg alone. Each direction then agrees exactly, but is left as counted if that end's prohibited movements alone exceed the neighbor's number, or its allowed ones were all zero. A fitted movement is less than one vehicle from its exact share, and its car equivalents scale with it, rounded half up.
-- **Growth.** Each allowed movement of each site, held or not, grows by the percentage, rounded half up. Its car equivalents scale from its count, and are rounded once. Prohibited movements and those counted as zero don't change, no movement loses vehicles, and each site keeps its hour and its held site. A link's ends may no longer agree.
+- **Held sites.** A site named by `--hold` is held. Any other is held itself, or balanced from a site that's named or at least as busy in the real counts. The two ends of a link without driveways have the same held site.
+- **Balancing, with growth or without.** It starts from the counts after any growth. It doesn't change held sites, prohibited movements or movements counted as zero, and no movement becomes negative. One end of each link without driveways is fitted to the other, on that leg alone. Each direction then agrees exactly, but is left alone if that end's prohibited movements alone exceed the neighbor's number, or its allowed ones were all zero. A fitted movement is less than one vehicle from its exact share, and its car equivalents scale from its real count, rounded once, half up.
+- **Growth.** Each allowed movement of each site, held or not, grows by the percentage, rounded half up. Its car equivalents scale from its count, and are rounded once. Prohibited movements and those counted as zero don't change, and nothing does if the percentage is 0. Growth takes no vehicles from a movement, though balancing then may.
 - **Balance between neighbors.** Each link has a row for each direction, with the first verdict that applies, where `LARGE CHANGE` is judged against the grown counts. The row has the balanced and grown vehicles, and both sites' balanced turns show the same numbers leaving and entering by those legs.
 - **Notes.** Balanced turns say whether their site is held. With any growth, each balanced table that has numbers gives the percentage. A table of peaks, neighbors or turns whose hours aren't all on one day says `DIFFERENT DAYS`, with just their dates. For "Balance between neighbors" that covers every linked site, and for balanced turns it covers the site, its held site and all between them. The text report prints every note.
 

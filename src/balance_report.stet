@@ -1,4 +1,4 @@
-// Lays out the corridor's peak hour after balancing and any growth.
+// Lays out the corridor's peak hour after any growth and balancing.
 import ./balancing { BalancedSite }
 import ./clock { Span }
 import ./days
@@ -18,13 +18,11 @@ pub fn tables(
   growth: Growth,
 ) -> List<Section> {
   claim if balanced is some(sites) {
-    result.size == sites.size + 1 and any grown: List<BalancedSite> {
-      growing.are_grown(grown, sites, growth)
-        and is_links_table(result[0], grown, links, tolerance, growth)
-        and every at, site in grown {
-          turning_report.is_balanced_table_for(result[at + 1], site, growth)
-        }
-    }
+    result.size == sites.size + 1
+      and is_links_table(result[0], sites, links, tolerance, growth)
+      and every at, site in sites {
+        turning_report.is_balanced_table_for(result[at + 1], site, growth)
+      }
   } else {
     result.size == 1 and result[0].rows.is_empty()
   }
@@ -32,11 +30,10 @@ pub fn tables(
   sites =
     balanced else return [Section { title, notes: ["There's no corridor peak hour to balance."] }]
 
-  grown = growing.grow_sites(sites, growth)
-  turns = grown.map(site => turning_report.balanced_section(site, growth))
-  shown = [links_table(grown, links, tolerance, growth)] + turns
-  prove is_links_table(shown[0], grown, links, tolerance, growth)
-  prove every at, site in grown {
+  turns = sites.map(site => turning_report.balanced_section(site, growth))
+  shown = [links_table(sites, links, tolerance, growth)] + turns
+  prove is_links_table(shown[0], sites, links, tolerance, growth)
+  prove every at, site in sites {
     turning_report.is_balanced_table_for(shown[at + 1], site, growth)
   }
 
@@ -66,7 +63,7 @@ fn links_table(
       numbers("Difference"),
       words("Verdict"),
     ],
-    rows: link_rows(sites, links, tolerance, growth),
+    rows: link_rows(sites, links, tolerance),
   }
 }
 
@@ -77,20 +74,15 @@ fn linked_spans(sites: [BalancedSite], links: [Link]) -> List<Span> {
   linked.map(site => site.counted.span)
 }
 
-fn link_rows(
-  sites: [BalancedSite],
-  links: [Link],
-  tolerance: Tolerance,
-  growth: Growth,
-) -> List<List<Text>> {
-  claim are_rows_for(result, sites, links, tolerance, growth)
+fn link_rows(sites: [BalancedSite], links: [Link], tolerance: Tolerance) -> List<List<Text>> {
+  claim are_rows_for(result, sites, links, tolerance)
 
   var rows = List<List<Text>>()
   for done, link in links {
-    invariant are_rows_for(rows, sites, links[..done], tolerance, growth)
+    invariant are_rows_for(rows, sites, links[..done], tolerance)
 
-    rows.push(direction_row(link, sites, tolerance, growth))
-    rows.push(direction_row(link.reversed(), sites, tolerance, growth))
+    rows.push(direction_row(link, sites, tolerance))
+    rows.push(direction_row(link.reversed(), sites, tolerance))
   }
 
   rows
@@ -101,13 +93,8 @@ fn site_at(end: LinkEnd, sites: [BalancedSite]) -> read BalancedSite {
 }
 
 // The row for the vehicles that go from `link.from` to `link.to`.
-fn direction_row(
-  link: Link,
-  sites: [BalancedSite],
-  tolerance: Tolerance,
-  growth: Growth,
-) -> List<Text> {
-  claim is_row_for(result, link.from, link.to, link.driveways, sites, tolerance, growth)
+fn direction_row(link: Link, sites: [BalancedSite], tolerance: Tolerance) -> List<Text> {
+  claim is_row_for(result, link.from, link.to, link.driveways, sites, tolerance)
 
   sender = site_at(link.from, sites)
   receiver = site_at(link.to, sites)
@@ -116,8 +103,8 @@ fn direction_row(
 
   // The counts are grown too, so that growth itself isn't a large change.
   counts = [
-    growing.grow_counts(sender.counted, growth).leaving(link.from.leg).vehicles,
-    growing.grow_counts(receiver.counted, growth).entering(link.to.leg).vehicles,
+    sender.grown.leaving(link.from.leg).vehicles,
+    receiver.grown.entering(link.to.leg).vehicles,
   ]
 
   is_large = counts.any(count => is_mismatch(count, sent, tolerance))
@@ -149,11 +136,9 @@ spec fn is_links_table(
 ) -> Bool {
   opaque
   tells_of_growth = growth == 0 or links.is_empty() or shown.notes.first() == "Grown by {growth}%."
-  are_rows_for(shown.rows, sites, links, tolerance, growth)
-    and tells_of_growth
-    and any spans: List<Span> {
-      are_linked(spans, sites, links) and days.are_disclosed(shown.notes, spans)
-    }
+  are_rows_for(shown.rows, sites, links, tolerance) and tells_of_growth and any spans: List<Span> {
+    are_linked(spans, sites, links) and days.are_disclosed(shown.notes, spans)
+  }
 }
 
 spec fn are_linked(spans: [Span], sites: [BalancedSite], links: [Link]) -> Bool {
@@ -170,11 +155,10 @@ spec fn are_rows_for(
   sites: [BalancedSite],
   links: [Link],
   tolerance: Tolerance,
-  growth: Growth,
 ) -> Bool {
   rows.size == 2 * links.size and every at, link in links {
-    is_row_for(rows[2 * at], link.from, link.to, link.driveways, sites, tolerance, growth)
-      and is_row_for(rows[2 * at + 1], link.to, link.from, link.driveways, sites, tolerance, growth)
+    is_row_for(rows[2 * at], link.from, link.to, link.driveways, sites, tolerance)
+      and is_row_for(rows[2 * at + 1], link.to, link.from, link.driveways, sites, tolerance)
   }
 }
 
@@ -186,15 +170,14 @@ spec fn is_row_for(
   has_driveways: Bool,
   sites: [BalancedSite],
   tolerance: Tolerance,
-  growth: Growth,
 ) -> Bool {
   opaque
   sender = sites.first_where(site => site.counted.site.id == from.site) else return false
   receiver = sites.first_where(site => site.counted.site.id == to.site) else return false
   sent = sender.turns.leaving(from.leg).vehicles
   received = receiver.turns.entering(to.leg).vehicles
-  sender_count = growing.grown_leaving(from.leg, sender.counted, growth)
-  receiver_count = growing.grown_entering(to.leg, receiver.counted, growth)
+  sender_count = sender.grown.leaving(from.leg).vehicles
+  receiver_count = receiver.grown.entering(to.leg).vehicles
   is_large = neighbors.disagree(sender_count, sent, tolerance)
     or neighbors.disagree(receiver_count, received, tolerance)
   row is [from_cell, to_cell, sent_cell, received_cell, _, verdict_cell]

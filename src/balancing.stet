@@ -3,22 +3,35 @@ part proofs/balancing
 
 import ./clock { Span }
 import ./groups { Plan }
+import ./growing { Growth }
 import ./layouts { Layout, Link, LinkEnd }
 import ./scaling { Target }
 import ./studies { SiteHour }
 import ./turning { TurningTable }
 
-// `turns` are the site's after balancing, and `held` is the id of its group's held site. `spans`
-// has the hours of this site, the held site and all between them.
-pub data BalancedSite { counted: SiteHour, turns: TurningTable, held: Text, spans: List<Span> }
+// `grown` has the site's counts after any growth, and `turns` has those after balancing. `held` is
+// the id of its group's held site. `spans` has the hours of this site, the held site and all
+// between them.
+pub data BalancedSite {
+  counted: SiteHour,
+  grown: TurningTable,
+  turns: TurningTable,
+  held: Text,
+  spans: List<Span>,
+}
 
 // Returns none if there's no peak, but still refuses a loop or a bad choice of sites to hold.
-pub fn balance(layout: Layout, named: [Text], peak: List<SiteHour>?) -> List<BalancedSite>? {
+pub fn balance(
+  layout: Layout,
+  named: [Text],
+  peak: List<SiteHour>?,
+  growth: Growth,
+) -> List<BalancedSite>? {
   claim if succeeds { (result is none) == (peak is none) }
 
   // Nothing changes that mustn't, and each group holds its named site, or else its busiest.
   claim if succeeds and result is some(sites) and peak is some(hours) {
-    are_safe(sites, hours) and every site in sites { has_right_holder(site, named, hours) }
+    are_safe(sites, hours, growth) and every site in sites { has_right_holder(site, named, hours) }
   }
 
   // One end of each link without driveways is fitted to the other's final numbers.
@@ -36,7 +49,7 @@ pub fn balance(layout: Layout, named: [Text], peak: List<SiteHour>?) -> List<Bal
 
   ranked = busiest_first(hours)
   plan = groups.plan(layout.links, named, ranked)
-  balanced = carry_out(plan, hours)
+  balanced = carry_out(plan, hours, growth)
   prove every link: Link {
     if plan.outward.has(link) { is_followed(link, balanced, hours) }
   }
@@ -73,22 +86,26 @@ fn busiest_first(hours: [SiteHour]) -> List<Text> {
   sorted.map(((id, _)) => id)
 }
 
-fn carry_out(plan: Plan, hours: [SiteHour]) -> List<BalancedSite> {
+fn carry_out(plan: Plan, hours: [SiteHour], growth: Growth) -> List<BalancedSite> {
   proved require plan.is_sound()
 
-  claim are_safe(result, hours)
+  claim are_safe(result, hours, growth)
   claim every site in result { plan.held.get(site.counted.site.id) == site.held }
   claim every link in plan.outward { is_followed(link, result, hours) }
 
-  var sites = hours.map(hour => BalancedSite {
-    counted: hour,
-    turns: hour.turns,
-    held: plan.held[hour.site.id],
-    spans: [hour.span],
+  var sites = hours.map(hour => {
+    grown = growing.grow(hour, growth)
+    BalancedSite {
+      counted: hour,
+      grown,
+      turns: grown,
+      held: plan.held[hour.site.id],
+      spans: [hour.span],
+    }
   })
 
   for done, link in plan.outward {
-    invariant are_safe(sites, hours)
+    invariant are_safe(sites, hours, growth)
     invariant every site in sites { plan.held.get(site.counted.site.id) == site.held }
     invariant every early in 0..done { is_followed(plan.outward[early], sites, hours) }
 
@@ -112,7 +129,9 @@ fn position_of(end: LinkEnd, hours: [SiteHour]) -> Size {
 
 // The link leads from the neighbor to this site.
 fn BalancedSite.fitted_to(self, neighbor: BalancedSite, link: Link) -> BalancedSite {
-  claim result.counted == @counted and result.held == @held
+  proved require scaling.does_no_harm(@grown, @counted.site, @counted.turns)
+
+  claim result.counted == @counted and result.grown == @grown and result.held == @held
   claim scaling.does_no_harm(result.turns, @counted.site, @counted.turns)
   claim result.follows(neighbor, link) and result.spans.has(@counted.span)
 
@@ -124,17 +143,20 @@ fn BalancedSite.fitted_to(self, neighbor: BalancedSite, link: Link) -> BalancedS
 
   var spans = neighbor.spans
   spans.push_unique(@counted.span)
-  BalancedSite { ..self, turns: scaling.fit_leg(@counted.site, @counted.turns, target), spans }
+  turns = scaling.fit_leg(@counted.site, @counted.turns, @grown, target)
+  BalancedSite { ..self, turns, spans }
 }
 
-// Each site has its own counts, and only changes as it may. One that's held doesn't change at all.
-spec fn are_safe(sites: [BalancedSite], hours: [SiteHour]) -> Bool {
+// Each site has its own counts, and only changes as it may. One that's held only grows.
+spec fn are_safe(sites: [BalancedSite], hours: [SiteHour], growth: Growth) -> Bool {
   sites.size == hours.size and every at, site in sites {
     hour = hours[at]
     site.counted == hour
       and site.spans.has(hour.span)
+      and growing.is_grown(site.grown, hour, growth)
+      and scaling.does_no_harm(site.grown, hour.site, hour.turns)
       and scaling.does_no_harm(site.turns, hour.site, hour.turns)
-      and if site.held == hour.site.id { site.turns == hour.turns and site.spans == [hour.span] }
+      and if site.held == hour.site.id { site.turns == site.grown and site.spans == [hour.span] }
   }
 }
 
@@ -181,13 +203,10 @@ spec fn is_followed(link: Link, sites: [BalancedSite], hours: [SiteHour]) -> Boo
 // well as its own.
 spec fn BalancedSite.follows(self, neighbor: BalancedSite, link: Link) -> Bool {
   opaque
-  target = Target {
-    leg: link.to.leg,
-    entering: neighbor.turns.leaving(link.from.leg).vehicles,
-    leaving: neighbor.turns.entering(link.from.leg).vehicles,
-  }
-
-  scaling.is_fitted(@turns, @counted.site, @counted.turns, target) and every span: Span {
-    @spans.has(span) == (span == @counted.span or neighbor.spans.has(span))
-  }
+  sent = scaling.vehicles_in(neighbor.turns, movement => movement.exit() == link.from.leg)
+  received = scaling.vehicles_in(neighbor.turns, movement => movement.from == link.from.leg)
+  scaling.is_fitted(@turns, @counted.site, @counted.turns, @grown, link.to.leg, sent, received)
+    and every span: Span {
+      @spans.has(span) == (span == @counted.span or neighbor.spans.has(span))
+    }
 }

@@ -11,7 +11,7 @@ fn cars(vehicles: Int, day: Int = 1) -> Count {
 
 fn road() -> Layout { layouts.parse(straight_road(["oak", "elm", "quay"])) }
 
-fn balanced(counts: [Count], named: [Text] = []) -> List<BalancedSite> {
+fn balanced(counts: [Count], named: [Text] = [], growth: Growth = 0) -> List<BalancedSite> {
   layout = road()
   hours = List.filled_by(counts.size, site => {
     count = counts[site]
@@ -29,7 +29,7 @@ fn balanced(counts: [Count], named: [Text] = []) -> List<BalancedSite> {
     }
   })
 
-  balance(layout, named, hours) else panic("there's a peak")
+  balance(layout, named, hours, growth) else panic("there's a peak")
 }
 
 fn eastbound(sites: [BalancedSite]) -> List<Int> {
@@ -52,6 +52,19 @@ test "a site that can't be balanced passes on the numbers that it's left with" {
   expect eastbound(balanced([cars(30), cars(0), cars(20)])) == [30, 0, 0]
 }
 
+test "the held site is chosen from the counts, even if another grows past it" {
+  trucks = Count { vehicles: 4, equivalents: 5.5, day: 1 }
+  sites = balanced([cars(5), trucks, cars(5)], growth: 10)
+  expect sites.map(site => site.held) == ["elm", "elm", "elm"] and eastbound(sites) == [4, 4, 4]
+}
+
+test "car equivalents scale from the count, and not from their rounded growth" {
+  count = Count { vehicles: 3, equivalents: 4.3, day: 1 }
+  elm = balanced([cars(6), count, cars(6)], growth: 33.3)[1]
+  expect elm.grown.total() == Volume { vehicles: 4, equivalents: 5.73 }
+  expect elm.turns.total() == Volume { vehicles: 8, equivalents: 11.47 }
+}
+
 test "a site has the hours of those on the way to the held site, and not of those beyond it" {
   sites = balanced([cars(30, day: 1), cars(20, day: 2), cars(10, day: 3)])
   starts = [at(1, "07:00"), at(2, "07:00"), at(3, "07:00")]
@@ -61,7 +74,7 @@ test "a site has the hours of those on the way to the held site, and not of thos
 }
 
 test "with no peak there's nothing to balance, but a bad hold is still refused" {
-  expect balance(road(), ["oak"], none) is none
-  expect refusal(() => { _ = balance(road(), ["oak", "quay"], none) })
+  expect balance(road(), ["oak"], none, 0) is none
+  expect refusal(() => { _ = balance(road(), ["oak", "quay"], none, 0) })
     == "--hold names oak and quay, which are in the same group"
 }

@@ -9,7 +9,7 @@ fn going_east(volume: Volume) -> TurningTable {
   turns
 }
 
-fn grow_east(volume: Volume, count: Volume, growth: Growth, banned: [Movement] = []) -> Volume {
+fn grow_east(count: Volume, growth: Growth, banned: [Movement] = []) -> Volume {
   counted = SiteHour {
     site: Site { id: "oak", name: "Oak", legs: Streets { east: "Mill", west: "Mill" }, banned },
     span: Span { start: 0, end: 60 },
@@ -17,7 +17,7 @@ fn grow_east(volume: Volume, count: Volume, growth: Growth, banned: [Movement] =
     profile: [0],
   }
 
-  grow(going_east(volume), counted, growth).volume(eastbound)
+  grow(counted, growth).volume(eastbound)
 }
 
 test "vehicles stay whole, and a half goes up" {
@@ -30,17 +30,10 @@ test "vehicles stay whole, and a half goes up" {
     (0, Percent(100), 0),
   )
   count = Volume { vehicles }
-  expect grow_east(count, count, growth).vehicles == expected
+  expect grow_east(count, growth).vehicles == expected
 }
 
 test "a prohibited movement keeps its count" {
   count = Volume { vehicles: 16, heavy: 1, equivalents: 17.3 }
-  expect grow_east(count, count, 100, banned: [eastbound]) == count
-}
-
-test "car equivalents scale from the count, and not from their rounded balance" {
-  count = Volume { vehicles: 3, equivalents: 4.3 }
-  balanced = Volume { vehicles: 4, equivalents: 5.73 }
-  expect grow_east(balanced, count, 100) == Volume { vehicles: 8, equivalents: 11.47 }
-  expect grow_east(balanced, count, 0) == balanced
+  expect grow_east(count, 100, banned: [eastbound]) == count
 }

@@ -90,8 +90,9 @@ fn make_report(options: Options) -> Report {
   ]
   parts += report.turns(study, options.own_peaks)
   if options.balance {
-    balanced = balancing.balance(layout, options.holds, study.corridor_peak)
-    parts += balance_report.tables(balanced, layout.links, options.tolerance, options.growth else 0)
+    growth = options.growth else 0
+    balanced = balancing.balance(layout, options.holds, study.corridor_peak, growth)
+    parts += balance_report.tables(balanced, layout.links, options.tolerance, growth)
   }
 
   parts.push(coverage.section(sites))

@@ -406,52 +406,50 @@ fn corrections(hour: Hour, direction: [Route], total: Int) -> List<Flow> {
     ahead = fractions[..at].count(other => other >= fractions[at])
       + fractions[at + 1..].count(other => other > fractions[at])
     share = rest * counts[at] / counts.sum() + Int(ahead < spare)
-    if share != counts[at] { flows.push(correction(route, hour.making(route), share)) }
+    if share != counts[at] { flows.push(correction(hour, route, share)) }
   }
 
   flows
 }
 
-fn correction(route: Route, count: [Flow], wanted: Int) -> Flow {
+// Car equivalents are taken from the real count, whatever has been corrected since.
+fn correction(hour: Hour, route: Route, wanted: Int) -> Flow {
+  so_far = hour.making(route)
+  count = so_far.filter(flow => not flow.is_correction)
   Flow {
     offset: 0,
     route,
-    vehicles: wanted - vehicles(count),
+    vehicles: wanted - vehicles(so_far),
     heavy: 0,
-    equivalents: rounded(equivalents(count) * wanted, vehicles(count)) - equivalents(count),
+    equivalents: rounded(equivalents(count) * wanted, vehicles(count)) - equivalents(so_far),
     is_correction: true,
   }
 }
 
-fn balanced_hour(survey: Survey, peak: [Hour], site: Int) -> Hour {
-  var hour = peak[held_for(survey, peak, site)]
-  for hop in way_to(survey, peak, site) {
-    sent = vehicles(hour.leaving(hop.from.leg))
-    received = vehicles(hour.entering(hop.from.leg))
-    counted = peak[hop.to.site]
-    flows = counted.flows
-      + corrections(counted, routes.filter(route => route.from == hop.to.leg), sent)
-      + corrections(counted, routes.filter(route => route.to == hop.to.leg), received)
-    hour = Hour { ..counted, flows }
-  }
-
-  hour
-}
-
-// Starts again from the counts, and corrects each allowed route to its vehicles in `hour`, grown.
-fn grown_hour(survey: Survey, counted: Hour, hour: Hour) -> Hour {
+fn grown_hour(survey: Survey, counted: Hour) -> Hour {
   var flows = counted.flows
   for route in routes.filter(route => counted.site.allows(route)) {
-    count = counted.making(route)
-    grown = rounded(vehicles(hour.making(route)) * (1000 + (survey.growth else 0)), 1000)
-    if grown != vehicles(count) { flows.push(correction(route, count, grown)) }
+    count = vehicles(counted.making(route))
+    grown = rounded(count * (1000 + (survey.growth else 0)), 1000)
+    if grown != count { flows.push(correction(counted, route, grown)) }
   }
 
   Hour { ..counted, flows }
 }
 
-fn shown_hour(survey: Survey, peak: [Hour], site: Int) -> Hour {
-  grown_hour(survey, peak[site], balanced_hour(survey, peak, site))
+fn balanced_hour(survey: Survey, peak: [Hour], site: Int) -> Hour {
+  var hour = grown_hour(survey, peak[held_for(survey, peak, site)])
+  for hop in way_to(survey, peak, site) {
+    sent = vehicles(hour.leaving(hop.from.leg))
+    received = vehicles(hour.entering(hop.from.leg))
+    grown = grown_hour(survey, peak[hop.to.site])
+    flows = grown.flows
+      + corrections(grown, routes.filter(route => route.from == hop.to.leg), sent)
+      + corrections(grown, routes.filter(route => route.to == hop.to.leg), received)
+    hour = Hour { ..grown, flows }
+  }
+
+  hour
 }
 
 fn growth_percent(survey: Survey) -> Text? {
@@ -462,11 +460,11 @@ fn signed(number: Int) -> Text { "{if number > 0 { "+" } else { "" }}{number}" }
 
 fn balance_row(survey: Survey, peak: [Hour], hop: Hop) -> Text {
   (from, to) = (hop.from, hop.to)
-  sent = vehicles(shown_hour(survey, peak, from.site).leaving(from.leg))
-  received = vehicles(shown_hour(survey, peak, to.site).entering(to.leg))
+  sent = vehicles(balanced_hour(survey, peak, from.site).leaving(from.leg))
+  received = vehicles(balanced_hour(survey, peak, to.site).entering(to.leg))
   counts = [
-    vehicles(grown_hour(survey, peak[from.site], peak[from.site]).leaving(from.leg)),
-    vehicles(grown_hour(survey, peak[to.site], peak[to.site]).entering(to.leg)),
+    vehicles(grown_hour(survey, peak[from.site]).leaving(from.leg)),
+    vehicles(grown_hour(survey, peak[to.site]).entering(to.leg)),
   ]
   tolerance = survey.tolerance else 50
   verdict = if survey.driveways.has(hop.link) {
@@ -484,7 +482,7 @@ fn balance_row(survey: Survey, peak: [Hour], hop: Hop) -> Text {
 }
 
 fn balanced_turning_table(survey: Survey, peak: [Hour], site: Int) -> Table {
-  hour = shown_hour(survey, peak, site)
+  hour = balanced_hour(survey, peak, site)
   held = peak[held_for(survey, peak, site)]
   passed = way_to(survey, peak, site).map(hop => peak[hop.to.site])
   origin = if growth_percent(survey) is some(growth) {
@@ -647,7 +645,7 @@ fn balance_verdicts(survey: Survey) -> List<Text> {
   links.flat_map(part => part.rows).filter_map(row => row.split('|').last().map(cell => Text(cell)))
 }
 
-test "in the standard networks, growth keeps each verdict and pulls links apart" {
+test "in the standard networks, growth keeps each verdict" {
   var met = List<(Text, Text)>()
   for seed in 0..surveys.network_count {
     survey = surveys.draw_growing_network(u64(seed))
@@ -656,7 +654,6 @@ test "in the standard networks, growth keeps each verdict and pulls links apart"
     for at, after in balance_verdicts(survey) { met.push((before[at], after)) }
   }
 
-  expect met.count(pair => pair == ("balanced", "NOT BALANCED")) >= 5
   for verdict in ["driveways", "NOT BALANCED", "LARGE CHANGE", "balanced"] {
     expect met.count(pair => pair == (verdict, verdict)) >= 5
   }

@@ -13,7 +13,7 @@ fn fit_west(cars: [Int], entering: Int, leaving: Int, banned: [Movement] = []) -
     counted.add(movement, Volume { vehicles: cars[at], equivalents: Equivalents(cars[at]) })
   }
 
-  fitted = fit_leg(crossroads(banned), counted, Target { leg: :west, entering, leaving })
+  fitted = fit_leg(crossroads(banned), counted, counted, Target { leg: :west, entering, leaving })
   all_movements.map(movement => fitted.volume(movement).vehicles)
 }
 
