@@ -791,8 +791,10 @@ test "a link is balanced even if its ends grow by different amounts" with scenar
     """)
   outcome = run_on(counted, "--balance --growth 10", layout)
   expect outcome.exit_code == 0
-  expect shows(outcome, "oak (east) elm (west) 12 12 0 ")
-  expect shows(outcome, "elm (west) oak (east) 210 210 0 balanced")
+  expect shows(outcome, """
+    oak (east) elm (west) 12 12 0 balanced
+    elm (west) oak (east) 210 210 0 balanced
+    """)
   expect shows(outcome, "Vehicles east 100 110 - 210 12")
   expect shows(outcome, "Vehicles west - 12 - 12 210")
 }
@@ -836,6 +838,29 @@ test "the counts are grown first, and then balanced" with scenarios {
     Car equiv. south 69.00 - 101.19 170.19 142.14
     Car equiv. west - 760.13 88.14 848.27 517.21
     Car equiv. all 1520.67 1520.67
+    """)
+}
+
+test "rounding the growth neither makes a large change nor hides one" with scenarios {
+  counted = road_hour("oak", 25, 94) + road_hour("elm", 24, 89) + road_hour("quay", 25, 94)
+  expect shows(run_on(counted, "--balance --hold oak --growth 10", three_in_a_row), """
+    oak (east) elm (west) 28 28 0 balanced
+    elm (west) oak (east) 103 103 0 LARGE CHANGE
+    elm (east) quay (west) 28 28 0 balanced
+    quay (west) elm (east) 103 103 0 LARGE CHANGE
+    """)
+}
+
+test "ends that only agree after growth are a large change, at any tolerance" with scenarios {
+  banned = `[{"from": "west", "turn": "straight"}, {"from": "east", "turn": "straight"}]`
+  sites = [site_json("oak"), site_json("elm", "east south west", ", \"banned\": {banned}")]
+  counted = road_hour("oak", 100, 200)
+    + hour_rows("elm", "west,straight,110,0 west,right,0,0 east,straight,200,0 east,left,30,0")
+    + hour_rows("elm", "south,left,0,0 south,right,45,0")
+  options = "--balance --hold oak --growth 10 --tolerance {each(5, 100)}"
+  expect shows(run_on(counted, options, layout_json(sites, oak_to_quay[..1])), """
+    oak (east) elm (west) 110 110 0 LARGE CHANGE
+    elm (west) oak (east) 200 220 +20 NOT BALANCED
     """)
 }
 
