@@ -1049,6 +1049,22 @@ test "a direction is only left unbalanced if its allowed movements can't make up
   }
 }
 
+test "if a direction's grown ends agree, it's balanced exactly if it is without growth"
+    with scenarios {
+  survey = surveys.draw_growing_network(u64(each(0..surveys.network_count)))
+  ungrown = run_survey(Survey { ..survey, growth: none }, "--csv")
+  grown = run_survey(survey, "--csv")
+  before = balanced_directions(csv.rows(ungrown.stdout, ','))
+  for at, after in balanced_directions(csv.rows(grown.stdout, ',')) {
+    expect after.verdict == match before[at].verdict {
+      "driveways" => "driveways"
+      _ if after.sent != after.received => "NOT BALANCED"
+      "balanced" => "balanced"
+      else => "LARGE CHANGE"
+    }
+  }
+}
+
 fn without_balancing(outcome: CommandResult) -> CommandResult {
   (before, _) = outcome.stdout.cut_text("Balance between neighbors")
   (_, some(after)) = outcome.stdout.cut_text("What was counted") else panic("it's always there")
