@@ -19,6 +19,7 @@ None.
 13. Growth never changes the peak hour, which sites are held, the exit code, or any section that's printed without `--balance`.
 14. A table with grown numbers always says so, and gives the percentage, in text and in CSV.
 15. With or without growth, a direction says `NOT BALANCED` only if, at the end being balanced, its prohibited vehicles exceed the neighbor's number or its allowed movements add up to zero.
+16. Growth never turns `balanced` into `LARGE CHANGE`, or any other verdict into `balanced`.
 
 ## Other rules
 - For each time of day, a site that was counted on several days uses the day on which the most sites fully counted that hour, then the day on which those sites were busiest, then the earliest. So days are only mixed when no one day covers the corridor at that time. A busier hour of mixed days beats a quieter one that was counted on one day. Days are never averaged.

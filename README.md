@@ -82,7 +82,7 @@ Each direction of a link gets the first verdict that applies:
 
 `--balance --growth 10` grows every site's allowed movements by 10%, whether it's held or not. Each is rounded to whole vehicles, and a half goes up. Prohibited movements keep their counts. The grown numbers are then balanced as if they were the counts, but held sites are still chosen from the real ones. `Change` includes the growth, and car equivalents scale from the count to the vehicles shown. Each table with grown numbers says so and gives the percentage, and nothing else in the report changes. `--growth 0` is the same as no growth.
 
-"Balance between neighbors" has the grown vehicles, and judges a `LARGE CHANGE` against the counts, grown in the same way.
+"Balance between neighbors" has the grown vehicles, and says `driveways` or `NOT BALANCED` of those as above. Any other direction says `balanced` if it does without `--growth`, and otherwise `LARGE CHANGE`.
 
 ## What's proved, and what's tested
 
@@ -100,7 +100,7 @@ Each rule below is proved of the function that does the job. Reading the input, 
 - **Held sites.** A site named by `--hold` is held. Any other is held itself, or balanced from a site that's named or at least as busy in the real counts. The two ends of a link without driveways have the same held site.
 - **Balancing, with growth or without.** It starts from the counts after any growth. It doesn't change held sites, prohibited movements or movements counted as zero, and no movement becomes negative. One end of each link without driveways is fitted to the other, on that leg alone. Each direction then agrees exactly, but is left alone if that end's prohibited movements alone exceed the neighbor's number, or its allowed ones were all zero. A fitted movement is less than one vehicle from its exact share, and its car equivalents scale from its real count, rounded once, half up.
 - **Growth.** Each allowed movement of each site, held or not, grows by the percentage, rounded half up. Its car equivalents scale from its count, and are rounded once. Prohibited movements and those counted as zero don't change, and nothing does if the percentage is 0. Growth takes no vehicles from a movement, though balancing then may.
-- **Balance between neighbors.** Each link has a row for each direction, with the first verdict that applies, where `LARGE CHANGE` is judged against the grown counts. The row has the balanced and grown vehicles, and both sites' balanced turns show the same numbers leaving and entering by those legs.
+- **Balance between neighbors.** Each link has a row for each direction, with the first verdict that applies, where the choice between `balanced` and `LARGE CHANGE` is made on the counts as they're balanced without growth. The row has the balanced and grown vehicles, and both sites' balanced turns show the same numbers leaving and entering by those legs.
 - **Notes.** Balanced turns say whether their site is held. With any growth, each balanced table that has numbers gives the percentage. A table of peaks, neighbors or turns whose hours aren't all on one day says `DIFFERENT DAYS`, with just their dates. For "Balance between neighbors" that covers every linked site, and for balanced turns it covers the site, its held site and all between them. The text report prints every note.
 
 The proofs don't rule out a crash. Arithmetic is checked for overflow at run time, and the limits on counts and weights keep real sums far below that.

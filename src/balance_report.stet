@@ -1,5 +1,5 @@
 // Lays out the corridor's peak hour after any growth and balancing.
-import ./balancing { BalancedSite }
+import ./balancing { Balance, BalancedSite }
 import ./clock { Span }
 import ./days
 import ./growing { Growth }
@@ -12,45 +12,40 @@ const title = "Balance between neighbors"
 
 // `balanced` is none if the corridor has no peak hour.
 pub fn tables(
-  balanced: List<BalancedSite>?,
+  balanced: Balance?,
   links: [Link],
   tolerance: Tolerance,
   growth: Growth,
 ) -> List<Section> {
-  claim if balanced is some(sites) {
-    result.size == sites.size + 1
-      and is_links_table(result[0], sites, links, tolerance, growth)
-      and every at, site in sites {
+  claim if balanced is some(balance) {
+    result.size == balance.sites.size + 1
+      and is_links_table(result[0], balance, links, tolerance, growth)
+      and every at, site in balance.sites {
         turning_report.is_balanced_table_for(result[at + 1], site, growth)
       }
   } else {
     result.size == 1 and result[0].rows.is_empty()
   }
 
-  sites =
+  balance =
     balanced else return [Section { title, notes: ["There's no corridor peak hour to balance."] }]
 
-  turns = sites.map(site => turning_report.balanced_section(site, growth))
-  shown = [links_table(sites, links, tolerance, growth)] + turns
-  prove is_links_table(shown[0], sites, links, tolerance, growth)
-  prove every at, site in sites {
+  turns = balance.sites.map(site => turning_report.balanced_section(site, growth))
+  shown = [links_table(balance, links, tolerance, growth)] + turns
+  prove is_links_table(shown[0], balance, links, tolerance, growth)
+  prove every at, site in balance.sites {
     turning_report.is_balanced_table_for(shown[at + 1], site, growth)
   }
 
   shown
 }
 
-fn links_table(
-  sites: [BalancedSite],
-  links: [Link],
-  tolerance: Tolerance,
-  growth: Growth,
-) -> Section {
-  claim is_links_table(result, sites, links, tolerance, growth)
+fn links_table(balance: Balance, links: [Link], tolerance: Tolerance, growth: Growth) -> Section {
+  claim is_links_table(result, balance, links, tolerance, growth)
 
   if links.is_empty() { return Section { title, notes: [neighbors.no_links] } }
 
-  spans = linked_spans(sites, links)
+  spans = linked_spans(balance.sites, links)
   growth_notes: List<Text> = if growth > 0 { ["Grown by {growth}%."] } else { [] }
   Section {
     title,
@@ -63,7 +58,7 @@ fn links_table(
       numbers("Difference"),
       words("Verdict"),
     ],
-    rows: link_rows(sites, links, tolerance),
+    rows: link_rows(balance, links, tolerance),
   }
 }
 
@@ -74,15 +69,15 @@ fn linked_spans(sites: [BalancedSite], links: [Link]) -> List<Span> {
   linked.map(site => site.counted.span)
 }
 
-fn link_rows(sites: [BalancedSite], links: [Link], tolerance: Tolerance) -> List<List<Text>> {
-  claim are_rows_for(result, sites, links, tolerance)
+fn link_rows(balance: Balance, links: [Link], tolerance: Tolerance) -> List<List<Text>> {
+  claim are_rows_for(result, balance, links, tolerance)
 
   var rows = List<List<Text>>()
   for done, link in links {
-    invariant are_rows_for(rows, sites, links[..done], tolerance)
+    invariant are_rows_for(rows, balance, links[..done], tolerance)
 
-    rows.push(direction_row(link, sites, tolerance))
-    rows.push(direction_row(link.reversed(), sites, tolerance))
+    rows.push(direction_row(link, balance, tolerance))
+    rows.push(direction_row(link.reversed(), balance, tolerance))
   }
 
   rows
@@ -93,21 +88,12 @@ fn site_at(end: LinkEnd, sites: [BalancedSite]) -> read BalancedSite {
 }
 
 // The row for the vehicles that go from `link.from` to `link.to`.
-fn direction_row(link: Link, sites: [BalancedSite], tolerance: Tolerance) -> List<Text> {
-  claim is_row_for(result, link.from, link.to, link.driveways, sites, tolerance)
+fn direction_row(link: Link, balance: Balance, tolerance: Tolerance) -> List<Text> {
+  claim is_row_for(result, link.from, link.to, link.driveways, balance, tolerance)
 
-  sender = site_at(link.from, sites)
-  receiver = site_at(link.to, sites)
-  sent = sender.turns.leaving(link.from.leg).vehicles
-  received = receiver.turns.entering(link.to.leg).vehicles
-
-  // The counts are grown too, so that growth itself isn't a large change.
-  counts = [
-    sender.grown.leaving(link.from.leg).vehicles,
-    receiver.grown.entering(link.to.leg).vehicles,
-  ]
-
-  is_large = counts.any(count => is_mismatch(count, sent, tolerance))
+  sent = site_at(link.from, balance.sites).turns.leaving(link.from.leg).vehicles
+  received = site_at(link.to, balance.sites).turns.entering(link.to.leg).vehicles
+  is_large = not is_near_counts(link, balance.ungrown, tolerance)
   [
     link.from.describe(),
     link.to.describe(),
@@ -116,6 +102,20 @@ fn direction_row(link: Link, sites: [BalancedSite], tolerance: Tolerance) -> Lis
     signed_cell(received - sent),
     verdict(link.driveways, sent != received, is_large),
   ]
+}
+
+// Whether the direction's ends agree, and are within the tolerance of both counts.
+fn is_near_counts(link: Link, sites: [BalancedSite], tolerance: Tolerance) -> Bool {
+  sender = site_at(link.from, sites)
+  receiver = site_at(link.to, sites)
+  sent = sender.turns.leaving(link.from.leg).vehicles
+  received = receiver.turns.entering(link.to.leg).vehicles
+  counts = [
+    sender.counted.turns.leaving(link.from.leg).vehicles,
+    receiver.counted.turns.entering(link.to.leg).vehicles,
+  ]
+
+  sent == received and not counts.any(count => is_mismatch(count, sent, tolerance))
 }
 
 table verdict(has_driveways: Bool, ends_differ: Bool, is_large: Bool) -> Str {
@@ -129,16 +129,18 @@ table verdict(has_driveways: Bool, ends_differ: Bool, is_large: Bool) -> Str {
 // the linked sites.
 spec fn is_links_table(
   shown: Section,
-  sites: [BalancedSite],
+  balance: Balance,
   links: [Link],
   tolerance: Tolerance,
   growth: Growth,
 ) -> Bool {
   opaque
   tells_of_growth = growth == 0 or links.is_empty() or shown.notes.first() == "Grown by {growth}%."
-  are_rows_for(shown.rows, sites, links, tolerance) and tells_of_growth and any spans: List<Span> {
-    are_linked(spans, sites, links) and days.are_disclosed(shown.notes, spans)
-  }
+  are_rows_for(shown.rows, balance, links, tolerance)
+    and tells_of_growth
+    and any spans: List<Span> {
+      are_linked(spans, balance.sites, links) and days.are_disclosed(shown.notes, spans)
+    }
 }
 
 spec fn are_linked(spans: [Span], sites: [BalancedSite], links: [Link]) -> Bool {
@@ -152,13 +154,13 @@ spec fn are_linked(spans: [Span], sites: [BalancedSite], links: [Link]) -> Bool 
 
 spec fn are_rows_for(
   rows: [List<Text>],
-  sites: [BalancedSite],
+  balance: Balance,
   links: [Link],
   tolerance: Tolerance,
 ) -> Bool {
   rows.size == 2 * links.size and every at, link in links {
-    is_row_for(rows[2 * at], link.from, link.to, link.driveways, sites, tolerance)
-      and is_row_for(rows[2 * at + 1], link.to, link.from, link.driveways, sites, tolerance)
+    is_row_for(rows[2 * at], link.from, link.to, link.driveways, balance, tolerance)
+      and is_row_for(rows[2 * at + 1], link.to, link.from, link.driveways, balance, tolerance)
   }
 }
 
@@ -168,18 +170,14 @@ spec fn is_row_for(
   from: LinkEnd,
   to: LinkEnd,
   has_driveways: Bool,
-  sites: [BalancedSite],
+  balance: Balance,
   tolerance: Tolerance,
 ) -> Bool {
   opaque
-  sender = sites.first_where(site => site.counted.site.id == from.site) else return false
-  receiver = sites.first_where(site => site.counted.site.id == to.site) else return false
+  sender = balance.sites.first_where(site => site.counted.site.id == from.site) else return false
+  receiver = balance.sites.first_where(site => site.counted.site.id == to.site) else return false
   sent = sender.turns.leaving(from.leg).vehicles
   received = receiver.turns.entering(to.leg).vehicles
-  sender_count = sender.grown.leaving(from.leg).vehicles
-  receiver_count = receiver.grown.entering(to.leg).vehicles
-  is_large = neighbors.disagree(sender_count, sent, tolerance)
-    or neighbors.disagree(receiver_count, received, tolerance)
   row is [from_cell, to_cell, sent_cell, received_cell, _, verdict_cell]
     and from_cell == "{from.site} ({from.leg.name})"
     and to_cell == "{to.site} ({to.leg.name})"
@@ -190,9 +188,26 @@ spec fn is_row_for(
         "driveways"
       } else if sent != received {
         "NOT BALANCED"
-      } else if is_large {
-        "LARGE CHANGE"
-      } else {
+      } else if is_balanced(from, to, balance.ungrown, tolerance) {
         "balanced"
+      } else {
+        "LARGE CHANGE"
       }
+}
+
+spec fn is_balanced(
+  from: LinkEnd,
+  to: LinkEnd,
+  sites: [BalancedSite],
+  tolerance: Tolerance,
+) -> Bool {
+  sender = sites.first_where(site => site.counted.site.id == from.site) else return false
+  receiver = sites.first_where(site => site.counted.site.id == to.site) else return false
+  sent = sender.turns.leaving(from.leg).vehicles
+  received = receiver.turns.entering(to.leg).vehicles
+  sender_count = sender.counted.turns.leaving(from.leg).vehicles
+  receiver_count = receiver.counted.turns.entering(to.leg).vehicles
+  sent == received
+    and not neighbors.disagree(sender_count, sent, tolerance)
+    and not neighbors.disagree(receiver_count, received, tolerance)
 }

@@ -20,26 +20,33 @@ pub data BalancedSite {
   spans: List<Span>,
 }
 
+// `ungrown` has the same sites as they'd be balanced without growth.
+pub data Balance { sites: List<BalancedSite>, ungrown: List<BalancedSite> }
+
 // Returns none if there's no peak, but still refuses a loop or a bad choice of sites to hold.
-pub fn balance(
-  layout: Layout,
-  named: [Text],
-  peak: List<SiteHour>?,
-  growth: Growth,
-) -> List<BalancedSite>? {
+pub fn balance(layout: Layout, named: [Text], peak: List<SiteHour>?, growth: Growth) -> Balance? {
   claim if succeeds { (result is none) == (peak is none) }
 
   // Nothing changes that mustn't, and each group holds its named site, or else its busiest.
-  claim if succeeds and result is some(sites) and peak is some(hours) {
-    are_safe(sites, hours, growth) and every site in sites { has_right_holder(site, named, hours) }
+  claim if succeeds and result is some(balanced) and peak is some(hours) {
+    are_safe(balanced.sites, hours, growth)
+      and are_safe(balanced.ungrown, hours, 0)
+      and every site in balanced.sites { has_right_holder(site, named, hours) }
+  }
+
+  // Growth doesn't change which sites are held.
+  claim if succeeds and result is some(balanced) {
+    balanced.ungrown.size == balanced.sites.size
+      and every at, site in balanced.sites { site.held == balanced.ungrown[at].held }
   }
 
   // One end of each link without driveways is fitted to the other's final numbers.
   claim if succeeds
-      and result is some(sites)
+      and result is some(balanced)
       and peak is some(hours)
       and start_at_sites(layout.links, hours) {
-    are_followed(layout.links, sites, hours)
+    are_followed(layout.links, balanced.sites, hours)
+      and are_followed(layout.links, balanced.ungrown, hours)
   }
 
   hours = peak else {
@@ -49,12 +56,15 @@ pub fn balance(
 
   ranked = busiest_first(hours)
   plan = groups.plan(layout.links, named, ranked)
-  balanced = carry_out(plan, hours, growth)
+  sites = carry_out(plan, hours, growth)
+  ungrown = carry_out(plan, hours, 0)
   prove every link: Link {
-    if plan.outward.has(link) { is_followed(link, balanced, hours) }
+    if plan.outward.has(link) {
+      is_followed(link, sites, hours) and is_followed(link, ungrown, hours)
+    }
   }
 
-  balanced
+  Balance { sites, ungrown }
 }
 
 // The sort is stable, so a tie goes to the layout's first.

@@ -29,7 +29,7 @@ fn balanced(counts: [Count], named: [Text] = [], growth: Growth = 0) -> List<Bal
     }
   })
 
-  balance(layout, named, hours, growth) else panic("there's a peak")
+  balance(layout, named, hours, growth)?.sites else panic("there's a peak")
 }
 
 fn eastbound(sites: [BalancedSite]) -> List<Int> {

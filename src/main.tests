@@ -757,7 +757,7 @@ test "a lone site grows, but not its prohibited movement" with scenarios {
   expect shows(outcome, "Car equiv. all 1539.95 1539.95")
 }
 
-test "a large change is judged against the grown counts" with scenarios {
+test "growth itself isn't a large change" with scenarios {
   sites = ["oak", "elm", "quay"].map(id => site_json(id))
   links = [oak_to_quay[0], link_json("elm", "east", "quay", "west", `, "driveways": true`)]
   counted = road_hour("oak", 500, 300)

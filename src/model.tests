@@ -462,15 +462,15 @@ fn balance_row(survey: Survey, peak: [Hour], hop: Hop) -> Text {
   (from, to) = (hop.from, hop.to)
   sent = vehicles(balanced_hour(survey, peak, from.site).leaving(from.leg))
   received = vehicles(balanced_hour(survey, peak, to.site).entering(to.leg))
-  counts = [
-    vehicles(grown_hour(survey, peak[from.site]).leaving(from.leg)),
-    vehicles(grown_hour(survey, peak[to.site]).entering(to.leg)),
-  ]
+  counts = [vehicles(peak[from.site].leaving(from.leg)), vehicles(peak[to.site].entering(to.leg))]
   tolerance = survey.tolerance else 50
   verdict = if survey.driveways.has(hop.link) {
     "driveways"
   } else if sent != received {
     "NOT BALANCED"
+  } else if survey.growth is not none {
+    ungrown = balance_row(Survey { ..survey, growth: none }, peak, hop)
+    if ungrown.ends_with("|balanced") { "balanced" } else { "LARGE CHANGE" }
   } else if counts.any(count => 1000 * (count - sent).abs() > tolerance * max(count, sent)) {
     "LARGE CHANGE"
   } else {
