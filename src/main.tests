@@ -896,6 +896,92 @@ test "growth is from 0 to 100, with at most one decimal place" with scenarios {
   expect outcome.exit_code == 2 and outcome.stdout == "" and outcome.stderr.contains("--growth")
 }
 
+fn gap_warning(sites: Str) -> Text {
+  "GAPS: a busier hour may have been missed at {sites}. See \"What was counted\"."
+}
+
+fn gap_warnings(outcome: CommandResult) -> List<Text> {
+  unpadded(outcome).filter(line => line.starts_with("GAPS"))
+}
+
+test "both peak tables warn of a blank cell and of a lost interval" with scenarios {
+  tuesday = on_leap_day("07:00")
+  sunday = tuesday + 5 * 1440
+  oak = road_rows("oak", tuesday, [300; 5], 200)
+  counted = oak.replace("07:45,15,west,straight,300,0,", "07:45,15,west,straight,300,,")
+    + road_rows("elm", tuesday, [300; 2], 200)
+    + road_rows("elm", tuesday + 45, [300; 2], 200)
+    + road_rows("quay", tuesday, [300; 5], 200)
+    + road_rows("oak", sunday, [30; 4], 20)
+    + road_rows("elm", sunday, [30; 4], 20)
+  outcome = run_on(counted, layout: three_in_a_row)
+  expect outcome.exit_code == 0
+
+  title = each("Peak hour of each site", "Peak hour of the corridor")
+  expect shows(outcome, """
+    {title}
+    {"=".repeat(title.size)}
+    DIFFERENT DAYS: this table combines counts from 2028-02-29, 2028-03-05.
+    GAPS: a busier hour may have been missed at oak, elm. See "What was counted".
+    Site Hour Vehicles Car equiv. Heavy PHF Busiest part
+    oak 2028-03-05 07:00-08:00 200 200.00 0.0% 1.00 07:00-07:15
+    """)
+  expect shows(outcome, """
+    elm 15 min 2028-02-29 07:00-07:30 fully counted
+    elm 15 min 2028-02-29 07:30-07:45 left out: no rows
+    elm 15 min 2028-02-29 07:45-08:15 fully counted
+    elm 15 min 2028-03-05 07:00-08:00 fully counted
+    """)
+}
+
+test "a break of over an hour is planned, and a corridor with no peak keeps one note"
+    with scenarios {
+  counted = road_hour("oak", 500, 300)
+    + road_hour("oak", 400, 300, "09:00")
+    + road_hour("elm", 490, 310)
+    + road_hour("elm", 0, 0, "09:01")
+    + hour_rows("quay", "west,straight,400,0")
+  outcome = run_on(counted, layout: three_in_a_row)
+  expect outcome.exit_code == 1
+  expect gap_warnings(outcome) == [gap_warning("oak, quay")]
+  expect shows(outcome, "There's none: no hour of the day is fully counted at every site.\n\n")
+  expect shows(outcome, """
+    oak 60 min 2028-02-29 07:00-08:00 fully counted
+    oak 60 min 2028-02-29 08:00-09:00 left out: no rows
+    oak 60 min 2028-02-29 09:00-10:00 fully counted
+    elm 60 min 2028-02-29 07:00-08:00 fully counted
+    elm 60 min 2028-02-29 09:01-10:01 fully counted
+    quay 60 min 2028-02-29 07:00-08:00 left out: lacks straight from east
+    """)
+}
+
+test "a site only has a gap if the options allow one of the minutes that it left out"
+    with scenarios {
+  counted = road_hour("oak", 500, 300)
+    + hour_rows("oak", "west,straight,600,0").replace("07:00", "08:00")
+    + road_hour("elm", 50, 30, "05:00")
+    + road_hour("elm", 490, 310)
+    + road_hour("quay", 400, 320)
+    + hour_rows("quay", "east,straight,320,0", "2028-03-01")
+  (options, sites) = each(
+    ("--period 07:00-08:30 --date 2028-02-29", "oak"),
+    ("--period 06:59-08:01 --date 2028-02-29", "oak, elm"),
+    ("--period 07:00-08:00", "quay"),
+  )
+  outcome = run_on(counted, options, three_in_a_row)
+  expect gap_warnings(outcome) == [gap_warning(sites), gap_warning(sites)]
+  expect shows(outcome, "elm 60 min 2028-02-29 06:00-07:00 left out: no rows")
+}
+
+test "the period and the date must allow the same minute of a break" with scenarios {
+  counted = road_hour("oak", 1, 1, "22:30")
+    + road_rows("oak", on_leap_day("00:30") + 1440, [1], 1, minutes: 60)
+  (date, warnings) = each(("2028-02-29", 0), ("2028-03-01", 1))
+  outcome = run_on(counted, "--period 00:00-02:00 --date {date}", three_in_a_row)
+  expect gap_warnings(outcome).size == warnings
+  expect shows(outcome, "oak 60 min 2028-02-29 23:30 to 2028-03-01 00:30 left out: no rows")
+}
+
 fn run_survey(survey: Survey, options: Str = "") -> CommandResult {
   var outcome = CommandResult {}
   written = survey.files()
