@@ -1058,6 +1058,14 @@ test "the model agrees on the standard surveys" with scenarios {
   check_against_model(surveys.draw(u64(each(0..surveys.standard_count))))
 }
 
+test "gaps agree with the model" (seed: u64) with scenarios {
+  check_against_model(surveys.draw_patchy(seed))
+}
+
+test "the model agrees on the standard surveys when they're patchy" with scenarios {
+  check_against_model(surveys.draw_patchy(u64(each(0..surveys.standard_count))))
+}
+
 test "balancing agrees with the model" (seed: u64) with scenarios {
   check_against_model(surveys.draw_network(seed))
 }

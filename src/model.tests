@@ -71,11 +71,11 @@ fn weigh(survey: Survey, row: Row, offset: Int) -> Flow {
   flow
 }
 
-fn is_selected(survey: Survey, start: Int) -> Bool {
-  is_on_dates = survey.dates.has(date(start)) and survey.dates.has(date(start + 59))
+fn is_selected(survey: Survey, start: Int, end: Int) -> Bool {
+  is_on_dates = survey.dates.has(date(start)) and survey.dates.has(date(end - 1))
   if not survey.dates.is_empty() and not is_on_dates { return false }
   (opens, closes) = survey.period else return true
-  [-1, 0, 1, 2, 3].any(day => 1440 * day + opens <= start and start + 60 <= 1440 * day + closes)
+  [-1, 0, 1, 2, 3].any(day => 1440 * day + opens <= start and end <= 1440 * day + closes)
 }
 
 fn competing_hours(survey: Survey, site: Site) -> List<Hour> {
@@ -89,7 +89,7 @@ fn competing_hours(survey: Survey, site: Site) -> List<Hour> {
       flows += interval.rows.map(row => weigh(survey, row, interval.start - start))
     }
 
-    if counted_minutes == 60 and is_selected(survey, start) {
+    if counted_minutes == 60 and is_selected(survey, start, start + 60) {
       hours.push(Hour { site: Site { ..site, intervals: [] }, start, flows })
     }
   }
@@ -209,7 +209,8 @@ fn own_peak_table(survey: Survey, peaks: [Hour?]) -> Table {
     rows.push(peaks[position].map(peak_row) else "{site.id}|no fully counted hour{limits(survey)}")
   }
 
-  Table { title: "Peak hour of each site", notes: day_notes(peaks.filter_map(peak => peak)), rows }
+  notes = day_notes(peaks.filter_map(peak => peak)) + gap_notes(survey)
+  Table { title: "Peak hour of each site", notes, rows }
 }
 
 fn corridor_table(survey: Survey, peak: List<Hour>?) -> Table {
@@ -228,7 +229,8 @@ fn corridor_table(survey: Survey, peak: List<Hour>?) -> Table {
   }
 
   sum = "Sum of sites|{when}|{traffic_cells(hours)}"
-  Table { title, notes: day_notes(hours), rows: [peak_headings] + hours.map(peak_row) + [sum] }
+  notes = day_notes(hours) + gap_notes(survey)
+  Table { title, notes, rows: [peak_headings] + hours.map(peak_row) + [sum] }
 }
 
 // The hour that would be the corridor's if a link's two sites were the only ones.
@@ -527,24 +529,53 @@ fn status(site: Site, interval: Interval) -> Text {
   if lacking.is_empty() { "fully counted" } else { "left out: lacks {lacking.join(", ")}" }
 }
 
+// A line of "What was counted".
+data Line { start: Int, end: Int, status: Text }
+
+fn coverage_lines(site: Site) -> List<Line> {
+  var lines = List<Line>(), first = 0
+  for at, interval in site.intervals {
+    end = interval.start + site.minutes
+    following = site.intervals.get(at + 1)
+    goes_on =
+      following is some(next) and next.start == end and status(site, next) == status(site, interval)
+    if goes_on { continue }
+    lines.push(Line { start: site.intervals[first].start, end, status: status(site, interval) })
+    first = at + 1
+    if following is some(next) and next.start - end is 1..=60 {
+      lines.push(Line { start: end, end: next.start, status: "left out: no rows" })
+    }
+  }
+
+  lines
+}
+
 fn coverage_table(survey: Survey) -> Table {
   var rows: List<Text> = ["Site|Interval|Time|Status"]
   for site in survey.sites {
     if site.intervals.is_empty() { rows.push("{site.id}|||no counts") }
-    var first = 0
-    for at, interval in site.intervals {
-      end = interval.start + site.minutes
-      goes_on = site.intervals.get(at + 1) is some(next)
-        and next.start == end
-        and status(site, next) == status(site, interval)
-      if goes_on { continue }
-      stretch = dated(site.intervals[first].start, end)
-      rows.push("{site.id}|{site.minutes} min|{stretch}|{status(site, interval)}")
-      first = at + 1
+    for line in coverage_lines(site) {
+      rows.push("{site.id}|{site.minutes} min|{dated(line.start, line.end)}|{line.status}")
     }
   }
 
   Table { title: "What was counted", rows }
+}
+
+// How many of the minutes that the site left out are allowed by the options.
+fn missed_minutes(survey: Survey, site: Site) -> Int {
+  var missed = 0
+  for line in coverage_lines(site).filter(line => line.status.starts_with("left out")) {
+    for minute in line.start..line.end { missed += Int(is_selected(survey, minute, minute + 1)) }
+  }
+
+  missed
+}
+
+fn gap_notes(survey: Survey) -> List<Text> {
+  ids = survey.sites.filter(site => missed_minutes(survey, site) > 0).map(site => site.id)
+  if ids.is_empty() { return [] }
+  ["GAPS: a busier hour may have been missed at {ids.join(", ")}. See \"What was counted\"."]
 }
 
 // Whether a survey has each of the cases that a careless change could get wrong.
@@ -657,4 +688,36 @@ test "in the standard networks, growth keeps each verdict" {
   for verdict in ["driveways", "NOT BALANCED", "LARGE CHANGE", "balanced"] {
     expect met.count(pair => pair == (verdict, verdict)) >= 5
   }
+}
+
+fn hard_cases_for_gaps(survey: Survey, site: Site) -> List<(Text, Bool)> {
+  lines = coverage_lines(site)
+  left_out = lines.filter(line => line.status.starts_with("left out"))
+  breaks = lines.filter(line => line.status == "left out: no rows")
+  missed = missed_minutes(survey, site)
+  [
+    ("a break of 1 minute", breaks.any(line => line.end - line.start == 1)),
+    ("a break of 60 minutes", breaks.any(line => line.end - line.start == 60)),
+    (
+      "a break of 61 minutes",
+      lines.any(line => lines.first_where(next => next.start >= line.end)?.start == line.end + 61),
+    ),
+    ("a break crosses midnight", breaks.any(line => date(line.start) != date(line.end - 1))),
+    ("only breaks make a gap", missed > 0 and breaks == left_out),
+    ("only lacking movements make a gap", missed > 0 and breaks.is_empty()),
+    ("the options allow no minute", missed == 0 and not left_out.is_empty()),
+    ("the options allow one minute", missed == 1),
+  ]
+}
+
+test "the standard patchy surveys have each hard case at least five times" {
+  var times_met = Map<Text, Int>()
+  for seed in 0..surveys.standard_count {
+    survey = surveys.draw_patchy(u64(seed))
+    for (name, is_met) in survey.sites.flat_map(site => hard_cases_for_gaps(survey, site)) {
+      times_met.get_or_insert(name, 0) += Int(is_met)
+    }
+  }
+
+  expect times_met.keys().filter(name => times_met[name] < 5) == []
 }

@@ -123,6 +123,27 @@ pub fn draw(seed: u64) -> Survey {
   }
 }
 
+// A survey in which each site's counting pauses once, with a period that opens or closes near one
+// end of a pause.
+pub fn draw_patchy(seed: u64) -> Survey {
+  var rng = random.new(~seed), survey = draw(seed), edges = List<Int>()
+  for edit site in survey.sites {
+    if site.intervals.is_empty() { continue }
+    resumed = rng.below(site.intervals.size)
+    pause = pick(edit rng, [0, 1, 30, 60, 61, 120])
+    edges += [site.intervals[resumed].start, site.intervals[resumed].start + pause]
+    for edit interval in site.intervals[resumed..] { interval.start += pause }
+  }
+
+  if not edges.is_empty() and not one_in(edit rng, 4) {
+    edge = pick(edit rng, edges) + pick(edit rng, [-1, 0, 1])
+    opens = (edge - pick(edit rng, [0, 180])) % 1440
+    survey.period = (opens, opens + 180)
+  }
+
+  survey
+}
+
 // A survey to balance. It has more sites and fewer counts, and its links may branch or form loops.
 pub fn draw_network(seed: u64) -> Survey {
   var rng = random.new(seed)
