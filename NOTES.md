@@ -20,6 +20,7 @@ None.
 14. A table with grown numbers always says so, and gives the percentage, in text and in CSV.
 15. With or without growth, a direction says `NOT BALANCED` only if, at the end being balanced, its prohibited vehicles exceed the neighbor's number or its allowed movements add up to zero.
 16. Growth never turns `balanced` into `LARGE CHANGE`, or any other verdict into `balanced`.
+17. The sites' peak table, and the corridor's if it has a peak, warn of exactly the sites that have a gap.
 
 ## Other rules
 - For each time of day, a site that was counted on several days uses the day on which the most sites fully counted that hour, then the day on which those sites were busiest, then the earliest. So days are only mixed when no one day covers the corridor at that time. A busier hour of mixed days beats a quieter one that was counted on one day. Days are never averaged.
@@ -41,7 +42,7 @@ None.
 - Vehicles on a leg that the site doesn't have are refused. Rows of zeros or blanks for one are accepted.
 - A repeated row is refused, even if it's identical, and so is a column or a site that isn't known.
 - A count is from 0 to 100,000, and a weight is from 0 to 100.
-- Times are local, with no zone. When clocks go back, the repeated hour is refused as repeated rows. When they go forward, the skipped hour is a gap.
+- Times are local, with no zone. When clocks go back, the repeated hour is refused as repeated rows. When they go forward, the skipped hour is `left out: no rows`, and is a gap.
 - For a tie, an hour of mixed days is dated by its earliest site.
 - The busiest 15 minutes may start at any interval of the hour, and a tie goes to the earliest. If intervals can't make up 15 minutes, the peak hour factor uses the busiest interval, scaled to an hour, and its cell gives that length, as in `0.88 (30 min)`. For the corridor, an interval is the shortest time that splits no site's. There's no factor if that's a whole hour, or if there's no traffic.
 - A table combines days if its rows are from different days, or if one of its hours crosses midnight.

@@ -30,7 +30,7 @@ That prints [example/report.txt](example/report.txt): the peak hour of each site
 | `--growth 12.5` | [Grows](#growth) the turns by this percentage before balancing them. It can be from 0 to 100 with at most one decimal place. It needs `--balance`. |
 | `--csv` | Prints the tables for a spreadsheet, without the diagrams. |
 
-The exit code is 0 for a full report, even one with mismatches or links that couldn't be balanced. It's 1 if the sites have no hour in common, in which case the rest of the report is still printed, 2 for a mistake in the input, and 3 if the report couldn't be written.
+The exit code is 0 for a full report, even one with gaps, mismatches or links that couldn't be balanced. It's 1 if the sites have no hour in common, in which case the rest of the report is still printed, 2 for a mistake in the input, and 3 if the report couldn't be written.
 
 ## Input
 
@@ -61,6 +61,17 @@ A site has at most four legs, and there are no U-turns. A fifth leg in the layou
 - Neighbors are compared in the corridor's peak hour. If there's none, each pair is compared in its own: the hour that would be the corridor's if those two sites were the only ones, which is given under `Counted`. A pair with no hour in common is `not compared`.
 - Sites that were counted on different days are matched by the time of day. A table that combines days says `DIFFERENT DAYS`, and names them.
 
+## Gaps
+
+A peak hour has to be fully counted, so one missing count can move it to a quieter hour or day. "What was counted" says `left out` of each interval that lacks a movement, and `left out: no rows` of each break of 1 to 60 minutes between two of a site's lines. A site has a gap if `--period` and `--date` both allow some minute of those lines. The sites' peak table, and the corridor's if it has a peak, then end their notes by naming those sites:
+
+    GAPS: a busier hour may have been missed at oak, elm. See "What was counted".
+
+There's no warning for:
+- a break of over 60 minutes, which is taken as planned, or intervals lost before a site's first line or after its last
+- a failed counter that writes zeros
+- a file that's cut inside its last number
+
 ## Balancing
 
 `--balance` adds "Balance between neighbors" and each site's "Balanced turns" to the report, and changes nothing else in it. It uses the corridor's peak hour, even with `--own-peaks`. If there's none, it just says so.
@@ -88,12 +99,13 @@ Each direction of a link gets the first verdict that applies:
 
 Each rule below is proved of the function that does the job. Reading the input, passing it from one job to the next and printing the report are mostly just tested, as the second list says.
 - **Counts.** A blank is never taken for a zero in an allowed movement, or a zero for a blank. A row's vehicles and heavy vehicles are the sums of those classes' cells, and its car equivalents are exactly the sum of each cell times its class's weight. A valid row is accepted unless it repeats one, overlaps another of its site's intervals or differs from them in length. Its vehicles are then added once, to its own movement and interval.
-- **Intervals.** An interval is used exactly if every allowed movement was counted. Any other that has a row is kept as a gap, with the movements that it lacks.
+- **Intervals.** An interval is used exactly if every allowed movement was counted. Any other that has a row is kept as incomplete, with the movements that it lacks.
 - **A site's peak.** An hour is *usable* exactly if it's sixty consecutive minutes of fully counted intervals, and `--period` and `--date` admit it. A site's peak is its busiest usable hour, and a tie goes to the earliest.
 - **The corridor's peak.** It has a usable hour from each site, all at one time of day, and there's a peak whenever that's possible. If a site has that hour on several days, it uses the day on which the most sites have it, then the busiest day, then the earliest. The busiest time wins, and a tie goes to the earliest. So days are never mixed if one day covers every site at that time, and no usable hour that all sites share on one day is busier than the peak.
 - **Turns.** A chosen hour's turns are the sum of just that hour's intervals, and add up to the traffic for which it was chosen. Each turn leaves by the correct leg, and each leg's totals are those of its own movements. The vehicles, heavy vehicles and car equivalents entering a site equal those leaving it. A heavy share is rounded half up.
 - **Turning tables.** Each site that has a peak has a table of its turns, and one of balanced turns if the corridor is balanced. Each table names its site, and its totals read the same entering as leaving. Most of the numbers in these tables are only tested.
 - **Peak tables.** Each site's row has its id, and its hour's time, vehicles and car equivalents.
+- **Gaps.** A site's breaks are exactly the times of 1 to 60 minutes between one interval that has a row and the next. The sites' peak table, and the corridor's if it has a peak, say `GAPS` exactly if `--period` and `--date` allow a minute of some site's breaks or incomplete intervals. That note comes last, and names just those sites, in order.
 - **Factors.** A peak hour factor is written as a bare number only if it's taken over 15 minutes. Any other gives the length that it's taken over.
 - **A link's hour.** A link is compared exactly if its two sites have usable hours at the same time of day, and only over such hours. They're the corridor's peak if there is one, and otherwise the peak of just those two sites, by the same rules.
 - **Neighbors.** Each link has a row for each direction, which names both sites and legs. If the link is compared, the row has the vehicles that left by one leg and entered by the other, and says `MISMATCH` exactly if they differ by more than the tolerance. If not, it has no numbers, and says `not compared`.
@@ -115,4 +127,4 @@ The rest is only tested:
 - In balancing, refusing a loop or a bad `--hold` and nothing else, which site is held in a tie, which movements get the spare vehicles, and the notes for no links or no peak.
 - How times are written, that the text report prints every row, lining up the text, CSV output with its notes, and the exit codes.
 
-The tests compare every cell and note of the report, as text and as CSV, with a brute-force model. Its surveys have up to four sites and three days, with drawn layouts, weights, intervals and options. Those for balancing have up to seven sites, whose links may branch or form loops, and are run with growth and without. On the same surveys, each number in a diagram is read back by its place and its arrow, and compared with the table below it. A script runs a week of one-minute counts at twelve sites, with and without a corridor peak, and balances and grows it.
+The tests compare every cell and note of the report, as text and as CSV, with a brute-force model. Its surveys have up to four sites and three days, with drawn layouts, weights, intervals, breaks and options. Those for balancing have up to seven sites, whose links may branch or form loops, and are run with growth and without. On the same surveys, each number in a diagram is read back by its place and its arrow, and compared with the table below it. A script runs a week of one-minute counts at twelve sites, with and without a corridor peak, and balances and grows it.

@@ -1,6 +1,8 @@
-// The table of what was counted, so that a reader can see where a busier hour might be hiding.
+// The table of what was counted, and the warning that points to it, so that a reader can see where
+// a busier hour might be hiding.
 import ./clock { Span }
 import ./sections { Section, numbers, words }
+import ./selections { Selection }
 import ./tallies { SiteCounts }
 
 data Stretch { span: Span, status: Text }
@@ -36,8 +38,10 @@ fn stretches(counts: SiteCounts) -> List<Stretch> {
     status: "left out: lacks {gap.missing.map(movement => movement.describe()).join(", ")}",
   })
 
+  breaks = counts.breaks.map(span => Stretch { span, status: "left out: no rows" })
+
   var merged = List<Stretch>()
-  for next in (full + left_out).sorted_by(stretch => stretch.span.start) {
+  for next in (full + left_out + breaks).sorted_by(stretch => stretch.span.start) {
     if merged.last() is some(last)
         and last.span.end == next.span.start
         and last.status == next.status {
@@ -48,4 +52,39 @@ fn stretches(counts: SiteCounts) -> List<Stretch> {
   }
 
   merged
+}
+
+// The last note of a table of peaks, if it needs one.
+pub fn gap_notes(sites: [SiteCounts], selection: Selection) -> List<Text> {
+  claim are_gap_notes(result, sites, selection)
+
+  ids = sites.filter(counts => has_gap(counts, selection)).map(counts => Text(counts.site.id))
+  if ids.is_empty() { return [] }
+  ["GAPS: a busier hour may have been missed at {ids.join(", ")}. See \"What was counted\"."]
+}
+
+fn has_gap(counts: SiteCounts, selection: Selection) -> Bool {
+  claim result == misses_a_minute(counts, selection)
+
+  counts.gaps.any(gap => selection.admits_part_of(gap.span))
+    or counts.breaks.any(span => selection.admits_part_of(span))
+}
+
+// There's no note if no site has a gap. Otherwise there's one, which names just those, in order.
+pub spec fn are_gap_notes(notes: [Text], sites: [SiteCounts], selection: Selection) -> Bool {
+  opaque
+  ids = sites
+    .filter(counts => misses_a_minute(counts, selection))
+    .map(counts => Text(counts.site.id))
+  if ids.is_empty() { return notes.is_empty() }
+  notes is [note]
+    and note
+      == "GAPS: a busier hour may have been missed at {ids.join(", ")}. See \"What was counted\"."
+}
+
+spec fn misses_a_minute(counts: SiteCounts, selection: Selection) -> Bool {
+  opaque
+  any span in counts.gaps.map(gap => gap.span) + counts.breaks {
+    any minute in span.start..span.end { selection.covers_minute(minute) }
+  }
 }

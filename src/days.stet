@@ -44,7 +44,7 @@ pub spec fn are_disclosed(notes: [Text], spans: [Span]) -> Bool {
   are_on_one_day(spans) or any note in notes { names_dates_of(note, spans) }
 }
 
-spec fn are_on_one_day(spans: [Span]) -> Bool {
+pub spec fn are_on_one_day(spans: [Span]) -> Bool {
   every first in spans {
     every last in spans {
       first.start.floor_div(1440) == (last.end - 1).floor_div(1440)

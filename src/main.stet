@@ -84,8 +84,8 @@ fn make_report(options: Options) -> Report {
   study = studies.analyze(sites, layout.links, selection)
   var parts: List<Section> = [
     report.introduction(layout.corridor, classes, selection),
-    report.own_peaks(study.own_peaks, selection),
-    report.corridor_peak(study.corridor_peak, selection),
+    report.own_peaks(study.own_peaks, sites, selection),
+    report.corridor_peak(study.corridor_peak, sites, selection),
     neighbors.section(study, selection, options.tolerance),
   ]
   parts += report.turns(study, options.own_peaks)

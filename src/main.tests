@@ -1161,7 +1161,7 @@ test "if a direction's grown ends agree, it's balanced exactly if it is without 
 
 fn without_balancing(outcome: CommandResult) -> CommandResult {
   (before, _) = outcome.stdout.cut_text("Balance between neighbors")
-  (_, some(after)) = outcome.stdout.cut_text("What was counted") else panic("it's always there")
+  (_, some(after)) = outcome.stdout.cut_text("\nWhat was counted") else panic("it's always there")
   CommandResult { ..outcome, stdout: "{before}What was counted{after}" }
 }
 

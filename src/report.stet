@@ -1,10 +1,12 @@
 // Lays a study out as tables.
 import ./clock { Span }
+import ./coverage
 import ./days
 import ./peaking
 import ./sections { Column, Section, no_value, numbers, percent_cell, words }
 import ./selections { Selection }
 import ./studies { OwnPeak, SiteHour, Study }
+import ./tallies { SiteCounts }
 import ./turning_report
 import ./volumes
 import ./weights { VehicleClass }
@@ -27,7 +29,7 @@ pub fn introduction(corridor: Str, classes: [VehicleClass], selection: Selection
   Section { title: corridor, notes: ["Car equivalents: {weighted.join(", ")}."] + considered }
 }
 
-pub fn own_peaks(peaks: [OwnPeak], selection: Selection) -> Section {
+pub fn own_peaks(peaks: [OwnPeak], sites: [SiteCounts], selection: Selection) -> Section {
   claim result.rows.size == peaks.size and every at, peak in peaks {
     match peak.hour {
       some(hour) => is_row_for(result.rows[at], hour)
@@ -35,14 +37,14 @@ pub fn own_peaks(peaks: [OwnPeak], selection: Selection) -> Section {
     }
   }
 
-  claim days.are_disclosed(result.notes, peaks.filter_map(peak => peak.hour?.span))
+  claim are_notes_for(result.notes, peaks.filter_map(peak => peak.hour?.span), sites, selection)
 
   rows = peaks.map(peak => match peak.hour {
     some(hour) => peak_row(hour)
     none => [peak.site.id, selection.qualify("no fully counted hour")]
   })
 
-  notes = days.notes(peaks.filter_map(peak => peak.hour?.span))
+  notes = peak_notes(peaks.filter_map(peak => peak.hour?.span), sites, selection)
   Section { title: "Peak hour of each site", notes, columns: peak_columns, rows }
 }
 
@@ -50,12 +52,13 @@ pub fn why_no_corridor_peak(selection: Selection) -> Text {
   selection.qualify("no hour of the day is fully counted at every site")
 }
 
-pub fn corridor_peak(peak: List<SiteHour>?, selection: Selection) -> Section {
-  // The table has a row for each site's hour and one for their sum, and owns up to their days.
+pub fn corridor_peak(peak: List<SiteHour>?, sites: [SiteCounts], selection: Selection) -> Section {
+  // The table has a row for each site's hour and one for their sum, and owns up to their days and
+  // to any gaps.
   claim if peak is some(hours) {
     result.rows.size == hours.size + 1
       and (every at, hour in hours { is_row_for(result.rows[at], hour) })
-      and days.are_disclosed(result.notes, hours.map(hour => hour.span))
+      and are_notes_for(result.notes, hours.map(hour => hour.span), sites, selection)
   }
 
   title = "Peak hour of the corridor"
@@ -70,7 +73,13 @@ pub fn corridor_peak(peak: List<SiteHour>?, selection: Selection) -> Section {
   }
 
   rows = hours.map(peak_row) + [["Sum of sites", when] + traffic_cells(hours)]
-  Section { title, notes: days.notes(spans), columns: peak_columns, rows }
+  Section { title, notes: peak_notes(spans, sites, selection), columns: peak_columns, rows }
+}
+
+fn peak_notes(spans: [Span], sites: [SiteCounts], selection: Selection) -> List<Text> {
+  claim are_notes_for(result, spans, sites, selection)
+
+  days.notes(spans) + coverage.gap_notes(sites, selection)
 }
 
 // The sites' own peak hours are also used if the corridor has none.
@@ -126,6 +135,20 @@ fn traffic_cells(hours: [SiteHour]) -> List<Text> {
   surge = peaking.surge(hours.map(hour => hour.profile)) else return amounts + [no_value, no_value]
   start = hours[0].span.start + surge.offset
   amounts + [surge.factor_text(), Span { start, end: start + surge.minutes }.times()]
+}
+
+// There's a note on the days if they differ, then any warning of gaps, and nothing else.
+spec fn are_notes_for(
+  notes: [Text],
+  spans: [Span],
+  sites: [SiteCounts],
+  selection: Selection,
+) -> Bool {
+  opaque
+  on_days = if days.are_on_one_day(spans) { 0 } else { 1 }
+  days.are_disclosed(notes, spans)
+    and on_days <= notes.size
+    and coverage.are_gap_notes(notes[on_days..], sites, selection)
 }
 
 spec fn is_row_for(row: [Text], hour: SiteHour) -> Bool {

@@ -30,11 +30,35 @@ fn Period.contains(self, span: Span) -> Bool {
 // With no dates, any date will do.
 pub data Selection { period: Period? = none, dates: List<time.Date> = [] }
 
-pub fn Selection.admits(self, hour: Span) -> Bool {
-  claim if hour.end == hour.start + 60 { result == @covers_hour(hour.start) }
+pub fn Selection.admits(self, span: Span) -> Bool {
+  claim if span.end == span.start + 60 { result == @covers_hour(span.start) }
+  claim if span.end == span.start + 1 { result == @covers_minute(span.start) }
 
-  if @period is some(period) and not period.contains(hour) { return false }
-  @dates.is_empty() or [hour.start, hour.end - 1].all(minute => @dates.has(clock.date_of(minute)))
+  if @period is some(period) and not period.contains(span) { return false }
+  @dates.is_empty() or [span.start, span.end - 1].all(minute => @dates.has(clock.date_of(minute)))
+}
+
+pub fn Selection.admits_part_of(self, span: Span) -> Bool {
+  claim result == any minute in span.start..span.end { @covers_minute(minute) }
+
+  for start in span.start..span.end {
+    if @admits(Span { start, end: start + 1 }) { return true }
+  }
+
+  false
+}
+
+// The minute is within some day's period, and on a chosen date.
+pub spec fn Selection.covers_minute(self, minute: Minute) -> Bool {
+  opaque
+  today = minute.floor_div(1440)
+  is_in_period = if @period is some(period) {
+    any day in today - 1..=today { 0 <= minute - (1440 * day + period.start) < period.minutes }
+  } else {
+    true
+  }
+
+  is_in_period and (@dates.is_empty() or any date in @dates { date.day_number() == today })
 }
 
 // The hour lies within one day's period, and each of its minutes is on a chosen date.

@@ -16,6 +16,7 @@ fn compared_starts(oak: Series, elm: Series, quay: Series) -> List<(Minute, Minu
     site: layout.sites[site],
     series: counted[site],
     gaps: [],
+    breaks: [],
   })
 
   analyze(sites, layout.links, Selection {}).comparisons.map(comparison => {

@@ -20,7 +20,11 @@ pub type Conflict = repeated | overlaps(Span) | other_length(IntervalLength)
 // An interval that's left out, and the movements that it lacks.
 pub data Gap { span: Span, missing: List<Movement> }
 
-pub data SiteCounts { site: Site, series: Series, gaps: List<Gap> }
+// A longer time between two intervals is taken as planned.
+const max_break_minutes = 60
+
+// `breaks` has the short times between intervals, for which there are no rows at all.
+pub data SiteCounts { site: Site, series: Series, gaps: List<Gap>, breaks: List<Span> }
 
 // What's known so far of one interval. `counted` has those of `seen` that had no blank.
 data Draft {
@@ -166,6 +170,8 @@ pub fn Tally.finish(self, site: Site) -> SiteCounts {
     }
   }
 
+  claim every span: Span { result.breaks.has(span) == @is_break(span) }
+
   var intervals = List<Interval>(), gaps = List<Gap>()
   starts = @drafts.keys().sorted()
   for done, start in starts {
@@ -191,5 +197,33 @@ pub fn Tally.finish(self, site: Site) -> SiteCounts {
     }
   }
 
-  SiteCounts { site, series: Series { minutes: @minutes, intervals }, gaps }
+  SiteCounts { site, series: Series { minutes: @minutes, intervals }, gaps, breaks: @breaks() }
+}
+
+fn Tally.breaks(self) -> List<Span> {
+  claim every span: Span { result.has(span) == @is_break(span) }
+
+  var breaks = List<Span>()
+  starts = @drafts.keys().sorted()
+  for at in 1..starts.size {
+    invariant every span: Span {
+      breaks.has(span) == (@is_break(span) and starts.size > 0 and span.end <= starts[at - 1])
+    }
+
+    between = Span { start: starts[at - 1] + @minutes, end: starts[at] }
+    prove @drafts.has(starts[at - 1]) and @drafts.has(starts[at])
+    prove every start, _ in @drafts { start <= starts[at - 1] or starts[at] <= start }
+    if 1 <= between.end - between.start <= max_break_minutes { breaks.push(between) }
+  }
+
+  breaks
+}
+
+// The span is 1 to 60 minutes from the end of one interval to the start of another, and no interval
+// has any of those minutes.
+spec fn Tally.is_break(self, span: Span) -> Bool {
+  1 <= span.end - span.start <= 60
+    and (any start, _ in @drafts { start + @minutes == span.start })
+    and @drafts.has(span.end)
+    and every start, _ in @drafts { start + @minutes <= span.start or span.end <= start }
 }
