@@ -1,3 +1,4 @@
+import csv
 import ./samples { at, refusal, three_classes, two_sites }
 
 // Lacks just the right turn from the west.
@@ -63,6 +64,17 @@ test "columns may be separated by semicolons or tabs" {
   whole = "{five_movements}\nelm,2026-09-01,07:00,15,west,right,4,0,0"
   intervals = read_elm([whole.replace(",", each(";", "\t"))]).series.intervals
   expect intervals.map(interval => interval.turns.total().vehicles) == [38]
+}
+
+test "spaces outside a quoted cell are dropped, and a line of spaces is skipped" {
+  row = `elm,2026-09-01,07:00,15, "west",right,"500" ,0,  "20"  `
+  intervals = read_elm(["{five_movements}\n   \n{row}\n"]).series.intervals
+  expect intervals.map(interval => interval.turns.total().vehicles) == [554]
+}
+
+test "other text outside the quotes is refused, and a skipped line keeps its number" {
+  expect refusal_of("  \nelm,2026-09-01,07:00,15,west,right,\"30\" 0,0,0")
+    == "line 8: {csv.ErrorKind.text_after_quote.message()}"
 }
 
 test "case matters in a site's id" {

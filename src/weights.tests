@@ -23,6 +23,11 @@ test "a no-break space around a cell is dropped like any other" {
   expect refusal_of("{three_classes}car\u{a0},1,no") == "line 5: car already has a weight"
 }
 
+test "spaces outside a quoted class are dropped, and a line of spaces is skipped" {
+  expect parse("class,weight,heavy\ncar,1,no\n \n \"truck\" ,2.3,yes\n")
+    == parse(three_classes)[..2]
+}
+
 test "a weight is refused rather than rounded" {
   weight = each("-1", "100.01", "0.333", "two", "")
   expect refusal_of("{three_classes}bus,{weight},yes")
