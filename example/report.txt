@@ -5,6 +5,7 @@ Car equivalents: car 1.00, truck 2.30 (heavy), bicycle 0.20.
 Peak hour of each site
 ======================
 DIFFERENT DAYS: this table combines counts from 2026-09-15, 2026-09-17.
+GAPS: a busier hour may have been missed at elm. See "What was counted".
 Site  Hour                    Vehicles  Car equiv.  Heavy   PHF  Busiest part
 oak   2026-09-15 07:30-08:30      1701     1761.30   4.6%  0.89  07:45-08:00
 elm   2026-09-15 07:30-08:30      1285     1345.90   6.0%  0.86  07:45-08:00
@@ -13,6 +14,7 @@ quay  2026-09-17 07:45-08:45      1305     1317.90   3.4%  0.95  08:00-08:15
 Peak hour of the corridor
 =========================
 DIFFERENT DAYS: this table combines counts from 2026-09-15, 2026-09-17.
+GAPS: a busier hour may have been missed at elm. See "What was counted".
 Site          Hour                    Vehicles  Car equiv.  Heavy   PHF  Busiest part
 oak           2026-09-15 07:30-08:30      1701     1761.30   4.6%  0.89  07:45-08:00
 elm           2026-09-15 07:30-08:30      1285     1345.90   6.0%  0.86  07:45-08:00
