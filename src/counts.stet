@@ -17,8 +17,7 @@ pub fn Reader.new(layout: Layout, classes: [VehicleClass]) -> Reader {
 }
 
 pub fn Reader.add_file(edit self, text: Str) {
-  var sheet = Sheet(text, weights.key_columns + @classes.map(class => class.name))
-  while sheet.next() {
+  sheets.each_row(text, weights.key_columns + @classes.map(class => class.name), sheet => {
     position = @layout.find_site(sheet.cell("site"))
       else fail sheet.bad_cell("site", "an id from the layout")
     site = @layout.sites[position]
@@ -36,7 +35,7 @@ pub fn Reader.add_file(edit self, text: Str) {
     @tallies[position].add(observation) catch conflict {
       fail sheet.error("site {site.id} already has {describe(conflict, movement)}")
     }
-  }
+  })
 }
 
 pub fn Reader.finish(self) -> List<SiteCounts> {

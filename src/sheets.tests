@@ -5,10 +5,10 @@ const columns: List<Text> = ["class", "weight", "heavy"]
 
 // Each row's cells, followed by the start of an error about it.
 fn read_rows(text: Str) -> List<List<Text>> {
-  var sheet = Sheet(text, columns), rows = List<List<Text>>()
-  while sheet.next() {
+  var rows = List<List<Text>>()
+  each_row(text, columns, sheet => {
     rows.push(columns.map(column => Text(sheet.cell(column))) + [sheet.error("").message])
-  }
+  })
 
   rows
 }
@@ -47,7 +47,7 @@ fn Typist.add_row(edit self, cells: [Text]) -> Int {
 }
 
 test "spaces change no cell and no line number, however a sheet is written" (seed: u64) {
-  cells = ["car", "2.3", "a b", "a , b ; c \t d | e", "\" a \" , \"", "a \n \n b"]
+  cells = ["car", "2.3", "a b", "a , b ; c \t d | e", "\" a \" , \"", "a\nb", "a \n \n b"]
   var typist = Typist(seed), expected = List<List<Text>>()
   for _ in 0..typist.rng.below(5) {
     var row: List<Text> = [typist.pick(cells), typist.pick(cells), typist.pick(["", "no"])]

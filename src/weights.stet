@@ -20,15 +20,15 @@ pub fn VehicleClass.volume(self, count: Count) -> Volume {
 }
 
 pub fn parse(text: Str) -> List<VehicleClass> {
-  var sheet = Sheet(text, ["class", "weight", "heavy"]), classes = List<VehicleClass>()
-  while sheet.next() {
+  var classes = List<VehicleClass>()
+  sheets.each_row(text, ["class", "weight", "heavy"], sheet => {
     class = read_class(sheet)
     if classes.any(other => other.name == class.name) {
       fail sheet.error("{class.name} already has a weight")
     }
 
     classes.push(class)
-  }
+  })
 
   if classes.is_empty() {
     fail InputError { message: "there are no classes of vehicle" }

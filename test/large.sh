@@ -62,3 +62,12 @@ grep -F 's11 (east),s12 (west),72000000,72000000,0,LARGE CHANGE' report.csv
 grep -F 'Car equiv.,all,,,,14400072000.00,14400072000.00' report.csv
 [ "$(grep -c ',0,balanced' report.csv)" = 20 ]
 [ "$(grep -ciF 'grown by 100.0%' report.csv)" = 13 ]
+
+# If every site loses a minute at noon each day, all are named. Spaces around quotes change nothing.
+grep -v ',12:00,' counts.csv > patchy.csv
+"$PROGRAM" --layout layout.json --weights weights.csv --csv patchy.csv > report.csv
+[ "$(grep -cF '12:00-12:01,left out: no rows' report.csv)" = 84 ]
+[ "$(grep -cF 'missed at s1, s2, s3, s4, s5, s6, s7, s8, s9, s10, s11, s12.' report.csv)" = 2 ]
+sed 's/,west,/, "west" ,/' patchy.csv > spaced.csv
+"$PROGRAM" --layout layout.json --weights weights.csv --csv spaced.csv > spaced-report.csv
+cmp report.csv spaced-report.csv
