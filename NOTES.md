@@ -1,7 +1,7 @@
 # Notes
 
 ## Open questions
-None.
+- Should a site be warned of if it lost its first or last interval entirely? That can move a peak too, but only a break between two of a site's lines is a gap, so there's no warning.
 
 ## Rules that must always hold
 1. A peak hour is sixty minutes of consecutive, fully counted intervals. A missing count of an allowed movement is never taken for zero.
@@ -35,6 +35,7 @@ None.
 - A site that isn't held says `Balanced from`, even if none of its numbers changed. Its `DIFFERENT DAYS` note covers itself, the held site and all between them. The note of "Balance between neighbors" covers every linked site, with driveways or without.
 - `--hold` may name one site twice. A bad `--hold` or a loop is refused even if there's no corridor peak. A loop is only refused with `--balance`.
 - With no corridor peak, `--balance` adds only the note `There's no corridor peak hour to balance.`, even if there are no links. With a peak and no links, the note is `No two sites are linked.`, and every site is held.
+- Growth can turn `balanced` into `NOT BALANCED`, as when the end being balanced has only prohibited vehicles, which don't grow.
 - Any `--growth` above 0 is given in the notes, even if it's too small to change a number. `--growth 0` is still refused without `--balance`.
 - Bicycles are vehicles. They're in the total that the heavy share is taken of, and in the comparison of neighbors.
 - A site has at most four legs and three turns from each. A U-turn or a fifth leg is refused.
@@ -48,5 +49,5 @@ None.
 - A table combines days if its rows are from different days, or if one of its hours crosses midnight.
 - An hour has to lie wholly within `--period`, which may run past midnight, and wholly on the dates given by `--date`. Neither narrows the list of what was counted, and a statement that there's no hour names them, except for `There's no corridor peak hour to balance.` A period that ends when it starts is 24 hours long. More than one `--period` is refused, even if they're equal.
 - Shares and factors are rounded half up, and counted car equivalents are never rounded. A balanced movement's are rounded half up to two places, and totals are sums of movements. A mismatch is judged before rounding.
-- In CSV input, columns may be in any order and be separated by commas, semicolons or tabs. Spaces around a cell are dropped, including no-break ones. Case only matters in a site's id and outside ASCII.
+- In CSV input, columns may be in any order and be separated by commas, semicolons or tabs. Spaces around a cell are dropped, including tabs and no-break ones, inside its quotes or outside them. Any other text outside the quotes is refused. A line of just spaces is skipped, even before the header, and so is a row whose cells are all blank. Case only matters in a site's id and outside ASCII.
 - In CSV output, a `'` is put before an id or a name that a spreadsheet would run as a formula or change as a number, such as `007` or `3-4`. An id that looks like a month and a number, such as `JUN1`, doesn't get one, and may be read as a date.

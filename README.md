@@ -34,7 +34,7 @@ The exit code is 0 for a full report, even one with gaps, mismatches or links th
 
 ## Input
 
-All files are UTF-8.
+All files are UTF-8. In counts and weights, spaces around a cell are dropped, even outside its quotes, and a line of just spaces is skipped.
 
 **Counts** are one or more CSV files, with a row for each movement in each interval, in any order.
 
@@ -118,7 +118,7 @@ Each rule below is proved of the function that does the job. Reading the input, 
 The proofs don't rule out a crash. Arithmetic is checked for overflow at run time, and the limits on counts and weights keep real sums far below that.
 
 The rest is only tested:
-- Reading the files and options: splitting rows into cells, reading numbers, dates and times, which rows are valid, handing each row to its site, which movements a layout allows, and refusing a second `--period` or a bad `--growth`.
+- Reading the files and options: splitting rows into cells, dropping spaces, reading numbers, dates and times, which rows are valid, handing each row to its site, which movements a layout allows, and refusing a second `--period` or a bad `--growth`.
 - Passing the counts, links and options from one job to the next, and so the rule that growth changes no other section, nor the exit code.
 - That a turning table shows the right numbers, whether they're counted, balanced or grown. This includes each movement's vehicles, `Change`, car equivalents, heavy shares and the totals. Only a balanced leg's vehicles under `Entering` and `Leaving` are proved.
 - The diagrams, the notes on prohibited movements, and the list of what was counted.
@@ -127,4 +127,4 @@ The rest is only tested:
 - In balancing, refusing a loop or a bad `--hold` and nothing else, which site is held in a tie, which movements get the spare vehicles, and the notes for no links or no peak.
 - How times are written, that the text report prints every row, lining up the text, CSV output with its notes, and the exit codes.
 
-The tests compare every cell and note of the report, as text and as CSV, with a brute-force model. Its surveys have up to four sites and three days, with drawn layouts, weights, intervals, breaks and options. Those for balancing have up to seven sites, whose links may branch or form loops, and are run with growth and without. On the same surveys, each number in a diagram is read back by its place and its arrow, and compared with the table below it. A script runs a week of one-minute counts at twelve sites, with and without a corridor peak, and balances and grows it.
+The tests compare every cell and note of the report, as text and as CSV, with a brute-force model. Its surveys have up to four sites and three days, with drawn layouts, weights, intervals, breaks and options. Those for balancing have up to seven sites, whose links may branch or form loops, and are run with growth and without. Their printed verdicts are also checked directly: `NOT BALANCED` always has its cause, and growth never turns `balanced` into `LARGE CHANGE`, or another verdict into `balanced`. On the same surveys, each number in a diagram is read back by its place and its arrow, and compared with the table below it. A script runs a week of one-minute counts at twelve sites, with and without a corridor peak, gaps and stray spaces, and balances and grows it.
