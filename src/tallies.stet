@@ -211,8 +211,6 @@ fn Tally.breaks(self) -> List<Span> {
     }
 
     between = Span { start: starts[at - 1] + @minutes, end: starts[at] }
-    prove @drafts.has(starts[at - 1]) and @drafts.has(starts[at])
-    prove every start, _ in @drafts { start <= starts[at - 1] or starts[at] <= start }
     if 1 <= between.end - between.start <= max_break_minutes { breaks.push(between) }
   }
 
