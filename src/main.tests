@@ -4,7 +4,10 @@ import server/scenarios { CommandResult, run_command }
 import ./clock { Minute }
 import ./diagram_reader { read_diagram, read_table }
 import ./model { Table }
-import ./samples { on_leap_day, straight_road, three_classes, two_sites }
+import ./samples {
+  layout_json, link_json, links_along, on_leap_day, site_json, straight_road, three_classes,
+  two_sites,
+}
 import ./surveys { Route, Survey }
 
 const header = "site,date,start,minutes,from,turn,car,truck,bicycle\n"
@@ -289,8 +292,8 @@ test "one failed count doesn't hide a mismatch between the other sites" with sce
     elm (east) quay (west) - - - - not compared no common hour
     quay (west) elm (east) - - - - not compared no common hour
 
-    Turns at oak: oak
-    =================
+    Turns at oak: The oak
+    =====================
     The site's own peak hour, 2028-02-29 07:00-08:00.
     """)
 }
@@ -333,9 +336,8 @@ test "neighbors whose intervals never start together aren't compared" with scena
 }
 
 test "with no links and no corridor peak, the neighbors' table has just one note" with scenarios {
-  (before_links, _) = straight_road(["oak", "elm"]).cut_text(`"links"`)
   oak = road_rows("oak", on_leap_day("07:00"), [100, 150], 50, minutes: 30)
-  outcome = run_on(oak, layout: before_links + `"links": []}`)
+  outcome = run_on(oak, layout: layout_json([site_json("oak"), site_json("elm")], []))
   expect outcome.exit_code == 1
   expect shows(outcome, "oak 2028-02-29 07:00-08:00 350 350.00 0.0% 0.88 (30 min) 07:30-08:00")
   expect shows(outcome, "============================\nNo two sites are linked.\n\nTurns at oak")
@@ -385,22 +387,6 @@ fn road_hour(site: Str, eastbound: Int, westbound: Int, start: Str = "07:00") ->
   road_rows(site, on_leap_day(start), [eastbound], westbound, minutes: 60)
 }
 
-fn site_json(id: Str, legs: Str = "east west", more: Str = "") -> Text {
-  streets = legs.words().map(leg => "\"{leg}\": \"Mill Road\"").join(", ")
-  "\{\"id\": \"{id}\", \"name\": \"The {id}\", \"legs\": \{{streets}}{more}}"
-}
-
-fn link_json(from: Str, from_leg: Str, to: Str, to_leg: Str, more: Str = "") -> Text {
-  """
-    \{"from": \{"site": "{from}", "leg": "{from_leg}"},
-     "to": \{"site": "{to}", "leg": "{to_leg}"}{more}}
-    """
-}
-
-fn layout_json(sites: [Text], links: [Text]) -> Text {
-  "\{\"corridor\": \"Mill\", \"sites\": [{sites.join(", ")}], \"links\": [{links.join(", ")}]}"
-}
-
 fn balanced_notes(outcome: CommandResult, site: Str) -> List<Text> {
   blocks = outcome.stdout.split_text("\n\n")
   heading = blocks.first_where(block => block.starts_with("Balanced turns at {site}: "))
@@ -408,10 +394,7 @@ fn balanced_notes(outcome: CommandResult, site: Str) -> List<Text> {
   heading.lines()[2..].map(line => Text(line))
 }
 
-const oak_to_quay: List<Text> = [
-  link_json("oak", "east", "elm", "west"),
-  link_json("elm", "east", "quay", "west"),
-]
+const oak_to_quay = links_along(["oak", "elm", "quay"])
 
 fn balance_side_streets(options: Str = "") -> CommandResult {
   sites = [
@@ -665,6 +648,8 @@ test "a bad hold is refused, with a corridor peak or without" with scenarios {
     == CommandResult { exit_code: 2, stderr: "peak-hour: --hold {message}\n" }
 }
 
+const oak_to_elm = links_along(["oak", "elm"])
+
 fn grow_oak_and_elm() -> CommandResult {
   sites = [site_json("oak", "north east south west"), site_json("elm", "east south west")]
   oak = hour_rows(
@@ -683,7 +668,7 @@ fn grow_oak_and_elm() -> CommandResult {
       west,straight,580,32 west,right,65,3
       """,
   )
-  run_on(oak + elm, "--balance --growth 10", layout_json(sites, oak_to_quay[..1]))
+  run_on(oak + elm, "--balance --growth 10", layout_json(sites, oak_to_elm))
 }
 
 test "each table with grown numbers says so, and gives the percentage" with scenarios {
@@ -759,7 +744,7 @@ test "a lone site grows, but not its prohibited movement" with scenarios {
 
 test "growth itself isn't a large change" with scenarios {
   sites = ["oak", "elm", "quay"].map(id => site_json(id))
-  links = [oak_to_quay[0], link_json("elm", "east", "quay", "west", `, "driveways": true`)]
+  links = oak_to_elm + [link_json("elm", "east", "quay", "west", `, "driveways": true`)]
   counted = road_hour("oak", 500, 300)
     + hour_rows("elm", "west,straight,475,0 east,straight,284,0", "2028-03-01")
     + road_hour("quay", 400, 320)
@@ -781,7 +766,7 @@ test "a link is balanced even if its ends grow by different amounts" with scenar
     site_json("oak", "east south west", `, "banned": [{"from": "east", "turn": "left"}]`),
     site_json("elm"),
   ]
-  layout = layout_json(sites, oak_to_quay[..1])
+  layout = layout_json(sites, oak_to_elm)
   counted = road_hour("elm", 10, 200)
     + hour_rows("oak", "east,left,100,0 east,straight,100,0 south,left,0,0 south,right,5,0")
     + hour_rows("oak", "west,straight,5,0 west,right,0,0")
@@ -820,7 +805,7 @@ test "the counts are grown first, and then balanced" with scenarios {
       west,straight,500,32 west,right,60,3
       """,
   )
-  outcome = run_on(oak + elm, "--balance --growth 10", layout_json(sites, oak_to_quay[..1]))
+  outcome = run_on(oak + elm, "--balance --growth 10", layout_json(sites, oak_to_elm))
   expect shows(outcome, """
     oak (east) elm (west) 788 788 0 LARGE CHANGE
     elm (west) oak (east) 482 482 0 balanced
@@ -858,7 +843,7 @@ test "ends that only agree after growth are a large change, at any tolerance" wi
     + hour_rows("elm", "west,straight,110,0 west,right,0,0 east,straight,200,0 east,left,30,0")
     + hour_rows("elm", "south,left,0,0 south,right,45,0")
   options = "--balance --hold oak --growth 10 --tolerance {each(5, 100)}"
-  expect shows(run_on(counted, options, layout_json(sites, oak_to_quay[..1])), """
+  expect shows(run_on(counted, options, layout_json(sites, oak_to_elm)), """
     oak (east) elm (west) 110 110 0 LARGE CHANGE
     elm (west) oak (east) 200 220 +20 NOT BALANCED
     """)

@@ -51,18 +51,33 @@ pub const two_sites = """
   }
   """
 
-// Sites with no side streets, from west to east. Each is linked to the next.
-pub fn straight_road(ids: [Str]) -> Text {
-  legs = `{"east": "Mill Road", "west": "Mill Road"}`
-  sites = ids.map(id => "\{\"id\": \"{id}\", \"name\": \"{id}\", \"legs\": {legs}}")
-  links = List.filled_by(ids.size - 1, west => """
-    \{"from": \{"site": "{ids[west]}", "leg": "east"},
-     "to": \{"site": "{ids[west + 1]}", "leg": "west"}}
-    """)
+// `more` has any further fields, each after a comma.
+pub fn site_json(id: Str, legs: Str = "east west", more: Str = "") -> Text {
+  streets = legs.words().map(leg => "\"{leg}\": \"Mill Road\"").join(", ")
+  "\{\"id\": \"{id}\", \"name\": \"The {id}\", \"legs\": \{{streets}}{more}}"
+}
 
+pub fn link_json(from: Str, from_leg: Str, to: Str, to_leg: Str, more: Str = "") -> Text {
+  """
+    \{"from": \{"site": "{from}", "leg": "{from_leg}"},
+     "to": \{"site": "{to}", "leg": "{to_leg}"}{more}}
+    """
+}
+
+// Links each site to the next, from west to east.
+pub fn links_along(ids: [Str]) -> List<Text> {
+  List.filled_by(ids.size - 1, west => link_json(ids[west], "east", ids[west + 1], "west"))
+}
+
+pub fn layout_json(sites: [Text], links: [Text]) -> Text {
   """
     \{"corridor": "Mill Road", "sites": [{sites.join(", ")}], "links": [{links.join(", ")}]}
     """
+}
+
+// Sites with no side streets, linked from west to east.
+pub fn straight_road(ids: [Str]) -> Text {
+  layout_json(ids.map(id => site_json(id)), links_along(ids))
 }
 
 // The message with which `read` refuses its input, or none if it accepts it.
