@@ -1,51 +1,13 @@
 // These tests run the real main on a simulated machine.
 import csv
 import server/scenarios { CommandResult, run_command }
-import ./clock { Minute }
+import ./count_rows { header, mixed, one_hour, rows, through }
 import ./diagram_reader { read_diagram, read_table }
 import ./model { Table }
 import ./samples {
-  layout_json, link_json, links_along, on_leap_day, site_json, straight_road, three_classes,
-  two_sites,
+  layout_json, link_json, links_along, site_json, straight_road, three_classes, two_sites,
 }
 import ./surveys { Route, Survey }
-
-const header = "site,date,start,minutes,from,turn,car,truck,bicycle\n"
-
-// Rows for quarters of an hour from 07:00. In each, these cars, a truck and two bicycles go east.
-fn rows(site: Str, day: Int, cars: [Int]) -> Text {
-  var text = ""
-  for quarter, count in cars {
-    interval =
-      "{site},2026-09-{day.zero_pad(2)},{7 + quarter / 4}:{(quarter % 4 * 15).zero_pad(2)},15"
-    for from in ["north", "east", "south", "west"] {
-      for turn in ["left", "straight", "right"] {
-        cells = if from == "west" and turn == "straight" { "{count},1,2" } else { "0,0,0" }
-        text.add("{interval},{from},{turn},{cells}\n")
-      }
-    }
-  }
-
-  text
-}
-
-// Rows for a site on a straight road. The same number of cars go west in every interval.
-fn road_rows(
-  site: Str,
-  start: Minute,
-  eastbound: [Int],
-  westbound: Int,
-  minutes: Int = 15,
-) -> Text {
-  var text = ""
-  for position, cars in eastbound {
-    begins = start + position * minutes
-    interval = "{site},{clock.date_of(begins)},{surveys.time(begins)},{minutes}"
-    text.add("{interval},west,straight,{cars},0,0\n{interval},east,straight,{westbound},0,0\n")
-  }
-
-  text
-}
 
 fn run_on(counted: Str, options: Str = "", layout: Str = two_sites) -> CommandResult {
   var outcome = CommandResult {}
@@ -74,11 +36,12 @@ fn shows(outcome: CommandResult, lines: Str) -> Bool {
 }
 
 test "each site has its own peak hour" with scenarios {
-  outcome = run_on(rows("oak", 1, [40, 10, 10, 10, 10]) + rows("elm", 1, [10, 10, 10, 10, 20]))
+  outcome =
+    run_on(rows("oak", mixed([40, 10, 10, 10, 10])) + rows("elm", mixed([10, 10, 10, 10, 20])))
   expect outcome.exit_code == 0 and outcome.stderr == ""
   expect shows(outcome, "Car equivalents: car 1.00, truck 2.30 (heavy), bicycle 0.25.")
-  expect shows(outcome, "oak 2026-09-01 07:00-08:00 82 81.20 4.9% 0.47 07:00-07:15")
-  expect shows(outcome, "elm 2026-09-01 07:15-08:15 62 61.20 6.5% 0.67 08:00-08:15")
+  expect shows(outcome, "oak 2028-02-29 07:00-08:00 82 81.20 4.9% 0.47 07:00-07:15")
+  expect shows(outcome, "elm 2028-02-29 07:15-08:15 62 61.20 6.5% 0.67 08:00-08:15")
 }
 
 test "a mistake is reported with its file, and no report is printed" with scenarios {
@@ -89,12 +52,12 @@ test "a mistake is reported with its file, and no report is printed" with scenar
       "counts.csv: line 2: site oak already has a row for left from north in this interval",
     ),
   )
-  expect run_on(rows("oak", 1, [1]), extra_file)
+  expect run_on(rows("oak", mixed([1])), extra_file)
     == CommandResult { exit_code: 2, stderr: "peak-hour: {message}\n" }
 }
 
 test "a cell that's quoted in an error can't control the terminal" with scenarios {
-  outcome = run_on(rows("\"\u{1b}[8mash\ndone\"", 1, [1]))
+  outcome = run_on(rows("\"\u{1b}[8mash\ndone\"", mixed([1])))
   message = `site must be an id from the layout, not "\x1b[8mash\x0adone"`
   expect outcome
     == CommandResult { exit_code: 2, stderr: "peak-hour: counts.csv: line 2: {message}\n" }
@@ -103,40 +66,41 @@ test "a cell that's quoted in an error can't control the terminal" with scenario
 test "a bad option is a mistake in the input, and no report is printed" with scenarios {
   (option, value) =
     each(("--period", "07:00-07:30"), ("--date", "2026-09-31"), ("--tolerance", "101"))
-  outcome = run_on(rows("oak", 1, [1, 1, 1, 1]), "{option} {value}")
+  outcome = run_on(rows("oak", mixed([1, 1, 1, 1])), "{option} {value}")
   expect outcome.exit_code == 2 and outcome.stdout == "" and outcome.stderr.contains(option)
 }
 
 test "a second period is refused, even if it's the same" with scenarios {
   second = each("--period 16:00-18:00", "--period 07:00-09:00", "--csv --period=16:00-18:00")
-  counted = rows("oak", 1, [1, 1, 1, 1]) + rows("elm", 1, [1, 1, 1, 1])
+  counted = rows("oak", mixed([1, 1, 1, 1])) + rows("elm", mixed([1, 1, 1, 1]))
   expect run_on(counted, "--period 07:00-09:00 {second}")
     == CommandResult { exit_code: 2, stderr: "peak-hour: --period can only be given once\n" }
 }
 
 test "a file that's named like the option isn't a second period" with scenarios {
-  outcome = run_on(rows("oak", 1, [1]), "--period 07:00-09:00 -- --period")
+  outcome = run_on(rows("oak", mixed([1])), "--period 07:00-09:00 -- --period")
   expect outcome.stderr == "peak-hour: --period: no such file or folder\n"
 }
 
 test "a second tolerance replaces the first" with scenarios {
-  counted = rows("oak", 1, [1, 1, 1, 1]) + rows("elm", 1, [1, 1, 1, 1])
+  counted = rows("oak", mixed([1, 1, 1, 1])) + rows("elm", mixed([1, 1, 1, 1]))
   expect run_on(counted, "--tolerance 1 --tolerance 2") == run_on(counted, "--tolerance 2")
 }
 
 test "the corridor has one peak hour" with scenarios {
-  outcome = run_on(rows("oak", 1, [40, 10, 10, 10, 10]) + rows("elm", 1, [10, 10, 10, 10, 20]))
+  outcome =
+    run_on(rows("oak", mixed([40, 10, 10, 10, 10])) + rows("elm", mixed([10, 10, 10, 10, 20])))
   expect shows(outcome, """
-    oak 2026-09-01 07:00-08:00 82 81.20 4.9% 0.47 07:00-07:15
-    elm 2026-09-01 07:00-08:00 52 51.20 7.7% 1.00 07:00-07:15
-    Sum of sites 2026-09-01 07:00-08:00 134 132.40 6.0% 0.60 07:00-07:15
+    oak 2028-02-29 07:00-08:00 82 81.20 4.9% 0.47 07:00-07:15
+    elm 2028-02-29 07:00-08:00 52 51.20 7.7% 1.00 07:00-07:15
+    Sum of sites 2028-02-29 07:00-08:00 134 132.40 6.0% 0.60 07:00-07:15
     """)
   expect not shows(outcome, "DIFFERENT DAYS")
 }
 
 test "a factor that isn't over 15 minutes gives its length, in both peak tables" with scenarios {
-  oak = road_rows("oak", on_leap_day("07:00"), [60, 60, 90, 90], 30)
-  elm = road_rows("elm", on_leap_day("07:00"), [40, 40, 40, 50, 80, 50], 20, minutes: 10)
+  oak = rows("oak", through([60, 60, 90, 90], 30, minutes: 15))
+  elm = rows("elm", through([40, 40, 40, 50, 80, 50], 20, minutes: 10))
   expect shows(run_on(oak + elm, layout: straight_road(["oak", "elm"])), """
     oak 2028-02-29 07:00-08:00 420 420.00 0.0% 0.88 07:30-07:45
     elm 2028-02-29 07:00-08:00 420 420.00 0.0% 0.70 (10 min) 07:40-07:50
@@ -151,42 +115,44 @@ test "a factor that isn't over 15 minutes gives its length, in both peak tables"
 }
 
 test "the corridor's table says when it combines days" with scenarios {
-  outcome = run_on(rows("oak", 1, [1, 1, 1, 1]) + rows("elm", 8, [1, 1, 1, 1]))
+  outcome =
+    run_on(rows("oak", mixed([1, 1, 1, 1])) + rows("elm", mixed([1, 1, 1, 1]), date: "2028-03-07"))
   expect shows(outcome, """
     Peak hour of the corridor
     =========================
-    DIFFERENT DAYS: this table combines counts from 2026-09-01, 2026-09-08.
+    DIFFERENT DAYS: this table combines counts from 2028-02-29, 2028-03-07.
     """)
   expect shows(outcome, "Sum of sites mixed days 07:00-08:00 32")
 }
 
 test "a site without a full hour leaves the corridor without a peak" with scenarios {
-  outcome = run_on(rows("oak", 1, [1, 1, 1, 1]) + rows("elm", 1, [1, 1, 1]))
+  outcome = run_on(rows("oak", mixed([1, 1, 1, 1])) + rows("elm", mixed([1, 1, 1])))
   expect outcome.exit_code == 1
   expect outcome.stderr == "peak-hour: no hour of the day is fully counted at every site\n"
-  expect shows(outcome, "oak 2026-09-01 07:00-08:00 16")
+  expect shows(outcome, "oak 2028-02-29 07:00-08:00 16")
   expect shows(outcome, "elm no fully counted hour")
   expect not shows(outcome, "Sum of sites")
 }
 
 test "intervals that are left out are listed, and are in no peak hour" with scenarios {
   outcome = run_on(
-    rows("oak", 1, [50, 99, 99, 1, 1, 1, 1]).replace("99,1,2", "99,,2") + rows("oak", 2, [1])
+    rows("oak", mixed([50, 99, 99, 1, 1, 1, 1])).replace("99,1,2", "99,,2")
+      + rows("oak", mixed([1]), date: "2028-03-01")
   )
-  expect shows(outcome, "oak 2026-09-01 07:45-08:45 16")
+  expect shows(outcome, "oak 2028-02-29 07:45-08:45 16")
   expect shows(outcome, """
-    oak 15 min 2026-09-01 07:00-07:15 fully counted
-    oak 15 min 2026-09-01 07:15-07:45 left out: lacks straight from west
-    oak 15 min 2026-09-01 07:45-08:45 fully counted
-    oak 15 min 2026-09-02 07:00-07:15 fully counted
+    oak 15 min 2028-02-29 07:00-07:15 fully counted
+    oak 15 min 2028-02-29 07:15-07:45 left out: lacks straight from west
+    oak 15 min 2028-02-29 07:45-08:45 fully counted
+    oak 15 min 2028-03-01 07:00-07:15 fully counted
     elm no counts
     """)
 }
 
 test "a turning table balances in vehicles and in car equivalents" with scenarios {
   outcome = run_on(
-    rows("oak", 1, [1, 1, 1, 1])
-      + rows("elm", 1, [7, 7, 7, 7]).replace("south,left,0,0,0", "south,left,0,1,1")
+    rows("oak", mixed([1, 1, 1, 1]))
+      + rows("elm", mixed([7, 7, 7, 7])).replace("south,left,0,0,0", "south,left,0,1,1")
   )
   expect shows(outcome, """
     Measure Leg Left Straight Right Entering Leaving
@@ -206,13 +172,13 @@ test "a turning table balances in vehicles and in car equivalents" with scenario
 }
 
 test "vehicles that break a ban are counted, and pointed out" with scenarios {
-  outcome = run_on(rows("oak", 1, [1, 1, 1, 1]).replace("east,left,0", "east,left,2"))
+  outcome = run_on(rows("oak", mixed([1, 1, 1, 1])).replace("east,left,0", "east,left,2"))
   expect shows(outcome, "Includes 8 going left from east, which is prohibited.")
   expect shows(outcome, "Vehicles east 8 0 - 8 16")
 }
 
 test "a prohibited movement's blank is a zero, even beside a count" with scenarios {
-  oak = rows("oak", 1, [1, 1, 1, 1])
+  oak = rows("oak", mixed([1, 1, 1, 1]))
   outcome = run_on(oak.replace("east,left,0,0,0", "east,left,40,,1"))
   expect shows(outcome, "Includes 164 going left from east, which is prohibited.")
   expect outcome == run_on(oak.replace("east,left,0,0,0", "east,left,40,0,1"))
@@ -220,59 +186,61 @@ test "a prohibited movement's blank is a zero, even beside a count" with scenari
 
 test "turns are shown in the corridor's hour, or else in each site's own" with scenarios {
   (options, expected) = each(
-    ("", "The corridor's peak hour, 2026-09-01 07:00-08:00."),
-    ("--own-peaks", "The site's own peak hour, 2026-09-01 07:15-08:15."),
+    ("", "The corridor's peak hour, 2028-02-29 07:00-08:00."),
+    ("--own-peaks", "The site's own peak hour, 2028-02-29 07:15-08:15."),
   )
-  outcome = run_on(rows("oak", 1, [9, 1, 1, 1, 1]) + rows("elm", 1, [1, 1, 1, 1, 2]), options)
+  outcome =
+    run_on(rows("oak", mixed([9, 1, 1, 1, 1])) + rows("elm", mixed([1, 1, 1, 1, 2])), options)
   expect shows(outcome, "Turns at elm: Mill & Elm\n========================\n{expected}")
 }
 
 test "a turning table says when its hour crosses midnight" with scenarios {
-  overnight = rows("oak", 1, [1, 1]).replace("7:00", "23:30").replace("7:15", "23:45")
-    + rows("oak", 2, [1, 1]).replace("7:", "0:")
+  overnight = rows("oak", mixed([1, 1, 1, 1]), "23:30")
   expect shows(run_on(overnight), """
-    The site's own peak hour, 2026-09-01 23:30 to 2026-09-02 00:30.
-    DIFFERENT DAYS: this table combines counts from 2026-09-01, 2026-09-02.
+    The site's own peak hour, 2028-02-29 23:30 to 2028-03-01 00:30.
+    DIFFERENT DAYS: this table combines counts from 2028-02-29, 2028-03-01.
     """)
 }
 
 test "the table of each site's peak says when it combines days" with scenarios {
-  overnight = rows("oak", 1, [1, 1]).replace("7:00", "23:30").replace("7:15", "23:45")
-    + rows("oak", 2, [1, 1]).replace("7:", "0:")
-  a_day_apart = rows("oak", 1, [1, 1, 1, 1]) + rows("elm", 2, [1, 1, 1, 1])
+  overnight = rows("oak", mixed([1, 1, 1, 1]), "23:30")
+  a_day_apart =
+    rows("oak", mixed([1, 1, 1, 1])) + rows("elm", mixed([1, 1, 1, 1]), date: "2028-03-01")
   expect shows(run_on(each(overnight, a_day_apart)), """
     Peak hour of each site
     ======================
-    DIFFERENT DAYS: this table combines counts from 2026-09-01, 2026-09-02.
+    DIFFERENT DAYS: this table combines counts from 2028-02-29, 2028-03-01.
     """)
 }
 
 test "neighbors are compared in both directions, turns included" with scenarios {
-  oak = rows("oak", 1, [10, 10, 10, 10]).replace("north,left,0", "north,left,12")
-  elm = rows("elm", 1, [21, 21, 21, 21]).replace("south,left,0", "south,left,3")
+  oak = rows("oak", mixed([10, 10, 10, 10])).replace("north,left,0", "north,left,12")
+  elm = rows("elm", mixed([21, 21, 21, 21])).replace("south,left,0", "south,left,3")
   expect shows(run_on(oak + elm), """
     Vehicles in the corridor's peak hour: 1 of 2 differ by more than 5.0% of the larger count.
     From To Sent Received Difference Share Verdict Counted
-    oak (east) elm (west) 100 96 -4 4.0% ok 2026-09-01
-    elm (west) oak (east) 12 0 -12 100.0% MISMATCH 2026-09-01
+    oak (east) elm (west) 100 96 -4 4.0% ok 2028-02-29
+    elm (west) oak (east) 12 0 -12 100.0% MISMATCH 2028-02-29
     """)
 }
 
 test "a comparison across days says so" with scenarios {
-  outcome =
-    run_on(rows("oak", 1, [21, 21, 21, 21]) + rows("elm", 8, [22, 22, 22, 22]), "--tolerance 3.9")
+  outcome = run_on(
+    rows("oak", mixed([21, 21, 21, 21])) + rows("elm", mixed([22, 22, 22, 22]), date: "2028-03-07"),
+    "--tolerance 3.9",
+  )
   expect shows(outcome, """
-    DIFFERENT DAYS: this table combines counts from 2026-09-01, 2026-09-08.
+    DIFFERENT DAYS: this table combines counts from 2028-02-29, 2028-03-07.
     From To Sent Received Difference Share Verdict Counted
-    oak (east) elm (west) 96 100 +4 4.0% MISMATCH 2026-09-01 vs 2026-09-08
+    oak (east) elm (west) 96 100 +4 4.0% MISMATCH 2028-02-29 vs 2028-03-07
     """)
 }
 
 const three_in_a_row = straight_road(["oak", "elm", "quay"])
 
 fn without_quay() -> Text {
-  road_rows("oak", on_leap_day("07:00"), [130, 100, 100, 100, 100, 10], 50)
-    + road_rows("elm", on_leap_day("07:00"), [10, 90, 90, 90, 90, 120], 50)
+  rows("oak", through([130, 100, 100, 100, 100, 10], 50, minutes: 15))
+    + rows("elm", through([10, 90, 90, 90, 90, 120], 50, minutes: 15))
 }
 
 test "one failed count doesn't hide a mismatch between the other sites" with scenarios {
@@ -306,12 +274,11 @@ test "in CSV, a link that isn't compared has empty cells" with scenarios {
 }
 
 test "a site may be compared in a different hour with each neighbor" with scenarios {
-  morning = on_leap_day("07:00")
-  evening = on_leap_day("16:00")
-  counted = road_rows("oak", morning, [100; 5], 50)
-    + road_rows("elm", morning, [95; 5], 50)
-    + road_rows("elm", evening, [60; 5], 120)
-    + road_rows("quay", evening + 1440, [60, 60, 60, 60, 40], 100).replace(",40,0,", ",40,15,")
+  quay = rows("quay", through([60, 60, 60, 60, 40], 100, minutes: 15), "16:00", "2028-03-01")
+  counted = rows("oak", through([100; 5], 50, minutes: 15))
+    + rows("elm", through([95; 5], 50, minutes: 15))
+    + rows("elm", through([60; 5], 120, minutes: 15), "16:00")
+    + quay.replace(",40,0,", ",40,15,")
   expect shows(run_on(counted, layout: three_in_a_row), """
     Vehicles in each pair's own peak hour: 1 of 4 differ by more than 5.0% of the larger count.
     DIFFERENT DAYS: this table combines counts from 2028-02-29, 2028-03-01.
@@ -324,8 +291,8 @@ test "a site may be compared in a different hour with each neighbor" with scenar
 }
 
 test "neighbors whose intervals never start together aren't compared" with scenarios {
-  counted = road_rows("oak", on_leap_day("07:00"), [100; 4], 50)
-    + road_rows("elm", on_leap_day("07:05"), [100; 4], 50)
+  counted = rows("oak", through([100; 4], 50, minutes: 15))
+    + rows("elm", through([100; 4], 50, minutes: 15), "07:05")
   expect shows(run_on(counted, "--period 07:00-09:00", straight_road(["oak", "elm"])), """
     ============================
     2 of 2 could not be compared.
@@ -336,7 +303,7 @@ test "neighbors whose intervals never start together aren't compared" with scena
 }
 
 test "with no links and no corridor peak, the neighbors' table has just one note" with scenarios {
-  oak = road_rows("oak", on_leap_day("07:00"), [100, 150], 50, minutes: 30)
+  oak = rows("oak", through([100, 150], 50, minutes: 30))
   outcome = run_on(oak, layout: layout_json([site_json("oak"), site_json("elm")], []))
   expect outcome.exit_code == 1
   expect shows(outcome, "oak 2028-02-29 07:00-08:00 350 350.00 0.0% 0.88 (30 min) 07:30-08:00")
@@ -345,10 +312,10 @@ test "with no links and no corridor peak, the neighbors' table has just one note
 
 test "a period or a date narrows the search, and the report says so" with scenarios {
   (options, note, peak) = each(
-    ("--period 07:15-09:00", "Only hours within 07:15-09:00", "2026-09-01 07:15-08:15"),
-    ("--date 2026-09-02", "Only hours on 2026-09-02", "2026-09-02 07:00-08:00"),
+    ("--period 07:15-09:00", "Only hours within 07:15-09:00", "2028-02-29 07:15-08:15"),
+    ("--date 2028-03-01", "Only hours on 2028-03-01", "2028-03-01 07:00-08:00"),
   )
-  oak = rows("oak", 1, [9, 5, 5, 5, 5]) + rows("oak", 2, [1, 1, 1, 1])
+  oak = rows("oak", mixed([9, 5, 5, 5, 5])) + rows("oak", mixed([1, 1, 1, 1]), date: "2028-03-01")
   outcome = run_on(oak + oak.replace("oak", "elm"), options)
   expect shows(outcome, note) and shows(outcome, "Sum of sites {peak}")
 }
@@ -356,10 +323,10 @@ test "a period or a date narrows the search, and the report says so" with scenar
 test "hours that the options leave out aren't said to be uncounted" with scenarios {
   (options, limits) = each(
     ("--period 16:00-18:00", "within 16:00-18:00"),
-    ("--date 2026-09-02", "on 2026-09-02"),
-    ("--date 2026-09-02 --period 07:00-09:00", "within 07:00-09:00 on 2026-09-02"),
+    ("--date 2028-03-01", "on 2028-03-01"),
+    ("--date 2028-03-01 --period 07:00-09:00", "within 07:00-09:00 on 2028-03-01"),
   )
-  outcome = run_on(rows("oak", 1, [1, 1, 1, 1]) + rows("elm", 1, [1, 1, 1, 1]), options)
+  outcome = run_on(rows("oak", mixed([1, 1, 1, 1])) + rows("elm", mixed([1, 1, 1, 1])), options)
   reason = "no hour of the day is fully counted at every site {limits}"
   expect outcome.exit_code == 1 and outcome.stderr == "peak-hour: {reason}\n"
   expect shows(outcome, "There's none: {reason}.")
@@ -367,24 +334,18 @@ test "hours that the options leave out aren't said to be uncounted" with scenari
 }
 
 test "CSV has the same tables, with their notes about days" with scenarios {
-  outcome = run_on(rows("oak", 1, [2, 2, 2, 2]) + rows("elm", 8, [1, 1, 1, 1]), "--csv")
+  outcome = run_on(
+    rows("oak", mixed([2, 2, 2, 2])) + rows("elm", mixed([1, 1, 1, 1]), date: "2028-03-07"),
+    "--csv",
+  )
   cells = csv.rows(outcome.stdout, ',').map(row => row.join("|")).join("\n")
   expect cells.contains("""
-    DIFFERENT DAYS: this table combines counts from 2026-09-01, 2026-09-08.
+    DIFFERENT DAYS: this table combines counts from 2028-02-29, 2028-03-07.
     From|To|Sent|Received|Difference|Share|Verdict|Counted
-    oak (east)|elm (west)|20|16|-4|20.0%|MISMATCH|2026-09-01 vs 2026-09-08
+    oak (east)|elm (west)|20|16|-4|20.0%|MISMATCH|2028-02-29 vs 2028-03-07
     """)
   expect cells.contains("\nVehicles|west||16|0|16|0\n")
   expect not cells.contains("│")
-}
-
-// A site's rows for the hour from 07:00. Each is given as its leg, turn, cars and trucks.
-fn hour_rows(site: Str, counts: Str, date: Str = "2028-02-29") -> Text {
-  counts.words().map(row => "{site},{date},07:00,60,{row},0\n").join("")
-}
-
-fn road_hour(site: Str, eastbound: Int, westbound: Int, start: Str = "07:00") -> Text {
-  road_rows(site, on_leap_day(start), [eastbound], westbound, minutes: 60)
 }
 
 fn balanced_notes(outcome: CommandResult, site: Str) -> List<Text> {
@@ -402,31 +363,22 @@ fn balance_side_streets(options: Str = "") -> CommandResult {
     site_json("elm", "east south west"),
     site_json("quay", "north east west"),
   ]
-  oak = hour_rows(
-    "oak",
-    """
-      north,left,60,0 north,straight,170,5 north,right,47,0
-      east,left,20,0 east,straight,380,14 east,right,52,0
-      south,left,42,0 south,straight,143,0 south,right,66,0
-      west,left,56,0 west,straight,560,22 west,right,64,0
-      """,
-  )
-  elm = hour_rows(
-    "elm",
-    """
-      east,left,49,0 east,straight,370,24 south,left,65,0 south,right,80,5
-      west,straight,585,32 west,right,72,3
-      """,
-  )
-  quay = hour_rows(
-    "quay",
-    """
-      north,left,75,0 north,right,60,0 east,straight,365,13 east,right,38,0
-      west,left,59,0 west,straight,525,11
-      """,
-    "2028-03-01",
-  )
-  run_on(oak + elm + quay, "--balance {options}", layout_json(sites, oak_to_quay))
+  oak = one_hour("""
+    north,left,60,0 north,straight,170,5 north,right,47,0
+    east,left,20,0 east,straight,380,14 east,right,52,0
+    south,left,42,0 south,straight,143,0 south,right,66,0
+    west,left,56,0 west,straight,560,22 west,right,64,0
+    """)
+  elm = one_hour("""
+    east,left,49,0 east,straight,370,24 south,left,65,0 south,right,80,5
+    west,straight,585,32 west,right,72,3
+    """)
+  quay = one_hour("""
+    north,left,75,0 north,right,60,0 east,straight,365,13 east,right,38,0
+    west,left,59,0 west,straight,525,11
+    """)
+  counted = rows("oak", oak) + rows("elm", elm) + rows("quay", quay, date: "2028-03-01")
+  run_on(counted, "--balance {options}", layout_json(sites, oak_to_quay))
 }
 
 test "balancing makes each link's ends agree, and points out a large change" with scenarios {
@@ -501,24 +453,19 @@ fn balance_from_quiet_oak() -> CommandResult {
     site_json("quay", "north east west", `, "banned": [{"from": "west", "turn": "left"}]`),
   ]
   links = [link_json("quay", "west", "elm", "east"), link_json("oak", "east", "elm", "west")]
-  elm = hour_rows(
-    "elm",
-    """
-      north,left,0,0 north,straight,30,0 north,right,50,0
-      east,left,10,0 east,straight,300,0 east,right,10,0
-      south,left,50,0 south,straight,30,0 south,right,20,0
-      west,left,100,0 west,straight,95,5 west,right,100,0
-      """,
-    "2028-03-01",
-  )
-  quay = hour_rows(
-    "quay",
-    """
-      north,left,10,0 north,right,0,0 east,straight,330,0 east,right,10,0
-      west,left,6,0 west,straight,110,0
-      """,
-  )
-  run_on(road_hour("oak", 302, 404) + elm + quay, "--balance --hold oak", layout_json(sites, links))
+  elm = one_hour("""
+    north,left,0,0 north,straight,30,0 north,right,50,0
+    east,left,10,0 east,straight,300,0 east,right,10,0
+    south,left,50,0 south,straight,30,0 south,right,20,0
+    west,left,100,0 west,straight,95,5 west,right,100,0
+    """)
+  quay = one_hour("""
+    north,left,10,0 north,right,0,0 east,straight,330,0 east,right,10,0
+    west,left,6,0 west,straight,110,0
+    """)
+  counted =
+    rows("oak", through([302], 404)) + rows("elm", elm, date: "2028-03-01") + rows("quay", quay)
+  run_on(counted, "--balance --hold oak", layout_json(sites, links))
 }
 
 test "a site that's named is held, even if it isn't the busiest" with scenarios {
@@ -561,11 +508,11 @@ fn balance_ring_road() -> CommandResult {
     link_json("quay", "east", "yew", "west", `, "driveways": false`),
     link_json("yew", "east", "oak", "west", `, "driveways": true`),
   ]
-  counted = road_hour("oak", 500, 300)
-    + road_hour("elm", 490, 310)
-    + road_hour("elm", 700, 400, "08:00")
-    + road_hour("quay", 400, 320)
-    + hour_rows("yew", "west,straight,370,20 east,straight,315,0")
+  counted = rows("oak", through([500], 300))
+    + rows("elm", through([490], 310))
+    + rows("elm", through([700], 400), "08:00")
+    + rows("quay", through([400], 320))
+    + rows("yew", one_hour("west,straight,370,20 east,straight,315,0"))
   run_on(counted, "--own-peaks --balance", layout_json(sites, links))
 }
 
@@ -597,7 +544,8 @@ test "each group holds a site, in the corridor's peak hour even with --own-peaks
 test "a direction that can't be balanced says so, and the exit code is still 0" with scenarios {
   one_way = site_json("oak", more: `, "entry_only": ["west"], "exit_only": ["east"]`)
   layout = layout_json([one_way, site_json("elm"), site_json("quay")], oak_to_quay)
-  counted = road_hour("oak", 490, 3) + road_hour("elm", 500, 2) + road_hour("quay", 0, 2)
+  counted =
+    rows("oak", through([490], 3)) + rows("elm", through([500], 2)) + rows("quay", through([0], 2))
   outcome = run_on(counted, "--balance", layout)
   expect outcome.exit_code == 0
   expect shows(outcome, """
@@ -609,7 +557,7 @@ test "a direction that can't be balanced says so, and the exit code is still 0" 
 }
 
 test "with no corridor peak, balancing adds just one note" with scenarios {
-  counted = road_hour("oak", 500, 300) + road_hour("elm", 490, 310)
+  counted = rows("oak", through([500], 300)) + rows("elm", through([490], 310))
   plain = run_on(counted, layout: three_in_a_row)
   stdout = plain.stdout.replace(
     "What was counted",
@@ -628,8 +576,8 @@ test "with no corridor peak, balancing adds just one note" with scenarios {
 test "a loop is only refused when balancing, with a corridor peak or without" with scenarios {
   sites = ["oak", "elm", "quay"].map(id => site_json(id))
   ring = layout_json(sites, oak_to_quay + [link_json("quay", "east", "oak", "west")])
-  (quay, exit_code) = each((road_hour("quay", 400, 320), 0), (Text(""), 1))
-  counted = road_hour("oak", 500, 300) + road_hour("elm", 490, 310) + quay
+  (quay, exit_code) = each((rows("quay", through([400], 320)), 0), (Text(""), 1))
+  counted = rows("oak", through([500], 300)) + rows("elm", through([490], 310)) + quay
   message = "can't balance: links without driveways form a loop through quay and oak"
   expect run_on(counted, "--balance", ring)
     == CommandResult { exit_code: 2, stderr: "peak-hour: {message}\n" }
@@ -642,8 +590,8 @@ test "a bad hold is refused, with a corridor peak or without" with scenarios {
     ("--balance --hold ash", "names ash, which isn't a site"),
     ("--balance --hold oak --hold quay", "names oak and quay, which are in the same group"),
   )
-  quay = each(road_hour("quay", 400, 320), Text(""))
-  counted = road_hour("oak", 500, 300) + road_hour("elm", 490, 310) + quay
+  quay = each(rows("quay", through([400], 320)), Text(""))
+  counted = rows("oak", through([500], 300)) + rows("elm", through([490], 310)) + quay
   expect run_on(counted, options, three_in_a_row)
     == CommandResult { exit_code: 2, stderr: "peak-hour: --hold {message}\n" }
 }
@@ -652,23 +600,21 @@ const oak_to_elm = links_along(["oak", "elm"])
 
 fn grow_oak_and_elm() -> CommandResult {
   sites = [site_json("oak", "north east south west"), site_json("elm", "east south west")]
-  oak = hour_rows(
-    "oak",
-    """
-      north,left,60,0 north,straight,170,5 north,right,47,0
-      east,left,20,0 east,straight,356,14 east,right,50,0
-      south,left,42,0 south,straight,143,0 south,right,70,0
-      west,left,56,0 west,straight,548,22 west,right,64,0
-      """,
+  oak = one_hour("""
+    north,left,60,0 north,straight,170,5 north,right,47,0
+    east,left,20,0 east,straight,356,14 east,right,50,0
+    south,left,42,0 south,straight,143,0 south,right,70,0
+    west,left,56,0 west,straight,548,22 west,right,64,0
+    """)
+  elm = one_hour("""
+    east,left,49,0 east,straight,342,24 south,left,61,0 south,right,80,5
+    west,straight,580,32 west,right,65,3
+    """)
+  run_on(
+    rows("oak", oak) + rows("elm", elm),
+    "--balance --growth 10",
+    layout_json(sites, oak_to_elm),
   )
-  elm = hour_rows(
-    "elm",
-    """
-      east,left,49,0 east,straight,342,24 south,left,61,0 south,right,80,5
-      west,straight,580,32 west,right,65,3
-      """,
-  )
-  run_on(oak + elm, "--balance --growth 10", layout_json(sites, oak_to_elm))
 }
 
 test "each table with grown numbers says so, and gives the percentage" with scenarios {
@@ -717,16 +663,13 @@ test "every site grows, held or not, and its change includes the growth" with sc
 
 test "a lone site grows, but not its prohibited movement" with scenarios {
   site = site_json("oak", "north east south west", `, "banned": [{"from": "west", "turn": "left"}]`)
-  oak = hour_rows(
-    "oak",
-    """
-      north,left,0,0 north,straight,3,0 north,right,4,0
-      east,left,20,0 east,straight,380,14 east,right,12,0
-      south,left,1,0 south,straight,143,0 south,right,0,36
-      west,left,16,0 west,straight,560,22 west,right,64,0
-      """,
-  )
-  outcome = run_on(oak, "--balance --growth 12.5", layout_json([site], []))
+  oak = one_hour("""
+    north,left,0,0 north,straight,3,0 north,right,4,0
+    east,left,20,0 east,straight,380,14 east,right,12,0
+    south,left,1,0 south,straight,143,0 south,right,0,36
+    west,left,16,0 west,straight,560,22 west,right,64,0
+    """)
+  outcome = run_on(rows("oak", oak), "--balance --growth 12.5", layout_json([site], []))
   expect shows(outcome, "=========================\nNo two sites are linked.\n\nBalanced turns")
   expect balanced_notes(outcome, "oak")[1..] == [
     "Held, and grown by 12.5%. These are not counts.",
@@ -745,9 +688,9 @@ test "a lone site grows, but not its prohibited movement" with scenarios {
 test "growth itself isn't a large change" with scenarios {
   sites = ["oak", "elm", "quay"].map(id => site_json(id))
   links = oak_to_elm + [link_json("elm", "east", "quay", "west", `, "driveways": true`)]
-  counted = road_hour("oak", 500, 300)
-    + hour_rows("elm", "west,straight,475,0 east,straight,284,0", "2028-03-01")
-    + road_hour("quay", 400, 320)
+  counted = rows("oak", through([500], 300))
+    + rows("elm", one_hour("west,straight,475,0 east,straight,284,0"), date: "2028-03-01")
+    + rows("quay", through([400], 320))
   expect shows(run_on(counted, "--balance --hold elm --growth 100", layout_json(sites, links)), """
     =========================
     Grown by 100.0%.
@@ -767,9 +710,9 @@ test "a link is balanced even if its ends grow by different amounts" with scenar
     site_json("elm"),
   ]
   layout = layout_json(sites, oak_to_elm)
-  counted = road_hour("elm", 10, 200)
-    + hour_rows("oak", "east,left,100,0 east,straight,100,0 south,left,0,0 south,right,5,0")
-    + hour_rows("oak", "west,straight,5,0 west,right,0,0")
+  counted = rows("elm", through([10], 200))
+    + rows("oak", one_hour("east,left,100,0 east,straight,100,0 south,left,0,0 south,right,5,0"))
+    + rows("oak", one_hour("west,straight,5,0 west,right,0,0"))
   expect shows(run_on(counted, "--balance", layout), """
     oak (east) elm (west) 10 10 0 balanced
     elm (west) oak (east) 200 200 0 balanced
@@ -789,23 +732,21 @@ test "the counts are grown first, and then balanced" with scenarios {
     site_json("oak", "north east south west", `, "banned": [{"from": "east", "turn": "left"}]`),
     site_json("elm", "east south west"),
   ]
-  oak = hour_rows(
-    "oak",
-    """
-      north,left,65,0 north,straight,170,5 north,right,47,0
-      east,left,20,0 east,straight,356,14 east,right,50,0
-      south,left,42,0 south,straight,143,0 south,right,75,0
-      west,left,56,0 west,straight,553,22 west,right,64,0
-      """,
+  oak = one_hour("""
+    north,left,65,0 north,straight,170,5 north,right,47,0
+    east,left,20,0 east,straight,356,14 east,right,50,0
+    south,left,42,0 south,straight,143,0 south,right,75,0
+    west,left,56,0 west,straight,553,22 west,right,64,0
+    """)
+  elm = one_hour("""
+    east,left,49,0 east,straight,342,24 south,left,61,0 south,right,80,5
+    west,straight,500,32 west,right,60,3
+    """)
+  outcome = run_on(
+    rows("oak", oak) + rows("elm", elm),
+    "--balance --growth 10",
+    layout_json(sites, oak_to_elm),
   )
-  elm = hour_rows(
-    "elm",
-    """
-      east,left,49,0 east,straight,342,24 south,left,61,0 south,right,80,5
-      west,straight,500,32 west,right,60,3
-      """,
-  )
-  outcome = run_on(oak + elm, "--balance --growth 10", layout_json(sites, oak_to_elm))
   expect shows(outcome, """
     oak (east) elm (west) 788 788 0 LARGE CHANGE
     elm (west) oak (east) 482 482 0 balanced
@@ -827,7 +768,9 @@ test "the counts are grown first, and then balanced" with scenarios {
 }
 
 test "rounding the growth neither makes a large change nor hides one" with scenarios {
-  counted = road_hour("oak", 25, 94) + road_hour("elm", 24, 89) + road_hour("quay", 25, 94)
+  counted = rows("oak", through([25], 94))
+    + rows("elm", through([24], 89))
+    + rows("quay", through([25], 94))
   expect shows(run_on(counted, "--balance --hold oak --growth 10", three_in_a_row), """
     oak (east) elm (west) 28 28 0 balanced
     elm (west) oak (east) 103 103 0 LARGE CHANGE
@@ -839,9 +782,9 @@ test "rounding the growth neither makes a large change nor hides one" with scena
 test "ends that only agree after growth are a large change, at any tolerance" with scenarios {
   banned = `[{"from": "west", "turn": "straight"}, {"from": "east", "turn": "straight"}]`
   sites = [site_json("oak"), site_json("elm", "east south west", ", \"banned\": {banned}")]
-  counted = road_hour("oak", 100, 200)
-    + hour_rows("elm", "west,straight,110,0 west,right,0,0 east,straight,200,0 east,left,30,0")
-    + hour_rows("elm", "south,left,0,0 south,right,45,0")
+  counted = rows("oak", through([100], 200))
+    + rows("elm", one_hour("west,straight,110,0 west,right,0,0 east,straight,200,0 east,left,30,0"))
+    + rows("elm", one_hour("south,left,0,0 south,right,45,0"))
   options = "--balance --hold oak --growth 10 --tolerance {each(5, 100)}"
   expect shows(run_on(counted, options, layout_json(sites, oak_to_elm)), """
     oak (east) elm (west) 110 110 0 LARGE CHANGE
@@ -855,20 +798,20 @@ test "a growth of 0 changes nothing, and a second growth replaces the first" wit
     ("--growth 10 --growth 0.0", ""),
     ("--growth 5 --growth 10", "--growth 10"),
   )
-  counted = road_hour("oak", 500, 300) + road_hour("elm", 490, 310)
+  counted = rows("oak", through([500], 300)) + rows("elm", through([490], 310))
   layout = straight_road(["oak", "elm"])
   outcome = run_on(counted, "--balance {options}", layout)
   expect outcome.exit_code == 0 and outcome == run_on(counted, "--balance {same_as}", layout)
 }
 
 test "with no corridor peak, there's nothing to grow" with scenarios {
-  counted = road_hour("oak", 500, 300) + road_hour("elm", 490, 310)
+  counted = rows("oak", through([500], 300)) + rows("elm", through([490], 310))
   expect run_on(counted, "--balance --growth 10", three_in_a_row)
     == run_on(counted, "--balance", three_in_a_row)
 }
 
 test "any growth is refused without --balance" with scenarios {
-  expect run_on(road_hour("oak", 500, 300), "--growth {each(0, 10)}", three_in_a_row)
+  expect run_on(rows("oak", through([500], 300)), "--growth {each(0, 10)}", three_in_a_row)
     == CommandResult {
       exit_code: 2,
       stderr: "peak-hour: --growth can only be given with --balance\n",
@@ -877,7 +820,7 @@ test "any growth is refused without --balance" with scenarios {
 
 test "growth is from 0 to 100, with at most one decimal place" with scenarios {
   value = each("100.1", "-0.1", "2.55", "10%", "ten", "")
-  outcome = run_on(road_hour("oak", 500, 300), "--balance --growth {value}", three_in_a_row)
+  outcome = run_on(rows("oak", through([500], 300)), "--balance --growth {value}", three_in_a_row)
   expect outcome.exit_code == 2 and outcome.stdout == "" and outcome.stderr.contains("--growth")
 }
 
@@ -890,15 +833,13 @@ fn gap_warnings(outcome: CommandResult) -> List<Text> {
 }
 
 test "both peak tables warn of a blank cell and of a lost interval" with scenarios {
-  tuesday = on_leap_day("07:00")
-  sunday = tuesday + 5 * 1440
-  oak = road_rows("oak", tuesday, [300; 5], 200)
+  oak = rows("oak", through([300; 5], 200, minutes: 15))
   counted = oak.replace("07:45,15,west,straight,300,0,", "07:45,15,west,straight,300,,")
-    + road_rows("elm", tuesday, [300; 2], 200)
-    + road_rows("elm", tuesday + 45, [300; 2], 200)
-    + road_rows("quay", tuesday, [300; 5], 200)
-    + road_rows("oak", sunday, [30; 4], 20)
-    + road_rows("elm", sunday, [30; 4], 20)
+    + rows("elm", through([300; 2], 200, minutes: 15))
+    + rows("elm", through([300; 2], 200, minutes: 15), "07:45")
+    + rows("quay", through([300; 5], 200, minutes: 15))
+    + rows("oak", through([30; 4], 20, minutes: 15), date: "2028-03-05")
+    + rows("elm", through([30; 4], 20, minutes: 15), date: "2028-03-05")
   outcome = run_on(counted, layout: three_in_a_row)
   expect outcome.exit_code == 0
 
@@ -921,11 +862,11 @@ test "both peak tables warn of a blank cell and of a lost interval" with scenari
 
 test "a break of over an hour is planned, and a corridor with no peak keeps one note"
     with scenarios {
-  counted = road_hour("oak", 500, 300)
-    + road_hour("oak", 400, 300, "09:00")
-    + road_hour("elm", 490, 310)
-    + road_hour("elm", 0, 0, "09:01")
-    + hour_rows("quay", "west,straight,400,0")
+  counted = rows("oak", through([500], 300))
+    + rows("oak", through([400], 300), "09:00")
+    + rows("elm", through([490], 310))
+    + rows("elm", through([0], 0), "09:01")
+    + rows("quay", one_hour("west,straight,400,0"))
   outcome = run_on(counted, layout: three_in_a_row)
   expect outcome.exit_code == 1
   expect gap_warnings(outcome) == [gap_warning("oak, quay")]
@@ -942,12 +883,12 @@ test "a break of over an hour is planned, and a corridor with no peak keeps one 
 
 test "a site only has a gap if the options allow one of the minutes that it left out"
     with scenarios {
-  counted = road_hour("oak", 500, 300)
-    + hour_rows("oak", "west,straight,600,0").replace("07:00", "08:00")
-    + road_hour("elm", 50, 30, "05:00")
-    + road_hour("elm", 490, 310)
-    + road_hour("quay", 400, 320)
-    + hour_rows("quay", "east,straight,320,0", "2028-03-01")
+  counted = rows("oak", through([500], 300))
+    + rows("oak", one_hour("west,straight,600,0"), "08:00")
+    + rows("elm", through([50], 30), "05:00")
+    + rows("elm", through([490], 310))
+    + rows("quay", through([400], 320))
+    + rows("quay", one_hour("east,straight,320,0"), date: "2028-03-01")
   (options, sites) = each(
     ("--period 07:00-08:30 --date 2028-02-29", "oak"),
     ("--period 06:59-08:01 --date 2028-02-29", "oak, elm"),
@@ -959,8 +900,8 @@ test "a site only has a gap if the options allow one of the minutes that it left
 }
 
 test "the period and the date must allow the same minute of a break" with scenarios {
-  counted = road_hour("oak", 1, 1, "22:30")
-    + road_rows("oak", on_leap_day("00:30") + 1440, [1], 1, minutes: 60)
+  counted =
+    rows("oak", through([1], 1), "22:30") + rows("oak", through([1], 1), "00:30", "2028-03-01")
   (date, warnings) = each(("2028-02-29", 0), ("2028-03-01", 1))
   outcome = run_on(counted, "--period 00:00-02:00 --date {date}", three_in_a_row)
   expect gap_warnings(outcome).size == warnings
@@ -1215,7 +1156,7 @@ test "a damaged row is refused with its line, or still gives a report" (
   replacement: u8,
 ) with scenarios {
   alphabet = "0159,-:.\" \nx"
-  var damaged = (rows("oak", 1, [1, 2, 3, 4]) + rows("elm", 1, [1, 2, 3, 4])).into_bytes()
+  var damaged = (rows("oak", mixed([1, 2, 3, 4])) + rows("elm", mixed([1, 2, 3, 4]))).into_bytes()
   damaged[position % damaged.size] = alphabet[replacement % alphabet.size]
 
   outcome = run_on(damaged.utf8_lossy())

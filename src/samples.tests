@@ -13,11 +13,6 @@ pub fn at(day: Int, time_of_day: Str) -> Minute {
   clock.minute_at(date, clock.parse_time(time_of_day) else panic("that isn't a time"))
 }
 
-pub fn on_leap_day(time_of_day: Str) -> Minute {
-  date = time.Date { year: 2028, month: 2, day: 29 }
-  clock.minute_at(date, clock.parse_time(time_of_day) else panic("that isn't a time"))
-}
-
 // Cars going east in one interval after another, where none leaves a gap.
 pub fn series_of(start: Minute, minutes: IntervalLength, cars: [Int?]) -> Series {
   var intervals = List<Interval>()
