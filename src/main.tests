@@ -1,38 +1,37 @@
 // These tests run the real main on a simulated machine.
 import csv
 import server/scenarios { CommandResult, run_command }
-import ./count_rows { header, mixed, one_hour, rows, through }
+import ./cases/count_rows { header, mixed, one_hour, rows, through }
 import ./diagram_reader { read_diagram, read_table }
+import ./growing { Growth }
 import ./model { Table }
+import ./report_reader {
+  balanced_directions, balanced_notes, balanced_vehicles, denials, gap_warnings, is_denial,
+  is_origin, origins, shows, unpadded, without_balancing, without_diagrams,
+}
 import ./samples {
   layout_json, link_json, links_along, site_json, straight_road, three_classes, two_sites,
 }
-import ./surveys { Route, Survey }
+import ./surveys { Survey }
 
-fn run_on(counted: Str, options: Str = "", layout: Str = two_sites) -> CommandResult {
+// Each file is given as its name and its text.
+pub fn run_with(files: [(Text, Text)], arguments: Str) -> CommandResult {
   var outcome = CommandResult {}
-  scenarios.run(
-    main,
-    autostart: false,
-    files: [
-      ("layout.json", layout),
-      ("weights.csv", three_classes),
-      ("counts.csv", header + counted),
-    ],
-    () => {
-      outcome = run_command("--layout layout.json --weights weights.csv counts.csv {options}")
-    },
-  )
+  contents = files.map(file => (file.0[..], file.1.bytes))
+  scenarios.run(main, autostart: false, files: contents, () => { outcome = run_command(arguments) })
   outcome
 }
 
-// The report's lines, with just one space between words.
-fn unpadded(outcome: CommandResult) -> List<Text> {
-  outcome.stdout.lines().map(line => line.words().list().join(" "))
+// `counted` has the rows of the one file of counts, without its header.
+pub fn run_on(counted: Str, options: Str = "", layout: Str = two_sites) -> CommandResult {
+  run_with(
+    [("layout.json", layout), ("weights.csv", three_classes), ("counts.csv", header + counted)],
+    "--layout layout.json --weights weights.csv counts.csv {options}",
+  )
 }
 
-fn shows(outcome: CommandResult, lines: Str) -> Bool {
-  unpadded(outcome).join("\n").contains("\n{lines}")
+pub fn run_survey(survey: Survey, options: Str = "") -> CommandResult {
+  run_with(survey.files(), "{survey.arguments()} {options}")
 }
 
 test "each site has its own peak hour" with scenarios {
@@ -346,13 +345,6 @@ test "CSV has the same tables, with their notes about days" with scenarios {
     """)
   expect cells.contains("\nVehicles|west||16|0|16|0\n")
   expect not cells.contains("│")
-}
-
-fn balanced_notes(outcome: CommandResult, site: Str) -> List<Text> {
-  blocks = outcome.stdout.split_text("\n\n")
-  heading = blocks.first_where(block => block.starts_with("Balanced turns at {site}: "))
-    else panic("the site has no balanced turns")
-  heading.lines()[2..].map(line => Text(line))
 }
 
 const oak_to_quay = links_along(["oak", "elm", "quay"])
@@ -828,10 +820,6 @@ fn gap_warning(sites: Str) -> Text {
   "GAPS: a busier hour may have been missed at {sites}. See \"What was counted\"."
 }
 
-fn gap_warnings(outcome: CommandResult) -> List<Text> {
-  unpadded(outcome).filter(line => line.starts_with("GAPS"))
-}
-
 test "both peak tables warn of a blank cell and of a lost interval" with scenarios {
   oak = rows("oak", through([300; 5], 200, minutes: 15))
   counted = oak.replace("07:45,15,west,straight,300,0,", "07:45,15,west,straight,300,,")
@@ -908,17 +896,6 @@ test "the period and the date must allow the same minute of a break" with scenar
   expect shows(outcome, "oak 60 min 2028-02-29 23:30 to 2028-03-01 00:30 left out: no rows")
 }
 
-fn run_survey(survey: Survey, options: Str = "") -> CommandResult {
-  var outcome = CommandResult {}
-  written = survey.files()
-  files = written.map(file => (file.0[..], file.1.bytes))
-  scenarios.run(main, autostart: false, files: files, () => {
-    outcome = run_command("{survey.arguments()} {options}")
-  })
-
-  outcome
-}
-
 // A spreadsheet gets an empty cell in place of a dash, and an empty row between tables.
 fn spreadsheet_rows(tables: [Table]) -> List<List<Text>> {
   var lines = List<Text>()
@@ -935,21 +912,6 @@ fn printed_lines(tables: [Table]) -> List<Text> {
   }
 
   lines[1..]
-}
-
-// A diagram has an empty line on each side, and comes just before its table's headings.
-fn without_diagrams(report: Str) -> Text {
-  var kept = List<Text>()
-  for block in report.split_text("\n\n") {
-    if block.starts_with("Measure ") {
-      _ = kept.pop()
-      kept[kept.size - 1].add("\n{block}")
-    } else {
-      kept.push(block)
-    }
-  }
-
-  kept.join("\n\n")
 }
 
 fn check_against_model(survey: Survey) {
@@ -1008,38 +970,6 @@ test "the model agrees on the standard networks when they grow" with scenarios {
   check_against_model(surveys.draw_growing_network(u64(each(0..surveys.network_count))))
 }
 
-// A row of "Balance between neighbors".
-data Direction { sent: Int, received: Int, verdict: Text }
-
-fn number(cell: Str) -> Int { cell.to_int() else panic("that isn't a number") }
-
-fn balanced_directions(report: [List<Text>]) -> List<Direction> {
-  report.filter_map(row => {
-    [from, _, sent, received, _, verdict] = row else return none
-    if from == "From" { return none }
-    Direction { sent: number(sent), received: number(received), verdict }
-  })
-}
-
-// The vehicles that a site's balanced turns show on these routes.
-fn balanced_vehicles(report: [List<Text>], site: Str, routes: [Route]) -> Int {
-  title = report.find_where(row => row[0].starts_with("Balanced turns at {site}:"))
-    else panic("the site has no balanced turns")
-  routes.sum(route => {
-    row = report[title..].first_where(
-      row => row is ["Vehicles", leg, ..] and (leg == route.from or leg == "all")
-    ) else panic("the table has a total")
-    cell = row[
-      match route.turn {
-        "left" => 2
-        "straight" => 3
-        else => 4
-      }
-    ]
-    if cell.is_empty() { 0 } else { number(cell) }
-  })
-}
-
 // This reads just the printed numbers, so it doesn't depend on how the model balances or grows.
 test "a direction is only left unbalanced if its allowed movements can't make up the number"
     with scenarios {
@@ -1085,27 +1015,11 @@ test "if a direction's grown ends agree, it's balanced exactly if it is without 
   }
 }
 
-fn without_balancing(outcome: CommandResult) -> CommandResult {
-  (before, _) = outcome.stdout.cut_text("Balance between neighbors")
-  (_, some(after)) = outcome.stdout.cut_text("\nWhat was counted") else panic("it's always there")
-  CommandResult { ..outcome, stdout: "{before}What was counted{after}" }
-}
-
 test "balancing and driveways change nothing else in the report" (seed: u64) with scenarios {
   survey = surveys.draw(seed)
   balanced = run_survey(Survey { ..survey, balance: true })
   expect run_survey(Survey { ..survey, balance: false, driveways: [] })
     == without_balancing(balanced)
-}
-
-fn is_origin(note: Str) -> Bool {
-  note.starts_with("Held") or note.starts_with("Balanced from")
-}
-
-// Each site's `Held` or `Balanced from oak`.
-fn origins(outcome: CommandResult) -> List<Text> {
-  notes = unpadded(outcome).filter(line => is_origin(line))
-  notes.map(note => Text(note.replace(" as counted", "").replace(",", ".").cut('.').0))
 }
 
 test "growth changes no held site, and nothing else in the report" (seed: u64, growth: Growth)
@@ -1115,9 +1029,6 @@ test "growth changes no held site, and nothing else in the report" (seed: u64, g
   expect origins(grown) == origins(run_survey(survey))
   expect without_balancing(grown) == run_survey(Survey { ..survey, balance: false })
 }
-
-// Whether a line says that some hour is lacking.
-fn is_denial(line: Str) -> Bool { line.words().has("no") and line.words().has("hour") }
 
 // This doesn't use the model, so it covers a new table too. The introduction and the list of what
 // was counted have no counts to combine.
@@ -1129,11 +1040,6 @@ test "any table that shows several dates says that it combines them" with scenar
     if dates.size < 2 or printed.lines()[0] is "Mill" | "What was counted" { continue }
     expect printed.contains("DIFFERENT DAYS: this table combines counts from {dates.join(", ")}.")
   }
-}
-
-fn denials(outcome: CommandResult) -> List<Text> {
-  lines = unpadded(CommandResult { stdout: outcome.stdout + outcome.stderr })
-  lines.filter(line => is_denial(line))
 }
 
 test "an hour that's only lacking because of the options is reported with them" with scenarios {
