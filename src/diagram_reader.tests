@@ -1,6 +1,6 @@
 // Reads the numbers off a printed diagram as a person would, by where they are and where their
 // arrows point. It calls none of the program's code.
-import ./surveys { routes }
+import ./drawn/surveys { routes }
 
 // Such as "north left 60", "north in 282", "north out 251" and "all 1701", in sorted order.
 pub type Readings = List<Text>

@@ -2,17 +2,11 @@
 import csv
 import server/scenarios { CommandResult, run_command }
 import ./cases/count_rows { header, mixed, one_hour, rows, through }
-import ./diagram_reader { read_diagram, read_table }
-import ./growing { Growth }
-import ./model { Table }
-import ./report_reader {
-  balanced_directions, balanced_notes, balanced_vehicles, denials, gap_warnings, is_denial,
-  is_origin, origins, shows, unpadded, without_balancing, without_diagrams,
-}
+import ./drawn/surveys { Survey }
+import ./report_reader { balanced_notes, gap_warnings, shows }
 import ./samples {
   layout_json, link_json, links_along, site_json, straight_road, three_classes, two_sites,
 }
-import ./surveys { Survey }
 
 // Each file is given as its name and its text.
 pub fn run_with(files: [(Text, Text)], arguments: Str) -> CommandResult {
@@ -894,167 +888,6 @@ test "the period and the date must allow the same minute of a break" with scenar
   outcome = run_on(counted, "--period 00:00-02:00 --date {date}", three_in_a_row)
   expect gap_warnings(outcome).size == warnings
   expect shows(outcome, "oak 60 min 2028-02-29 23:30 to 2028-03-01 00:30 left out: no rows")
-}
-
-// A spreadsheet gets an empty cell in place of a dash, and an empty row between tables.
-fn spreadsheet_rows(tables: [Table]) -> List<List<Text>> {
-  var lines = List<Text>()
-  for part in tables { lines += ["", part.title] + part.notes + part.rows }
-  lines[1..].map(line => line.split('|').map(cell => Text(if cell == "-" { "" } else { cell })))
-}
-
-// The lines of a printed report, with just one space between words.
-fn printed_lines(tables: [Table]) -> List<Text> {
-  var lines = List<Text>()
-  for part in tables {
-    lines += ["", part.title, "=".repeat(part.title.size)] + part.notes
-    lines += part.rows.map(row => row.replace("|", " ").words().list().join(" "))
-  }
-
-  lines[1..]
-}
-
-fn check_against_model(survey: Survey) {
-  expected = model.expected(survey)
-  as_csv = run_survey(survey, "--csv")
-  expect as_csv.exit_code == expected.exit_code
-  if expected.tables.is_empty() {
-    expect as_csv.stdout == ""
-    return
-  }
-
-  expect csv.rows(as_csv.stdout, ',') == spreadsheet_rows(expected.tables)
-
-  as_text = run_survey(survey)
-  expect as_text.exit_code == expected.exit_code
-  expect unpadded(CommandResult { stdout: without_diagrams(as_text.stdout) })
-    == printed_lines(expected.tables)
-
-  // Each diagram has just the numbers of the table below it, each in its place.
-  blocks = as_text.stdout.split_text("\n\n")
-  for at, block in blocks {
-    if block.starts_with("Measure ") { expect read_diagram(blocks[at - 1]) == read_table(block) }
-  }
-}
-
-test "the whole report agrees with a brute-force model" (seed: u64) with scenarios {
-  check_against_model(surveys.draw(seed))
-}
-
-// A slow test gets few generated inputs, so these are always tried.
-test "the model agrees on the standard surveys" with scenarios {
-  check_against_model(surveys.draw(u64(each(0..surveys.standard_count))))
-}
-
-test "gaps agree with the model" (seed: u64) with scenarios {
-  check_against_model(surveys.draw_patchy(seed))
-}
-
-test "the model agrees on the standard surveys when they're patchy" with scenarios {
-  check_against_model(surveys.draw_patchy(u64(each(0..surveys.standard_count))))
-}
-
-test "balancing agrees with the model" (seed: u64) with scenarios {
-  check_against_model(surveys.draw_network(seed))
-}
-
-test "the model agrees on the standard networks" with scenarios {
-  check_against_model(surveys.draw_network(u64(each(0..surveys.network_count))))
-}
-
-test "growth agrees with the model" (seed: u64) with scenarios {
-  check_against_model(surveys.draw_growing_network(seed))
-}
-
-test "the model agrees on the standard networks when they grow" with scenarios {
-  check_against_model(surveys.draw_growing_network(u64(each(0..surveys.network_count))))
-}
-
-// This reads just the printed numbers, so it doesn't depend on how the model balances or grows.
-test "a direction is only left unbalanced if its allowed movements can't make up the number"
-    with scenarios {
-  survey = surveys.draw_growing_network(u64(each(0..surveys.network_count)))
-  outcome = run_survey(survey, "--csv")
-  report = csv.rows(outcome.stdout, ',')
-  notes = report.map(row => row[0]).filter(cell => is_origin(cell))
-  held = List.filled_by(notes.size, site => site).filter(site => notes[site].starts_with("Held"))
-  for at, direction in balanced_directions(report) {
-    if direction.verdict != "NOT BALANCED" { continue }
-
-    // The receiver is the end being balanced if the way to it from a held site passes the sender.
-    hop = model.hops(survey)[at]
-    is_receiver = held.any(site => model.ways(survey, site, hop.to.site).any(way => way.has(hop)))
-    (end, wanted) = if is_receiver {
-      (hop.to, direction.sent)
-    } else {
-      (hop.from, direction.received)
-    }
-
-    site = survey.sites[end.site]
-    routes =
-      surveys.routes.filter(route => end.leg == if is_receiver { route.from } else { route.to })
-    allowed = balanced_vehicles(report, site.id, routes.filter(route => site.allows(route)))
-    prohibited = balanced_vehicles(report, site.id, routes.filter(route => not site.allows(route)))
-    expect prohibited > wanted or allowed == 0
-  }
-}
-
-test "if a direction's grown ends agree, it's balanced exactly if it is without growth"
-    with scenarios {
-  survey = surveys.draw_growing_network(u64(each(0..surveys.network_count)))
-  ungrown = run_survey(Survey { ..survey, growth: none }, "--csv")
-  grown = run_survey(survey, "--csv")
-  before = balanced_directions(csv.rows(ungrown.stdout, ','))
-  for at, after in balanced_directions(csv.rows(grown.stdout, ',')) {
-    expect after.verdict == match before[at].verdict {
-      "driveways" => "driveways"
-      _ if after.sent != after.received => "NOT BALANCED"
-      "balanced" => "balanced"
-      else => "LARGE CHANGE"
-    }
-  }
-}
-
-test "balancing and driveways change nothing else in the report" (seed: u64) with scenarios {
-  survey = surveys.draw(seed)
-  balanced = run_survey(Survey { ..survey, balance: true })
-  expect run_survey(Survey { ..survey, balance: false, driveways: [] })
-    == without_balancing(balanced)
-}
-
-test "growth changes no held site, and nothing else in the report" (seed: u64, growth: Growth)
-    with scenarios {
-  survey = Survey { ..surveys.draw(seed), balance: true }
-  grown = run_survey(Survey { ..survey, growth: growth.units })
-  expect origins(grown) == origins(run_survey(survey))
-  expect without_balancing(grown) == run_survey(Survey { ..survey, balance: false })
-}
-
-// This doesn't use the model, so it covers a new table too. The introduction and the list of what
-// was counted have no counts to combine.
-test "any table that shows several dates says that it combines them" with scenarios {
-  outcome = run_survey(surveys.draw(u64(each(0..surveys.standard_count))))
-  for printed in without_diagrams(outcome.stdout).split_text("\n\n") {
-    counted = printed.lines().filter(line => not is_denial(line))
-    dates = surveys.dates.filter(date => counted.any(line => line.contains(date)))
-    if dates.size < 2 or printed.lines()[0] is "Mill" | "What was counted" { continue }
-    expect printed.contains("DIFFERENT DAYS: this table combines counts from {dates.join(", ")}.")
-  }
-}
-
-test "an hour that's only lacking because of the options is reported with them" with scenarios {
-  survey = surveys.draw(u64(each(0..surveys.standard_count)))
-  if survey.period is none and survey.dates.is_empty() { return }
-
-  true_of_all_counts = denials(run_survey(Survey { ..survey, period: none, dates: [] }))
-  for line in denials(run_survey(survey)) {
-    if true_of_all_counts.has(line) { continue }
-
-    // This note's words are fixed. The corridor's table gives the reason, with the options.
-    if line == "There's no corridor peak hour to balance." { continue }
-    expect survey.dates.all(date => line.contains(date))
-    if survey.period is some((start, _)) { expect line.contains("{surveys.time(start)}-") }
-  }
 }
 
 test "a damaged row is refused with its line, or still gives a report" (

@@ -1,6 +1,6 @@
 // Picks lines, notes and numbers out of a printed report. It calls none of the program's code.
 import server/scenarios { CommandResult }
-import ./surveys { Route }
+import ./drawn/surveys { Route }
 
 // The report's lines, with just one space between words.
 pub fn unpadded(outcome: CommandResult) -> List<Text> {

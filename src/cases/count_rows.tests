@@ -2,7 +2,7 @@
 // `mixed` or `one_hour`, and pass that to `rows`.
 import time
 import ../clock
-import ../surveys
+import ../drawn/surveys
 
 pub const header = "site,date,start,minutes,from,turn,car,truck,bicycle\n"
 
