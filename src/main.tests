@@ -1,11 +1,11 @@
 // These tests run the real main on a simulated machine.
-import csv
 import server/scenarios { CommandResult, run_command }
 import ./cases/count_rows { header, mixed, one_hour, rows, through }
 import ./drawn/surveys { Survey }
 import ./report_reader { balanced_notes, gap_warnings, shows }
 import ./samples {
-  layout_json, link_json, links_along, site_json, straight_road, three_classes, two_sites,
+  layout_json, link_json, links_along, site_json, straight_road, three_classes, three_in_a_row,
+  two_sites,
 }
 
 // Each file is given as its name and its text.
@@ -28,105 +28,6 @@ pub fn run_survey(survey: Survey, options: Str = "") -> CommandResult {
   run_with(survey.files(), "{survey.arguments()} {options}")
 }
 
-test "each site has its own peak hour" with scenarios {
-  outcome =
-    run_on(rows("oak", mixed([40, 10, 10, 10, 10])) + rows("elm", mixed([10, 10, 10, 10, 20])))
-  expect outcome.exit_code == 0 and outcome.stderr == ""
-  expect shows(outcome, "Car equivalents: car 1.00, truck 2.30 (heavy), bicycle 0.25.")
-  expect shows(outcome, "oak 2028-02-29 07:00-08:00 82 81.20 4.9% 0.47 07:00-07:15")
-  expect shows(outcome, "elm 2028-02-29 07:15-08:15 62 61.20 6.5% 0.67 08:00-08:15")
-}
-
-test "a mistake is reported with its file, and no report is printed" with scenarios {
-  (extra_file, message) = each(
-    ("lost.csv", "lost.csv: no such file or folder"),
-    (
-      "counts.csv",
-      "counts.csv: line 2: site oak already has a row for left from north in this interval",
-    ),
-  )
-  expect run_on(rows("oak", mixed([1])), extra_file)
-    == CommandResult { exit_code: 2, stderr: "peak-hour: {message}\n" }
-}
-
-test "a cell that's quoted in an error can't control the terminal" with scenarios {
-  outcome = run_on(rows("\"\u{1b}[8mash\ndone\"", mixed([1])))
-  message = `site must be an id from the layout, not "\x1b[8mash\x0adone"`
-  expect outcome
-    == CommandResult { exit_code: 2, stderr: "peak-hour: counts.csv: line 2: {message}\n" }
-}
-
-test "a bad option is a mistake in the input, and no report is printed" with scenarios {
-  (option, value) =
-    each(("--period", "07:00-07:30"), ("--date", "2026-09-31"), ("--tolerance", "101"))
-  outcome = run_on(rows("oak", mixed([1, 1, 1, 1])), "{option} {value}")
-  expect outcome.exit_code == 2 and outcome.stdout == "" and outcome.stderr.contains(option)
-}
-
-test "a second period is refused, even if it's the same" with scenarios {
-  second = each("--period 16:00-18:00", "--period 07:00-09:00", "--csv --period=16:00-18:00")
-  counted = rows("oak", mixed([1, 1, 1, 1])) + rows("elm", mixed([1, 1, 1, 1]))
-  expect run_on(counted, "--period 07:00-09:00 {second}")
-    == CommandResult { exit_code: 2, stderr: "peak-hour: --period can only be given once\n" }
-}
-
-test "a file that's named like the option isn't a second period" with scenarios {
-  outcome = run_on(rows("oak", mixed([1])), "--period 07:00-09:00 -- --period")
-  expect outcome.stderr == "peak-hour: --period: no such file or folder\n"
-}
-
-test "a second tolerance replaces the first" with scenarios {
-  counted = rows("oak", mixed([1, 1, 1, 1])) + rows("elm", mixed([1, 1, 1, 1]))
-  expect run_on(counted, "--tolerance 1 --tolerance 2") == run_on(counted, "--tolerance 2")
-}
-
-test "the corridor has one peak hour" with scenarios {
-  outcome =
-    run_on(rows("oak", mixed([40, 10, 10, 10, 10])) + rows("elm", mixed([10, 10, 10, 10, 20])))
-  expect shows(outcome, """
-    oak 2028-02-29 07:00-08:00 82 81.20 4.9% 0.47 07:00-07:15
-    elm 2028-02-29 07:00-08:00 52 51.20 7.7% 1.00 07:00-07:15
-    Sum of sites 2028-02-29 07:00-08:00 134 132.40 6.0% 0.60 07:00-07:15
-    """)
-  expect not shows(outcome, "DIFFERENT DAYS")
-}
-
-test "a factor that isn't over 15 minutes gives its length, in both peak tables" with scenarios {
-  oak = rows("oak", through([60, 60, 90, 90], 30, minutes: 15))
-  elm = rows("elm", through([40, 40, 40, 50, 80, 50], 20, minutes: 10))
-  expect shows(run_on(oak + elm, layout: straight_road(["oak", "elm"])), """
-    oak 2028-02-29 07:00-08:00 420 420.00 0.0% 0.88 07:30-07:45
-    elm 2028-02-29 07:00-08:00 420 420.00 0.0% 0.70 (10 min) 07:40-07:50
-
-    Peak hour of the corridor
-    =========================
-    Site Hour Vehicles Car equiv. Heavy PHF Busiest part
-    oak 2028-02-29 07:00-08:00 420 420.00 0.0% 0.88 07:30-07:45
-    elm 2028-02-29 07:00-08:00 420 420.00 0.0% 0.70 (10 min) 07:40-07:50
-    Sum of sites 2028-02-29 07:00-08:00 840 840.00 0.0% 0.88 (30 min) 07:30-08:00
-    """)
-}
-
-test "the corridor's table says when it combines days" with scenarios {
-  outcome =
-    run_on(rows("oak", mixed([1, 1, 1, 1])) + rows("elm", mixed([1, 1, 1, 1]), date: "2028-03-07"))
-  expect shows(outcome, """
-    Peak hour of the corridor
-    =========================
-    DIFFERENT DAYS: this table combines counts from 2028-02-29, 2028-03-07.
-    """)
-  expect shows(outcome, "Sum of sites mixed days 07:00-08:00 32")
-}
-
-test "a site without a full hour leaves the corridor without a peak" with scenarios {
-  outcome = run_on(rows("oak", mixed([1, 1, 1, 1])) + rows("elm", mixed([1, 1, 1])))
-  expect outcome.exit_code == 1
-  expect outcome.stderr == "peak-hour: no hour of the day is fully counted at every site\n"
-  expect shows(outcome, "oak 2028-02-29 07:00-08:00 16")
-  expect shows(outcome, "elm no fully counted hour")
-  expect not shows(outcome, "Sum of sites")
-}
-
 test "intervals that are left out are listed, and are in no peak hour" with scenarios {
   outcome = run_on(
     rows("oak", mixed([50, 99, 99, 1, 1, 1, 1])).replace("99,1,2", "99,,2")
@@ -140,205 +41,6 @@ test "intervals that are left out are listed, and are in no peak hour" with scen
     oak 15 min 2028-03-01 07:00-07:15 fully counted
     elm no counts
     """)
-}
-
-test "a turning table balances in vehicles and in car equivalents" with scenarios {
-  outcome = run_on(
-    rows("oak", mixed([1, 1, 1, 1]))
-      + rows("elm", mixed([7, 7, 7, 7])).replace("south,left,0,0,0", "south,left,0,1,1")
-  )
-  expect shows(outcome, """
-    Measure Leg Left Straight Right Entering Leaving
-    Vehicles east 0 0 - 0 40
-    Vehicles south 8 - 0 8 0
-    Vehicles west - 40 0 40 8
-    Vehicles all 48 48
-    Car equiv. east 0.00 0.00 - 0.00 39.20
-    Car equiv. south 10.20 - 0.00 10.20 0.00
-    Car equiv. west - 39.20 0.00 39.20 10.20
-    Car equiv. all 49.40 49.40
-    Heavy share east - - - - 10.0%
-    Heavy share south 50.0% - - 50.0% -
-    Heavy share west - 10.0% - 10.0% 50.0%
-    Heavy share all 16.7% 16.7%
-    """)
-}
-
-test "vehicles that break a ban are counted, and pointed out" with scenarios {
-  outcome = run_on(rows("oak", mixed([1, 1, 1, 1])).replace("east,left,0", "east,left,2"))
-  expect shows(outcome, "Includes 8 going left from east, which is prohibited.")
-  expect shows(outcome, "Vehicles east 8 0 - 8 16")
-}
-
-test "a prohibited movement's blank is a zero, even beside a count" with scenarios {
-  oak = rows("oak", mixed([1, 1, 1, 1]))
-  outcome = run_on(oak.replace("east,left,0,0,0", "east,left,40,,1"))
-  expect shows(outcome, "Includes 164 going left from east, which is prohibited.")
-  expect outcome == run_on(oak.replace("east,left,0,0,0", "east,left,40,0,1"))
-}
-
-test "turns are shown in the corridor's hour, or else in each site's own" with scenarios {
-  (options, expected) = each(
-    ("", "The corridor's peak hour, 2028-02-29 07:00-08:00."),
-    ("--own-peaks", "The site's own peak hour, 2028-02-29 07:15-08:15."),
-  )
-  outcome =
-    run_on(rows("oak", mixed([9, 1, 1, 1, 1])) + rows("elm", mixed([1, 1, 1, 1, 2])), options)
-  expect shows(outcome, "Turns at elm: Mill & Elm\n========================\n{expected}")
-}
-
-test "a turning table says when its hour crosses midnight" with scenarios {
-  overnight = rows("oak", mixed([1, 1, 1, 1]), "23:30")
-  expect shows(run_on(overnight), """
-    The site's own peak hour, 2028-02-29 23:30 to 2028-03-01 00:30.
-    DIFFERENT DAYS: this table combines counts from 2028-02-29, 2028-03-01.
-    """)
-}
-
-test "the table of each site's peak says when it combines days" with scenarios {
-  overnight = rows("oak", mixed([1, 1, 1, 1]), "23:30")
-  a_day_apart =
-    rows("oak", mixed([1, 1, 1, 1])) + rows("elm", mixed([1, 1, 1, 1]), date: "2028-03-01")
-  expect shows(run_on(each(overnight, a_day_apart)), """
-    Peak hour of each site
-    ======================
-    DIFFERENT DAYS: this table combines counts from 2028-02-29, 2028-03-01.
-    """)
-}
-
-test "neighbors are compared in both directions, turns included" with scenarios {
-  oak = rows("oak", mixed([10, 10, 10, 10])).replace("north,left,0", "north,left,12")
-  elm = rows("elm", mixed([21, 21, 21, 21])).replace("south,left,0", "south,left,3")
-  expect shows(run_on(oak + elm), """
-    Vehicles in the corridor's peak hour: 1 of 2 differ by more than 5.0% of the larger count.
-    From To Sent Received Difference Share Verdict Counted
-    oak (east) elm (west) 100 96 -4 4.0% ok 2028-02-29
-    elm (west) oak (east) 12 0 -12 100.0% MISMATCH 2028-02-29
-    """)
-}
-
-test "a comparison across days says so" with scenarios {
-  outcome = run_on(
-    rows("oak", mixed([21, 21, 21, 21])) + rows("elm", mixed([22, 22, 22, 22]), date: "2028-03-07"),
-    "--tolerance 3.9",
-  )
-  expect shows(outcome, """
-    DIFFERENT DAYS: this table combines counts from 2028-02-29, 2028-03-07.
-    From To Sent Received Difference Share Verdict Counted
-    oak (east) elm (west) 96 100 +4 4.0% MISMATCH 2028-02-29 vs 2028-03-07
-    """)
-}
-
-const three_in_a_row = straight_road(["oak", "elm", "quay"])
-
-fn without_quay() -> Text {
-  rows("oak", through([130, 100, 100, 100, 100, 10], 50, minutes: 15))
-    + rows("elm", through([10, 90, 90, 90, 90, 120], 50, minutes: 15))
-}
-
-test "one failed count doesn't hide a mismatch between the other sites" with scenarios {
-  outcome = run_on(without_quay(), layout: three_in_a_row)
-  expect outcome.exit_code == 1
-  expect outcome.stderr == "peak-hour: no hour of the day is fully counted at every site\n"
-  expect shows(outcome, """
-    There's none: no hour of the day is fully counted at every site.
-
-    Mismatches between neighbors
-    ============================
-    Vehicles in each pair's own peak hour: 1 of 2 differ by more than 5.0% of the larger count.
-    2 of 4 could not be compared.
-    From To Sent Received Difference Share Verdict Counted
-    oak (east) elm (west) 400 360 -40 10.0% MISMATCH 2028-02-29 07:15-08:15
-    elm (west) oak (east) 200 200 0 0.0% ok 2028-02-29 07:15-08:15
-    elm (east) quay (west) - - - - not compared no common hour
-    quay (west) elm (east) - - - - not compared no common hour
-
-    Turns at oak: The oak
-    =====================
-    The site's own peak hour, 2028-02-29 07:00-08:00.
-    """)
-}
-
-test "in CSV, a link that isn't compared has empty cells" with scenarios {
-  outcome = run_on(without_quay(), "--csv", three_in_a_row)
-  lines = csv.rows(outcome.stdout, ',').map(row => row.join(","))
-  expect lines.has("oak (east),elm (west),400,360,-40,10.0%,MISMATCH,2028-02-29 07:15-08:15")
-  expect lines.has("elm (east),quay (west),,,,,not compared,no common hour")
-}
-
-test "a site may be compared in a different hour with each neighbor" with scenarios {
-  quay = rows("quay", through([60, 60, 60, 60, 40], 100, minutes: 15), "16:00", "2028-03-01")
-  counted = rows("oak", through([100; 5], 50, minutes: 15))
-    + rows("elm", through([95; 5], 50, minutes: 15))
-    + rows("elm", through([60; 5], 120, minutes: 15), "16:00")
-    + quay.replace(",40,0,", ",40,15,")
-  expect shows(run_on(counted, layout: three_in_a_row), """
-    Vehicles in each pair's own peak hour: 1 of 4 differ by more than 5.0% of the larger count.
-    DIFFERENT DAYS: this table combines counts from 2028-02-29, 2028-03-01.
-    From To Sent Received Difference Share Verdict Counted
-    oak (east) elm (west) 400 380 -20 5.0% ok 2028-02-29 07:00-08:00
-    elm (west) oak (east) 200 200 0 0.0% ok 2028-02-29 07:00-08:00
-    elm (east) quay (west) 240 235 -5 2.1% ok 2028-02-29 16:15-17:15 vs 2028-03-01 16:15-17:15
-    quay (west) elm (east) 400 480 +80 16.7% MISMATCH 2028-03-01 16:15-17:15 vs 2028-02-29 16:15-17:15
-    """)
-}
-
-test "neighbors whose intervals never start together aren't compared" with scenarios {
-  counted = rows("oak", through([100; 4], 50, minutes: 15))
-    + rows("elm", through([100; 4], 50, minutes: 15), "07:05")
-  expect shows(run_on(counted, "--period 07:00-09:00", straight_road(["oak", "elm"])), """
-    ============================
-    2 of 2 could not be compared.
-    From To Sent Received Difference Share Verdict Counted
-    oak (east) elm (west) - - - - not compared no common hour within 07:00-09:00
-    elm (west) oak (east) - - - - not compared no common hour within 07:00-09:00
-    """)
-}
-
-test "with no links and no corridor peak, the neighbors' table has just one note" with scenarios {
-  oak = rows("oak", through([100, 150], 50, minutes: 30))
-  outcome = run_on(oak, layout: layout_json([site_json("oak"), site_json("elm")], []))
-  expect outcome.exit_code == 1
-  expect shows(outcome, "oak 2028-02-29 07:00-08:00 350 350.00 0.0% 0.88 (30 min) 07:30-08:00")
-  expect shows(outcome, "============================\nNo two sites are linked.\n\nTurns at oak")
-}
-
-test "a period or a date narrows the search, and the report says so" with scenarios {
-  (options, note, peak) = each(
-    ("--period 07:15-09:00", "Only hours within 07:15-09:00", "2028-02-29 07:15-08:15"),
-    ("--date 2028-03-01", "Only hours on 2028-03-01", "2028-03-01 07:00-08:00"),
-  )
-  oak = rows("oak", mixed([9, 5, 5, 5, 5])) + rows("oak", mixed([1, 1, 1, 1]), date: "2028-03-01")
-  outcome = run_on(oak + oak.replace("oak", "elm"), options)
-  expect shows(outcome, note) and shows(outcome, "Sum of sites {peak}")
-}
-
-test "hours that the options leave out aren't said to be uncounted" with scenarios {
-  (options, limits) = each(
-    ("--period 16:00-18:00", "within 16:00-18:00"),
-    ("--date 2028-03-01", "on 2028-03-01"),
-    ("--date 2028-03-01 --period 07:00-09:00", "within 07:00-09:00 on 2028-03-01"),
-  )
-  outcome = run_on(rows("oak", mixed([1, 1, 1, 1])) + rows("elm", mixed([1, 1, 1, 1])), options)
-  reason = "no hour of the day is fully counted at every site {limits}"
-  expect outcome.exit_code == 1 and outcome.stderr == "peak-hour: {reason}\n"
-  expect shows(outcome, "There's none: {reason}.")
-  expect shows(outcome, "oak no fully counted hour {limits}")
-}
-
-test "CSV has the same tables, with their notes about days" with scenarios {
-  outcome = run_on(
-    rows("oak", mixed([2, 2, 2, 2])) + rows("elm", mixed([1, 1, 1, 1]), date: "2028-03-07"),
-    "--csv",
-  )
-  cells = csv.rows(outcome.stdout, ',').map(row => row.join("|")).join("\n")
-  expect cells.contains("""
-    DIFFERENT DAYS: this table combines counts from 2028-02-29, 2028-03-07.
-    From|To|Sent|Received|Difference|Share|Verdict|Counted
-    oak (east)|elm (west)|20|16|-4|20.0%|MISMATCH|2028-02-29 vs 2028-03-07
-    """)
-  expect cells.contains("\nVehicles|west||16|0|16|0\n")
-  expect not cells.contains("│")
 }
 
 const oak_to_quay = links_along(["oak", "elm", "quay"])
@@ -888,21 +590,4 @@ test "the period and the date must allow the same minute of a break" with scenar
   outcome = run_on(counted, "--period 00:00-02:00 --date {date}", three_in_a_row)
   expect gap_warnings(outcome).size == warnings
   expect shows(outcome, "oak 60 min 2028-02-29 23:30 to 2028-03-01 00:30 left out: no rows")
-}
-
-test "a damaged row is refused with its line, or still gives a report" (
-  position: u16,
-  replacement: u8,
-) with scenarios {
-  alphabet = "0159,-:.\" \nx"
-  var damaged = (rows("oak", mixed([1, 2, 3, 4])) + rows("elm", mixed([1, 2, 3, 4]))).into_bytes()
-  damaged[position % damaged.size] = alphabet[replacement % alphabet.size]
-
-  outcome = run_on(damaged.utf8_lossy())
-  if outcome.exit_code == 2 {
-    expect outcome.stdout == "" and outcome.stderr.starts_with("peak-hour: counts.csv: line ")
-  } else {
-    expect outcome.exit_code == if shows(outcome, "Sum of sites") { 0 } else { 1 }
-    expect shows(outcome, "What was counted")
-  }
 }

@@ -75,6 +75,8 @@ pub fn straight_road(ids: [Str]) -> Text {
   layout_json(ids.map(id => site_json(id)), links_along(ids))
 }
 
+pub const three_in_a_row = straight_road(["oak", "elm", "quay"])
+
 // The message with which `read` refuses its input, or none if it accepts it.
 pub fn refusal(read: fn() fails InputError) -> Text? {
   read() catch e { return e.message }
