@@ -1,8 +1,8 @@
 // Writes the counts for hand-worked tests of the command. Describe a site's traffic with `through`,
 // `mixed` or `one_hour`, and pass that to `rows`.
 import time
-import ../clock
-import ../drawn/surveys
+import /src/clock
+import /src/drawn/surveys
 
 pub const header = "site,date,start,minutes,from,turn,car,truck,bicycle\n"
 

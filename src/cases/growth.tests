@@ -9,23 +9,24 @@ import /src/samples {
 
 const oak_to_elm = links_along(["oak", "elm"])
 
-fn grow_oak_and_elm() -> CommandResult {
-  sites = [site_json("oak", "north east south west"), site_json("elm", "east south west")]
+// `sent` has the movements that leave oak toward elm, and `received` those that enter elm from oak.
+fn grow_oak_and_elm(
+  sent: Str = "north,left,60,0 south,right,70,0 west,straight,548,22",
+  received: Str = "west,straight,580,32 west,right,65,3",
+  banned_at_oak: Str = "[]",
+) -> CommandResult {
+  sites = [
+    site_json("oak", "north east south west", ", \"banned\": {banned_at_oak}"),
+    site_json("elm", "east south west"),
+  ]
   oak = one_hour("""
-    north,left,60,0 north,straight,170,5 north,right,47,0
+    {sent} north,straight,170,5 north,right,47,0
     east,left,20,0 east,straight,356,14 east,right,50,0
-    south,left,42,0 south,straight,143,0 south,right,70,0
-    west,left,56,0 west,straight,548,22 west,right,64,0
+    south,left,42,0 south,straight,143,0 west,left,56,0 west,right,64,0
     """)
-  elm = one_hour("""
-    east,left,49,0 east,straight,342,24 south,left,61,0 south,right,80,5
-    west,straight,580,32 west,right,65,3
-    """)
-  run_on(
-    rows("oak", oak) + rows("elm", elm),
-    "--balance --growth 10",
-    layout_json(sites, oak_to_elm),
-  )
+  elm = one_hour("{received} east,left,49,0 east,straight,342,24 south,left,61,0 south,right,80,5")
+  counted = rows("oak", oak) + rows("elm", elm)
+  run_on(counted, "--balance --growth 10", layout_json(sites, oak_to_elm))
 }
 
 test "each table with grown numbers says so, and gives the percentage" with scenarios {
@@ -139,24 +140,10 @@ test "a link is balanced even if its ends grow by different amounts" with scenar
 }
 
 test "the counts are grown first, and then balanced" with scenarios {
-  sites = [
-    site_json("oak", "north east south west", `, "banned": [{"from": "east", "turn": "left"}]`),
-    site_json("elm", "east south west"),
-  ]
-  oak = one_hour("""
-    north,left,65,0 north,straight,170,5 north,right,47,0
-    east,left,20,0 east,straight,356,14 east,right,50,0
-    south,left,42,0 south,straight,143,0 south,right,75,0
-    west,left,56,0 west,straight,553,22 west,right,64,0
-    """)
-  elm = one_hour("""
-    east,left,49,0 east,straight,342,24 south,left,61,0 south,right,80,5
-    west,straight,500,32 west,right,60,3
-    """)
-  outcome = run_on(
-    rows("oak", oak) + rows("elm", elm),
-    "--balance --growth 10",
-    layout_json(sites, oak_to_elm),
+  outcome = grow_oak_and_elm(
+    sent: "north,left,65,0 south,right,75,0 west,straight,553,22",
+    received: "west,straight,500,32 west,right,60,3",
+    banned_at_oak: `[{"from": "east", "turn": "left"}]`,
   )
   expect shows(outcome, """
     oak (east) elm (west) 788 788 0 LARGE CHANGE
