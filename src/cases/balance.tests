@@ -3,7 +3,9 @@ import server/scenarios { CommandResult }
 import ./count_rows { one_hour, rows, through }
 import /src/main { run_on }
 import /src/report_reader { balanced_notes, shows }
-import /src/samples { layout_json, link_json, links_along, site_json, three_in_a_row }
+import /src/samples {
+  layout_json, link_json, links_along, site_json, straight_road, three_in_a_row,
+}
 
 const oak_to_quay = links_along(["oak", "elm", "quay"])
 
@@ -244,4 +246,21 @@ test "a bad hold is refused, with a corridor peak or without" with scenarios {
   counted = rows("oak", through([500], 300)) + rows("elm", through([490], 310)) + quay
   expect run_on(counted, options, three_in_a_row)
     == CommandResult { exit_code: 2, stderr: "peak-hour: --hold {message}\n" }
+}
+
+test "a difference of exactly the tolerance is neither a mismatch nor a large change"
+    with scenarios {
+  counted = rows("oak", through([1000], 2000)) + rows("elm", through([925], 1849))
+  outcome = run_on(counted, "--balance --tolerance 7.5", straight_road(["oak", "elm"]))
+  expect outcome.exit_code == 0
+  expect shows(outcome, """
+    Vehicles in the corridor's peak hour: 1 of 2 differ by more than 7.5% of the larger count.
+    From To Sent Received Difference Share Verdict Counted
+    oak (east) elm (west) 1000 925 -75 7.5% ok 2028-02-29
+    elm (west) oak (east) 1849 2000 +151 7.6% MISMATCH 2028-02-29
+    """)
+  expect shows(outcome, """
+    oak (east) elm (west) 1000 1000 0 balanced
+    elm (west) oak (east) 2000 2000 0 LARGE CHANGE
+    """)
 }

@@ -25,11 +25,12 @@ pub fn rows(site: Str, traffic: Traffic, start: Str = "07:00", date: Str = "2028
   text
 }
 
-// Cars on a road with no side streets. The same number go west in every interval.
-pub fn through(eastbound: [Int], westbound: Int, minutes: Int = 60) -> Traffic {
+// Cars on a road with no side streets. The same number go west in every interval, and the same
+// number of trucks go east.
+pub fn through(eastbound: [Int], westbound: Int, minutes: Int = 60, trucks: Int = 0) -> Traffic {
   var intervals = List<List<Text>>()
   for cars in eastbound {
-    intervals.push(["west,straight,{cars},0,0", "east,straight,{westbound},0,0"])
+    intervals.push(["west,straight,{cars},{trucks},0", "east,straight,{westbound},0,0"])
   }
 
   Traffic { minutes, intervals }

@@ -3,7 +3,7 @@ import server/scenarios
 import ./count_rows { mixed, one_hour, rows, through }
 import /src/main { run_on }
 import /src/report_reader { gap_warnings, shows }
-import /src/samples { three_in_a_row }
+import /src/samples { straight_road, three_in_a_row }
 
 fn gap_warning(sites: Str) -> Text {
   "GAPS: a busier hour may have been missed at {sites}. See \"What was counted\"."
@@ -98,4 +98,17 @@ test "the period and the date must allow the same minute of a break" with scenar
   outcome = run_on(counted, "--period 00:00-02:00 --date {date}", three_in_a_row)
   expect gap_warnings(outcome).size == warnings
   expect shows(outcome, "oak 60 min 2028-02-29 23:30 to 2028-03-01 00:30 left out: no rows")
+}
+
+test "a lost first interval moves the peak, but isn't a gap" with scenarios {
+  counted = rows("oak", through([200, 100, 100, 100, 90], 40, minutes: 15, trucks: 2))
+    + rows("elm", through([100, 100, 100, 90], 40, minutes: 15, trucks: 2), "07:15")
+  outcome = run_on(counted, layout: straight_road(["oak", "elm"]))
+  expect outcome.exit_code == 0 and gap_warnings(outcome) == []
+  expect shows(outcome, "oak 2028-02-29 07:00-08:00 668 678.40 1.2% 0.69 07:00-07:15")
+  expect shows(outcome, "Sum of sites 2028-02-29 07:15-08:15 1116 1136.80 1.4% 0.98 07:15-07:30")
+  expect shows(outcome, """
+    oak 15 min 2028-02-29 07:00-08:15 fully counted
+    elm 15 min 2028-02-29 07:15-08:15 fully counted
+    """)
 }

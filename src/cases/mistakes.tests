@@ -1,8 +1,9 @@
 // Mistakes in the files and the options.
 import server/scenarios { CommandResult }
-import ./count_rows { mixed, rows }
+import ./count_rows { mixed, one_hour, rows }
 import /src/main { run_on }
 import /src/report_reader { shows }
+import /src/samples { straight_road }
 
 test "a mistake is reported with its file, and no report is printed" with scenarios {
   (extra_file, message) = each(
@@ -14,6 +15,20 @@ test "a mistake is reported with its file, and no report is printed" with scenar
   )
   expect run_on(rows("oak", mixed([1])), extra_file)
     == CommandResult { exit_code: 2, stderr: "peak-hour: {message}\n" }
+}
+
+test "a repeated row is refused, even if it's identical" with scenarios {
+  traffic = one_hour("west,straight,500,0 east,straight,300,0 west,straight,500,0")
+  message = "line 4: site oak already has a row for straight from west in this interval"
+  expect run_on(rows("oak", traffic), layout: straight_road(["oak"]))
+    == CommandResult { exit_code: 2, stderr: "peak-hour: counts.csv: {message}\n" }
+}
+
+test "vehicles on a missing leg are refused, though a row of zeros isn't" with scenarios {
+  traffic = one_hour("west,straight,500,0 east,straight,300,0 west,right,0,0 west,left,1,0")
+  message = "line 5: vehicles can't go left from west, as site oak has no north leg"
+  expect run_on(rows("oak", traffic), layout: straight_road(["oak"]))
+    == CommandResult { exit_code: 2, stderr: "peak-hour: counts.csv: {message}\n" }
 }
 
 test "a cell that's quoted in an error can't control the terminal" with scenarios {

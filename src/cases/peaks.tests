@@ -94,3 +94,34 @@ test "hours that the options leave out aren't said to be uncounted" with scenari
   expect shows(outcome, "There's none: {reason}.")
   expect shows(outcome, "oak no fully counted hour {limits}")
 }
+
+test "a tie across midnight goes to the earlier hour within the period" with scenarios {
+  traffic = through([900, 10, 10, 80, 100, 90, 70, 80, 10], 40, minutes: 15, trucks: 2)
+  outcome = run_on(rows("oak", traffic, "22:45"), "--period 23:00-02:00", straight_road(["oak"]))
+  expect outcome.exit_code == 0
+  expect shows(outcome, """
+    DIFFERENT DAYS: this table combines counts from 2028-02-29, 2028-03-01.
+    Site Hour Vehicles Car equiv. Heavy PHF Busiest part
+    oak 2028-02-29 23:30 to 2028-03-01 00:30 508 518.40 1.6% 0.90 23:45-24:00
+    Sum of sites 2028-02-29 23:30 to 2028-03-01 00:30 508 518.40 1.6% 0.90 23:45-24:00
+    """)
+}
+
+test "the corridor uses a day that its sites share, and not one site's busier day" with scenarios {
+  counted = rows("oak", through([900], 600))
+    + rows("oak", through([500], 300), date: "2028-03-01")
+    + rows("elm", through([490], 310), date: "2028-03-01")
+  outcome = run_on(counted, layout: straight_road(["oak", "elm"]))
+  expect outcome.exit_code == 0
+  expect shows(outcome, """
+    oak 2028-02-29 07:00-08:00 1500 1500.00 0.0% - -
+    elm 2028-03-01 07:00-08:00 800 800.00 0.0% - -
+
+    Peak hour of the corridor
+    =========================
+    Site Hour Vehicles Car equiv. Heavy PHF Busiest part
+    oak 2028-03-01 07:00-08:00 800 800.00 0.0% - -
+    elm 2028-03-01 07:00-08:00 800 800.00 0.0% - -
+    Sum of sites 2028-03-01 07:00-08:00 1600 1600.00 0.0% - -
+    """)
+}
