@@ -36,7 +36,7 @@ pub fn expected(survey: Survey) -> Expected {
 
 // What one row adds to an hour, `offset` minutes into it. Equivalents are in hundredths of a car.
 // A correction comes from balancing or growth, and not from a row.
-data Flow {
+pub data Flow {
   offset: Int,
   route: Route,
   vehicles: Int,
@@ -45,11 +45,11 @@ data Flow {
   is_correction: Bool = false,
 }
 
-data Hour { site: Site, start: Int, flows: List<Flow> }
+pub data Hour { site: Site, start: Int, flows: List<Flow> }
 
 fn vehicles(flows: [Flow]) -> Int { flows.sum(flow => flow.vehicles) }
 fn equivalents(flows: [Flow]) -> Int { flows.sum(flow => flow.equivalents) }
-fn Hour.equivalents(self) -> Int { equivalents(@flows) }
+pub fn Hour.equivalents(self) -> Int { equivalents(@flows) }
 fn Hour.making(self, route: Route) -> List<Flow> { @flows.filter(flow => flow.route == route) }
 fn Hour.entering(self, leg: Str) -> List<Flow> { @flows.filter(flow => flow.route.from == leg) }
 fn Hour.leaving(self, leg: Str) -> List<Flow> { @flows.filter(flow => flow.route.to == leg) }
@@ -78,7 +78,7 @@ fn is_selected(survey: Survey, start: Int, end: Int) -> Bool {
   [-1, 0, 1, 2, 3].any(day => 1440 * day + opens <= start and end <= 1440 * day + closes)
 }
 
-fn competing_hours(survey: Survey, site: Site) -> List<Hour> {
+pub fn competing_hours(survey: Survey, site: Site) -> List<Hour> {
   full = site.intervals.filter(interval => missing(site, interval).is_empty())
   var hours = List<Hour>()
   for start in full.map(interval => interval.start) {
@@ -98,7 +98,7 @@ fn competing_hours(survey: Survey, site: Site) -> List<Hour> {
 }
 
 // At each time of day, the days are ranked, and hand their hours to the sites that have none yet.
-fn corridor_peak(competing: [List<Hour>]) -> List<Hour>? {
+pub fn corridor_peak(competing: [List<Hour>]) -> List<Hour>? {
   var candidates = List<List<Hour>>()
   for time_of_day in Set.of(competing[0].map(hour => hour.start % 1440)) {
     by_day = List.filled_by(surveys.dates.size, day => {
@@ -234,7 +234,7 @@ fn corridor_table(survey: Survey, peak: List<Hour>?) -> Table {
 }
 
 // The hour that would be the corridor's if a link's two sites were the only ones.
-fn pair_peak(one: End, other: End, competing: [List<Hour>]) -> List<Hour>? {
+pub fn pair_peak(one: End, other: End, competing: [List<Hour>]) -> List<Hour>? {
   corridor_peak([competing[one.site], competing[other.site]])
 }
 
@@ -363,7 +363,9 @@ pub fn ways(survey: Survey, from: Int, to: Int, so_far: List<Hop> = []) -> List<
   found
 }
 
-fn positions(survey: Survey) -> List<Int> { List.filled_by(survey.sites.size, site => Int(site)) }
+pub fn positions(survey: Survey) -> List<Int> {
+  List.filled_by(survey.sites.size, site => Int(site))
+}
 
 fn group_of(survey: Survey, site: Int) -> List<Int> {
   positions(survey).filter(other => not ways(survey, site, other).is_empty())
@@ -373,9 +375,9 @@ fn named_in_group(survey: Survey, site: Int) -> List<Int> {
   group_of(survey, site).filter(other => survey.holds.has(survey.sites[other].id))
 }
 
-type Refusal = unknown_hold | has_loop | two_holds
+pub type Refusal = unknown_hold | has_loop | two_holds
 
-fn refusal(survey: Survey) -> Refusal? {
+pub fn refusal(survey: Survey) -> Refusal? {
   if not survey.balance { return none }
   if survey.holds.any(id => survey.sites.all(site => site.id != id)) { return :unknown_hold }
   if positions(survey).any(site => ways(survey, site, site).size > 1) { return :has_loop }
@@ -389,7 +391,7 @@ fn held_for(survey: Survey, peak: [Hour], site: Int) -> Int {
 }
 
 // The way to a site from the one that's held.
-fn way_to(survey: Survey, peak: [Hour], site: Int) -> List<Hop> {
+pub fn way_to(survey: Survey, peak: [Hour], site: Int) -> List<Hop> {
   ways(survey, held_for(survey, peak, site), site)[0]
 }
 
@@ -530,9 +532,9 @@ fn status(site: Site, interval: Interval) -> Text {
 }
 
 // A line of "What was counted".
-data Line { start: Int, end: Int, status: Text }
+pub data Line { start: Int, end: Int, status: Text }
 
-fn coverage_lines(site: Site) -> List<Line> {
+pub fn coverage_lines(site: Site) -> List<Line> {
   var lines = List<Line>(), first = 0
   for at, interval in site.intervals {
     end = interval.start + site.minutes
@@ -563,7 +565,7 @@ fn coverage_table(survey: Survey) -> Table {
 }
 
 // How many of the minutes that the site left out are allowed by the options.
-fn missed_minutes(survey: Survey, site: Site) -> Int {
+pub fn missed_minutes(survey: Survey, site: Site) -> Int {
   var missed = 0
   for line in coverage_lines(site).filter(line => line.status.starts_with("left out")) {
     for minute in line.start..line.end { missed += Int(is_selected(survey, minute, minute + 1)) }
@@ -576,148 +578,4 @@ fn gap_notes(survey: Survey) -> List<Text> {
   ids = survey.sites.filter(site => missed_minutes(survey, site) > 0).map(site => site.id)
   if ids.is_empty() { return [] }
   ["GAPS: a busier hour may have been missed at {ids.join(", ")}. See \"What was counted\"."]
-}
-
-// Whether a survey has each of the cases that a careless change could get wrong.
-fn hard_cases(survey: Survey) -> List<(Text, Bool)> {
-  competing = survey.sites.map(site => competing_hours(survey, site))
-  peak = corridor_peak(competing) else return hard_cases_for_pairs(survey, competing)
-  var has_busier_day = false, has_equal_day = false
-  for at, chosen in peak {
-    for rival in competing[at] {
-      if rival.start == chosen.start or time(rival.start) != time(chosen.start) { continue }
-      if rival.equivalents() > chosen.equivalents() { has_busier_day = true }
-      if rival.equivalents() == chosen.equivalents() { has_equal_day = true }
-    }
-  }
-
-  days = Set.of(peak.map(hour => hour.start)).size
-  [
-    ("no corridor peak", false),
-    ("a busier day loses to one that all sites share", has_busier_day and days == 1),
-    ("a busier day loses when days are mixed", has_busier_day and 1 < days < peak.size),
-    ("two days tie", has_equal_day),
-    ("the peak crosses midnight", peak[0].start % 1440 > 1380),
-    ("intervals differ", peak.any(hour => hour.site.minutes != peak[0].site.minutes)),
-    ("a period", survey.period is not none),
-    ("dates", not survey.dates.is_empty()),
-  ]
-}
-
-fn hard_cases_for_pairs(survey: Survey, competing: [List<Hour>]) -> List<(Text, Bool)> {
-  pairs = survey.links.filter_map(((one, other)) => pair_peak(one, other, competing))
-  [
-    ("no corridor peak", true),
-    ("no corridor peak and no links", survey.links.is_empty()),
-    ("no link is compared", pairs.is_empty() and not survey.links.is_empty()),
-    ("only some links are compared", 0 < pairs.size < survey.links.size),
-    ("a pair mixes days", pairs.any(pair => pair[0].start != pair[1].start)),
-    ("a pair's peak crosses midnight", pairs.any(pair => pair[0].start % 1440 > 1380)),
-    ("a pair in a period", not pairs.is_empty() and survey.period is not none),
-    ("a pair on dates", not pairs.is_empty() and not survey.dates.is_empty()),
-  ]
-}
-
-test "the standard surveys have each hard case at least five times" {
-  var times_met = Map<Text, Int>()
-  for seed in 0..surveys.standard_count {
-    survey = surveys.draw(u64(seed))
-    for (name, is_met) in hard_cases(survey) { times_met.get_or_insert(name, 0) += Int(is_met) }
-
-    text = expected(survey).tables.flat_map(part => part.notes + part.rows).join("\n")
-    for words in ["MISMATCH", "|ok|", " vs ", "prohibited", "left out", "no counts", " min)"] {
-      times_met.get_or_insert(words, 0) += Int(text.contains(words))
-    }
-  }
-
-  expect times_met.keys().filter(name => times_met[name] < 5) == []
-}
-
-fn hard_cases_for_balancing(survey: Survey) -> List<(Text, Bool)> {
-  refused = refusal(survey)
-  if refused is not none {
-    return Refusal.all.map(reason => (Text(reason.name), refused == reason))
-  }
-
-  peak = corridor_peak(survey.sites.map(site => competing_hours(survey, site))) else return []
-  paths = positions(survey).map(site => way_to(survey, peak, site)).filter(way => way.size > 0)
-  chains = paths.map(way => [peak[way[0].from.site]] + way.map(hop => peak[hop.to.site]))
-  has_tie = chains.any(chain => chain[0].equivalents() == chain[chain.size - 1].equivalents())
-  has_odd_day = chains.any(
-    chain => chain is [held, middle, end] and held.start == end.start and middle.start != end.start
-  )
-  [
-    ("a site is three links from the held one", paths.any(way => way.size >= 3)),
-    ("two sites tie to be held", has_tie and survey.holds.is_empty()),
-    ("only a site on the way has another day", has_odd_day),
-    ("two groups have a named site", Set.of(survey.holds).size == 2),
-  ]
-}
-
-test "the standard networks have each hard case at least five times" {
-  var times_met = Map<Text, Int>()
-  for seed in 0..surveys.network_count {
-    survey = surveys.draw_network(u64(seed))
-    for (name, is_met) in hard_cases_for_balancing(survey) {
-      times_met.get_or_insert(name, 0) += Int(is_met)
-    }
-
-    text = expected(survey).tables.flat_map(part => part.notes + part.rows).join("\n")
-    for words in ["|driveways", "NOT BALANCED", "LARGE CHANGE", "|balanced", "hour to balance"] {
-      times_met.get_or_insert(words, 0) += Int(text.contains(words))
-    }
-  }
-
-  expect times_met.keys().filter(name => times_met[name] < 5) == []
-}
-
-fn balance_verdicts(survey: Survey) -> List<Text> {
-  links = expected(survey).tables.filter(part => part.title == "Balance between neighbors")
-  links.flat_map(part => part.rows).filter_map(row => row.split('|').last().map(cell => Text(cell)))
-}
-
-test "in the standard networks, growth keeps each verdict" {
-  var met = List<(Text, Text)>()
-  for seed in 0..surveys.network_count {
-    survey = surveys.draw_growing_network(u64(seed))
-    if survey.growth == 0 { continue }
-    before = balance_verdicts(Survey { ..survey, growth: none })
-    for at, after in balance_verdicts(survey) { met.push((before[at], after)) }
-  }
-
-  for verdict in ["driveways", "NOT BALANCED", "LARGE CHANGE", "balanced"] {
-    expect met.count(pair => pair == (verdict, verdict)) >= 5
-  }
-}
-
-fn hard_cases_for_gaps(survey: Survey, site: Site) -> List<(Text, Bool)> {
-  lines = coverage_lines(site)
-  left_out = lines.filter(line => line.status.starts_with("left out"))
-  breaks = lines.filter(line => line.status == "left out: no rows")
-  missed = missed_minutes(survey, site)
-  [
-    ("a break of 1 minute", breaks.any(line => line.end - line.start == 1)),
-    ("a break of 60 minutes", breaks.any(line => line.end - line.start == 60)),
-    (
-      "a break of 61 minutes",
-      lines.any(line => lines.first_where(next => next.start >= line.end)?.start == line.end + 61),
-    ),
-    ("a break crosses midnight", breaks.any(line => date(line.start) != date(line.end - 1))),
-    ("only breaks make a gap", missed > 0 and breaks == left_out),
-    ("only lacking movements make a gap", missed > 0 and breaks.is_empty()),
-    ("the options allow no minute", missed == 0 and not left_out.is_empty()),
-    ("the options allow one minute", missed == 1),
-  ]
-}
-
-test "the standard patchy surveys have each hard case at least five times" {
-  var times_met = Map<Text, Int>()
-  for seed in 0..surveys.standard_count {
-    survey = surveys.draw_patchy(u64(seed))
-    for (name, is_met) in survey.sites.flat_map(site => hard_cases_for_gaps(survey, site)) {
-      times_met.get_or_insert(name, 0) += Int(is_met)
-    }
-  }
-
-  expect times_met.keys().filter(name => times_met[name] < 5) == []
 }

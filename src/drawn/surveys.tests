@@ -79,7 +79,7 @@ pub data Survey {
 fn pick<T: Copy>(edit rng: Rng, choices: [T]) -> T { choices[rng.below(choices.size)] }
 fn one_in(edit rng: Rng, chances: Int) -> Bool { rng.below(chances) == 0 }
 
-// The surveys with seeds below this have all of the hard cases, as a test of the model checks.
+// The surveys with seeds below this have all of the hard cases, as variety.tests checks.
 pub const standard_count = 250
 pub const network_count = 400
 
