@@ -2,7 +2,6 @@
 import ./balancing { Balance, BalancedSite }
 import ./clock { Span }
 import ./days
-import ./growing { Growth }
 import ./layouts { Link, LinkEnd }
 import ./neighbors { Tolerance, is_mismatch }
 import ./sections { Section, numbers, signed_cell, words }
@@ -11,17 +10,12 @@ import ./turning_report
 const title = "Balance between neighbors"
 
 // `balanced` is none if the corridor has no peak hour.
-pub fn tables(
-  balanced: Balance?,
-  links: [Link],
-  tolerance: Tolerance,
-  growth: Growth,
-) -> List<Section> {
+pub fn tables(balanced: Balance?, links: [Link], tolerance: Tolerance) -> List<Section> {
   claim if balanced is some(balance) {
     result.size == balance.sites.size + 1
-      and is_links_table(result[0], balance, links, tolerance, growth)
+      and is_links_table(result[0], balance, links, tolerance)
       and every at, site in balance.sites {
-        turning_report.is_balanced_table_for(result[at + 1], site, growth)
+        turning_report.is_balanced_table_for(result[at + 1], site, balance.growth)
       }
   } else {
     result.size == 1 and result[0].rows.is_empty()
@@ -30,23 +24,23 @@ pub fn tables(
   balance =
     balanced else return [Section { title, notes: ["There's no corridor peak hour to balance."] }]
 
-  turns = balance.sites.map(site => turning_report.balanced_section(site, growth))
-  shown = [links_table(balance, links, tolerance, growth)] + turns
-  prove is_links_table(shown[0], balance, links, tolerance, growth)
+  turns = balance.sites.map(site => turning_report.balanced_section(site, balance.growth))
+  shown = [links_table(balance, links, tolerance)] + turns
+  prove is_links_table(shown[0], balance, links, tolerance)
   prove every at, site in balance.sites {
-    turning_report.is_balanced_table_for(shown[at + 1], site, growth)
+    turning_report.is_balanced_table_for(shown[at + 1], site, balance.growth)
   }
 
   shown
 }
 
-fn links_table(balance: Balance, links: [Link], tolerance: Tolerance, growth: Growth) -> Section {
-  claim is_links_table(result, balance, links, tolerance, growth)
+fn links_table(balance: Balance, links: [Link], tolerance: Tolerance) -> Section {
+  claim is_links_table(result, balance, links, tolerance)
 
   if links.is_empty() { return Section { title, notes: [neighbors.no_links] } }
 
   spans = linked_spans(balance.sites, links)
-  growth_notes: List<Text> = if growth > 0 { ["Grown by {growth}%."] } else { [] }
+  growth_notes: List<Text> = if balance.growth > 0 { ["Grown by {balance.growth}%."] } else { [] }
   Section {
     title,
     notes: growth_notes + days.notes(spans),
@@ -65,8 +59,8 @@ fn links_table(balance: Balance, links: [Link], tolerance: Tolerance, growth: Gr
 fn linked_spans(sites: [BalancedSite], links: [Link]) -> List<Span> {
   claim are_linked(result, sites, links)
 
-  linked = sites.filter(site => links.any(link => link.joins(site.counted.site.id)))
-  linked.map(site => site.counted.span)
+  linked = sites.filter(site => links.any(link => link.joins(site.id())))
+  linked.map(site => site.estimate.counted.span)
 }
 
 fn link_rows(balance: Balance, links: [Link], tolerance: Tolerance) -> List<List<Text>> {
@@ -84,16 +78,16 @@ fn link_rows(balance: Balance, links: [Link], tolerance: Tolerance) -> List<List
 }
 
 fn site_at(end: LinkEnd, sites: [BalancedSite]) -> read BalancedSite {
-  sites.first_where(site => site.counted.site.id == end.site) else panic("links join sites")
+  sites.first_where(site => site.id() == end.site) else panic("links join sites")
 }
 
 // The row for the vehicles that go from `link.from` to `link.to`.
 fn direction_row(link: Link, balance: Balance, tolerance: Tolerance) -> List<Text> {
   claim is_row_for(result, link.from, link.to, link.driveways, balance, tolerance)
 
-  sent = site_at(link.from, balance.sites).turns.leaving(link.from.leg).vehicles
-  received = site_at(link.to, balance.sites).turns.entering(link.to.leg).vehicles
-  is_large = not is_near_counts(link, balance.ungrown, tolerance)
+  sent = site_at(link.from, balance.sites).estimate.turns.leaving(link.from.leg).vehicles
+  received = site_at(link.to, balance.sites).estimate.turns.entering(link.to.leg).vehicles
+  is_large = not is_near_counts(link, balance.ungrown_for_verdict, tolerance)
   [
     link.from.describe(),
     link.to.describe(),
@@ -108,11 +102,11 @@ fn direction_row(link: Link, balance: Balance, tolerance: Tolerance) -> List<Tex
 fn is_near_counts(link: Link, sites: [BalancedSite], tolerance: Tolerance) -> Bool {
   sender = site_at(link.from, sites)
   receiver = site_at(link.to, sites)
-  sent = sender.turns.leaving(link.from.leg).vehicles
-  received = receiver.turns.entering(link.to.leg).vehicles
+  sent = sender.estimate.turns.leaving(link.from.leg).vehicles
+  received = receiver.estimate.turns.entering(link.to.leg).vehicles
   counts = [
-    sender.counted.turns.leaving(link.from.leg).vehicles,
-    receiver.counted.turns.entering(link.to.leg).vehicles,
+    sender.estimate.counted.turns.leaving(link.from.leg).vehicles,
+    receiver.estimate.counted.turns.entering(link.to.leg).vehicles,
   ]
 
   sent == received and not counts.any(count => is_mismatch(count, sent, tolerance))
@@ -132,10 +126,10 @@ spec fn is_links_table(
   balance: Balance,
   links: [Link],
   tolerance: Tolerance,
-  growth: Growth,
 ) -> Bool {
   opaque
-  tells_of_growth = growth == 0 or links.is_empty() or shown.notes.first() == "Grown by {growth}%."
+  tells_of_growth =
+    balance.growth == 0 or links.is_empty() or shown.notes.first() == "Grown by {balance.growth}%."
   are_rows_for(shown.rows, balance, links, tolerance)
     and tells_of_growth
     and any spans: List<Span> {
@@ -146,8 +140,9 @@ spec fn is_links_table(
 spec fn are_linked(spans: [Span], sites: [BalancedSite], links: [Link]) -> Bool {
   every span: Span {
     spans.has(span) == any site in sites {
-      id = site.counted.site.id
-      site.counted.span == span and any link in links { link.from.site == id or link.to.site == id }
+      id = site.id()
+      site.estimate.counted.span == span
+        and any link in links { link.from.site == id or link.to.site == id }
     }
   }
 }
@@ -174,10 +169,10 @@ spec fn is_row_for(
   tolerance: Tolerance,
 ) -> Bool {
   opaque
-  sender = balance.sites.first_where(site => site.counted.site.id == from.site) else return false
-  receiver = balance.sites.first_where(site => site.counted.site.id == to.site) else return false
-  sent = sender.turns.leaving(from.leg).vehicles
-  received = receiver.turns.entering(to.leg).vehicles
+  sender = balance.sites.first_where(site => site.id() == from.site) else return false
+  receiver = balance.sites.first_where(site => site.id() == to.site) else return false
+  sent = sender.estimate.turns.leaving(from.leg).vehicles
+  received = receiver.estimate.turns.entering(to.leg).vehicles
   row is [from_cell, to_cell, sent_cell, received_cell, _, verdict_cell]
     and from_cell == "{from.site} ({from.leg.name})"
     and to_cell == "{to.site} ({to.leg.name})"
@@ -188,7 +183,7 @@ spec fn is_row_for(
         "driveways"
       } else if sent != received {
         "NOT BALANCED"
-      } else if is_balanced(from, to, balance.ungrown, tolerance) {
+      } else if is_balanced(from, to, balance.ungrown_for_verdict, tolerance) {
         "balanced"
       } else {
         "LARGE CHANGE"
@@ -201,12 +196,12 @@ spec fn is_balanced(
   sites: [BalancedSite],
   tolerance: Tolerance,
 ) -> Bool {
-  sender = sites.first_where(site => site.counted.site.id == from.site) else return false
-  receiver = sites.first_where(site => site.counted.site.id == to.site) else return false
-  sent = sender.turns.leaving(from.leg).vehicles
-  received = receiver.turns.entering(to.leg).vehicles
-  sender_count = sender.counted.turns.leaving(from.leg).vehicles
-  receiver_count = receiver.counted.turns.entering(to.leg).vehicles
+  sender = sites.first_where(site => site.id() == from.site) else return false
+  receiver = sites.first_where(site => site.id() == to.site) else return false
+  sent = sender.estimate.turns.leaving(from.leg).vehicles
+  received = receiver.estimate.turns.entering(to.leg).vehicles
+  sender_count = sender.estimate.counted.turns.leaving(from.leg).vehicles
+  receiver_count = receiver.estimate.counted.turns.entering(to.leg).vehicles
   sent == received
     and not neighbors.disagree(sender_count, sent, tolerance)
     and not neighbors.disagree(receiver_count, received, tolerance)

@@ -1,6 +1,7 @@
 import ./movements { Movement }
 import ./samples { at, refusal, straight_road }
 import ./volumes { Equivalents, Volume }
+import ./turning { TurningTable }
 
 // The traffic going east at one site, from 07:00 on a day of September.
 data Count { vehicles: Int, equivalents: Equivalents, day: Int }
@@ -33,7 +34,7 @@ fn balanced(counts: [Count], named: [Text] = [], growth: Growth = 0) -> List<Bal
 }
 
 fn eastbound(sites: [BalancedSite]) -> List<Int> {
-  sites.map(site => site.turns.leaving(:east).vehicles)
+  sites.map(site => site.estimate.turns.leaving(:east).vehicles)
 }
 
 test "the held site's numbers are carried along the road, with the traffic or against it" {
@@ -60,8 +61,8 @@ test "the held site is chosen from the counts, even if another grows past it" {
 
 test "car equivalents scale from the count, and not from their rounded growth" {
   count = Count { vehicles: 3, equivalents: 4.3, day: 1 }
-  elm = balanced([cars(6), count, cars(6)], growth: 33.3)[1]
-  expect elm.grown.total() == Volume { vehicles: 4, equivalents: 5.73 }
+  elm = balanced([cars(6), count, cars(6)], growth: 33.3)[1].estimate
+  expect growing.grow(elm.counted, 33.3).turns.total() == Volume { vehicles: 4, equivalents: 5.73 }
   expect elm.turns.total() == Volume { vehicles: 8, equivalents: 11.47 }
 }
 

@@ -1,61 +1,46 @@
 // Grows a site's movements to a design year.
-import ./movements { Leg, Movement, all_movements }
-import ./scaling
+import ./estimates { Estimate }
+import ./movements { Movement, all_movements }
 import ./studies { SiteHour }
-import ./turning { TurningTable }
-import ./volumes { Percent, Volume }
+import ./volumes { Percent }
 
 // The total growth up to that year.
 pub type Growth = Percent where 0 <= it <= 100
 
-pub fn grow(counted: SiteHour, growth: Growth) -> TurningTable {
-  claim is_grown(result, counted, growth)
+pub fn grow(counted: SiteHour, growth: Growth) -> Estimate {
+  claim result.counted == counted and is_grown(result, growth)
 
-  // Nobody plans for more illegal turns, or for traffic where none was counted.
-  claim scaling.does_no_harm(result, counted.site, counted.turns)
+  vehicles = all_movements.map(movement => {
+    count = counted.turns.volume(movement).vehicles
+    if counted.site.allows(movement) and count > 0 { some(grow_count(count, growth)) } else { none }
+  })
 
-  var grown = TurningTable()
-  for done, movement in all_movements {
-    invariant every position, each in all_movements {
-      if position < done {
-        has_grown(each, grown.volume(each), counted, growth)
-      } else {
-        grown.volume(each) == Volume {}
-      }
-    }
-
-    count = counted.turns.volume(movement)
-    can_grow = counted.site.allows(movement) and count.vehicles > 0
-    grown.add(movement, if can_grow { grow_volume(count, growth) } else { count })
-  }
-
-  grown
+  Estimate(counted).with_vehicles(vehicles)
 }
 
-fn grow_volume(count: Volume, growth: Growth) -> Volume {
-  claim result.vehicles == grown_vehicles(count.vehicles, growth)
-  claim volumes.is_scaled(result, count)
+fn grow_count(count: Int, growth: Growth) -> Int {
+  proved require count > 0
+
+  claim result == grown_vehicles(count, growth)
 
   // Traffic never shrinks or more than doubles, and it isn't grown unless that's asked for.
-  claim count.vehicles <= result.vehicles <= 2 * count.vehicles
+  claim count <= result <= 2 * count
   claim if growth == 0 { result == count }
 
-  vehicles =
-    count.vehicles.mul_div(1000 + growth.units, 1000, :half_up) else panic("counts are limited")
-  count.scaled_to(vehicles)
+  count.mul_div(1000 + growth.units, 1000, :half_up) else panic("counts are limited")
 }
 
-pub spec fn is_grown(grown: TurningTable, counted: SiteHour, growth: Growth) -> Bool {
+// The estimate has its counts after this growth, and no other change.
+pub spec fn is_grown(estimate: Estimate, growth: Growth) -> Bool {
   opaque
-  every movement: Movement { has_grown(movement, grown.volume(movement), counted, growth) }
-}
-
-spec fn has_grown(movement: Movement, after: Volume, counted: SiteHour, growth: Growth) -> Bool {
-  count = counted.turns.volume(movement)
-  if growth > 0 and counted.site.allows(movement) and count.vehicles > 0 {
-    volumes.is_scaled(after, count) and after.vehicles == grown_vehicles(count.vehicles, growth)
-  } else {
-    after == count
+  every movement: Movement {
+    count = estimate.counted.turns.volume(movement)
+    after = estimate.turns.volume(movement)
+    if growth > 0 and estimate.counted.site.allows(movement) and count.vehicles > 0 {
+      volumes.is_scaled(after, count) and after.vehicles == grown_vehicles(count.vehicles, growth)
+    } else {
+      after == count
+    }
   }
 }
 

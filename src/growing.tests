@@ -1,5 +1,7 @@
 import ./clock { Span }
 import ./layouts { Site, Streets }
+import ./turning { TurningTable }
+import ./volumes { Volume }
 
 const eastbound = Movement { from: :west, turn: :straight }
 
@@ -17,7 +19,7 @@ fn grow_east(count: Volume, growth: Growth, banned: [Movement] = []) -> Volume {
     profile: [0],
   }
 
-  grow(counted, growth).volume(eastbound)
+  grow(counted, growth).turns.volume(eastbound)
 }
 
 test "vehicles stay whole, and a half goes up" {

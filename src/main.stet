@@ -90,9 +90,8 @@ fn make_report(options: Options) -> Report {
   ]
   parts += report.turns(study, options.own_peaks)
   if options.balance {
-    growth = options.growth else 0
-    balanced = balancing.balance(layout, options.holds, study.corridor_peak, growth)
-    parts += balance_report.tables(balanced, layout.links, options.tolerance, growth)
+    balanced = balancing.balance(layout, options.holds, study.corridor_peak, options.growth else 0)
+    parts += balance_report.tables(balanced, layout.links, options.tolerance)
   }
 
   parts.push(coverage.section(sites))

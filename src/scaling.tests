@@ -1,4 +1,6 @@
-import ./layouts { Streets }
+import ./clock { Span }
+import ./layouts { Site, Streets }
+import ./studies { SiteHour }
 import ./volumes { Equivalents, Volume }
 
 fn crossroads(banned: [Movement] = []) -> Site {
@@ -8,13 +10,15 @@ fn crossroads(banned: [Movement] = []) -> Site {
 
 // Cars are given for the left, straight and right from the north, and so on clockwise.
 fn fit_west(cars: [Int], entering: Int, leaving: Int, banned: [Movement] = []) -> List<Int> {
-  var counted = TurningTable()
+  var turns = TurningTable()
   for at, movement in all_movements {
-    counted.add(movement, Volume { vehicles: cars[at], equivalents: Equivalents(cars[at]) })
+    turns.add(movement, Volume { vehicles: cars[at], equivalents: Equivalents(cars[at]) })
   }
 
-  fitted = fit_leg(crossroads(banned), counted, counted, Target { leg: :west, entering, leaving })
-  all_movements.map(movement => fitted.volume(movement).vehicles)
+  span = Span { start: 0, end: 60 }
+  counted = SiteHour { site: crossroads(banned), span, turns, profile: [0] }
+  fitted = fit_leg(Estimate(counted), Target { leg: :west, entering, leaving })
+  all_movements.map(movement => fitted.turns.volume(movement).vehicles)
 }
 
 const left_from_west = Movement { from: :west, turn: :left }

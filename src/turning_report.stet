@@ -57,7 +57,7 @@ pub fn section(hour: SiteHour, which_hour: Str) -> Section {
 pub fn balanced_section(balanced: BalancedSite, growth: Growth) -> Section {
   claim is_balanced_table_for(result, balanced, growth)
 
-  hour = SiteHour { ..balanced.counted, turns: balanced.turns }
+  hour = SiteHour { ..balanced.estimate.counted, turns: balanced.estimate.turns }
   Section {
     title: "Balanced turns at {hour.site.id}: {hour.site.name}",
     notes: ["The corridor's peak hour, {hour.span.describe()}.", origin_note(balanced, growth)]
@@ -65,12 +65,12 @@ pub fn balanced_section(balanced: BalancedSite, growth: Growth) -> Section {
       + violations(hour),
     diagram: diagrams.draw(hour),
     columns,
-    rows: all_rows(hour, balanced.counted.turns, balanced_measures),
+    rows: all_rows(hour, balanced.estimate.counted.turns, balanced_measures),
   }
 }
 
 fn origin_note(balanced: BalancedSite, growth: Growth) -> Text {
-  is_held = balanced.held == balanced.counted.site.id
+  is_held = balanced.held == balanced.id()
   match (is_held, growth > 0) {
     (true, false) => "Held as counted."
     (true, true) => "Held, and grown by {growth}%. These are not counts."
@@ -143,7 +143,7 @@ pub spec fn is_table_for(shown: Section, hour: SiteHour) -> Bool {
 // it depends on. It has each leg's vehicles, and the totals.
 pub spec fn is_balanced_table_for(shown: Section, balanced: BalancedSite, growth: Growth) -> Bool {
   opaque
-  site = balanced.counted.site
+  site = balanced.estimate.counted.site
   shown.title == "Balanced turns at {site.id}: {site.name}"
     and shown.notes.get(1) is some(origin)
     and (if growth == 0 and balanced.held == site.id {
@@ -156,8 +156,8 @@ pub spec fn is_balanced_table_for(shown: Section, balanced: BalancedSite, growth
       origin == "Balanced from {balanced.held}, and grown by {growth}%. These are not counts."
     })
     and days.are_disclosed(shown.notes, balanced.spans)
-    and has_legs(shown.rows, site, balanced.turns)
-    and has_totals(shown.rows, balanced.turns, balanced.counted.turns, [
+    and has_legs(shown.rows, site, balanced.estimate.turns)
+    and has_totals(shown.rows, balanced.estimate.turns, balanced.estimate.counted.turns, [
       :vehicles,
       :change,
       :equivalents,

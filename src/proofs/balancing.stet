@@ -7,11 +7,13 @@ proof fn stays_followed(
   before: [BalancedSite],
   after: [BalancedSite],
   hours: [SiteHour],
+  growth: Growth,
   changed: Size,
 ) {
-  require is_followed(link, before, hours), changed < hours.size, after.size == before.size
+  require is_followed(link, before, hours, growth)
+  require changed < hours.size, after.size == before.size
   require hours[changed].site.id != link.from.site, hours[changed].site.id != link.to.site
   require every at in 0..after.size { at == changed or identical(after[at], before[at]) }
 
-  claim is_followed(link, after, hours)
+  claim is_followed(link, after, hours, growth)
 }

@@ -1,22 +1,34 @@
-// Why fitting one direction of a leg doesn't upset the other.
+// Why fitting one direction of a leg reaches its total, and doesn't upset the other.
 part of scaling
 
-// Each pair has the turns before the stream is fitted, and after.
-proof fn ignores_other_movements(
-  site: Site,
-  counted: TurningTable,
-  stream: Stream,
-  total: Int,
-  one: (TurningTable, TurningTable),
-  other: (TurningTable, TurningTable),
-) {
-  require is_shared_out(one.1, site, counted, one.0, stream, total)
-  require every movement in all_movements {
-    if stream.has(movement) {
-      other.0.volume(movement) == one.0.volume(movement)
-        and other.1.volume(movement) == one.1.volume(movement)
+proof fn shares_add_up(before: Estimate, after: Estimate, stream: Stream, shares: [Int]) {
+  require shares.size == 12
+  require every at, movement in all_movements {
+    if stream.has(movement) and before.counted.site.allows(movement) {
+      after.turns.volume(movement).vehicles == shares[at]
+    } else {
+      shares[at] == 0 and after.turns.volume(movement) == before.turns.volume(movement)
     }
   }
 
-  claim is_shared_out(other.1, site, counted, other.0, stream, total)
+  claim vehicles_in(after.turns, movement => stream.has(movement))
+    == shares.sum() + prohibited_in(before, stream)
+}
+
+// Each pair has an estimate before the stream is fitted, and after.
+proof fn ignores_other_movements(
+  one: (Estimate, Estimate),
+  other: (Estimate, Estimate),
+  stream: Stream,
+  total: Int,
+) {
+  require is_shared_out(one.0, one.1, stream, total), other.0.counted == one.0.counted
+  require every movement in all_movements {
+    if stream.has(movement) {
+      other.0.turns.volume(movement) == one.0.turns.volume(movement)
+        and other.1.turns.volume(movement) == one.1.turns.volume(movement)
+    }
+  }
+
+  claim is_shared_out(other.0, other.1, stream, total)
 }
