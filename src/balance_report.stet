@@ -9,6 +9,9 @@ import ./turning_report
 
 const title = "Balance between neighbors"
 
+// The vehicles in one direction of a link after balancing, and what each end counted.
+data Flow { sent: Int, received: Int, sender_count: Int, receiver_count: Int }
+
 // `balanced` is none if the corridor has no peak hour.
 pub fn tables(balanced: Balance?, links: [Link], tolerance: Tolerance) -> List<Section> {
   claim if balanced is some(balance) {
@@ -81,35 +84,40 @@ fn site_at(end: LinkEnd, sites: [BalancedSite]) -> read BalancedSite {
   sites.first_where(site => site.id() == end.site) else panic("links join sites")
 }
 
-// The row for the vehicles that go from `link.from` to `link.to`.
+// The vehicles that go from `link.from` to `link.to`.
+fn flow_along(link: Link, sites: [BalancedSite]) -> Flow {
+  sender = site_at(link.from, sites).estimate
+  receiver = site_at(link.to, sites).estimate
+  Flow {
+    sent: sender.turns.leaving(link.from.leg).vehicles,
+    received: receiver.turns.entering(link.to.leg).vehicles,
+    sender_count: sender.counted.turns.leaving(link.from.leg).vehicles,
+    receiver_count: receiver.counted.turns.entering(link.to.leg).vehicles,
+  }
+}
+
+fn Flow.ends_differ(self) -> Bool { @sent != @received }
+
+fn Flow.is_far_from_a_count(self, tolerance: Tolerance) -> Bool {
+  is_mismatch(@sender_count, @sent, tolerance) or is_mismatch(@receiver_count, @received, tolerance)
+}
+
 fn direction_row(link: Link, balance: Balance, tolerance: Tolerance) -> List<Text> {
   claim is_row_for(result, link.from, link.to, link.driveways, balance, tolerance)
 
-  sent = site_at(link.from, balance.sites).estimate.turns.leaving(link.from.leg).vehicles
-  received = site_at(link.to, balance.sites).estimate.turns.entering(link.to.leg).vehicles
-  is_large = not is_near_counts(link, balance.ungrown_for_verdict, tolerance)
+  shown = flow_along(link, balance.sites)
+
+  // Growth itself isn't a large change, but ends that only agree because of it are.
+  ungrown = flow_along(link, balance.ungrown_for_verdict)
+  is_large = ungrown.ends_differ() or ungrown.is_far_from_a_count(tolerance)
   [
     link.from.describe(),
     link.to.describe(),
-    "{sent}",
-    "{received}",
-    signed_cell(received - sent),
-    verdict(link.driveways, sent != received, is_large),
+    "{shown.sent}",
+    "{shown.received}",
+    signed_cell(shown.received - shown.sent),
+    verdict(link.driveways, shown.ends_differ(), is_large),
   ]
-}
-
-// Whether the direction's ends agree, and are within the tolerance of both counts.
-fn is_near_counts(link: Link, sites: [BalancedSite], tolerance: Tolerance) -> Bool {
-  sender = site_at(link.from, sites)
-  receiver = site_at(link.to, sites)
-  sent = sender.estimate.turns.leaving(link.from.leg).vehicles
-  received = receiver.estimate.turns.entering(link.to.leg).vehicles
-  counts = [
-    sender.estimate.counted.turns.leaving(link.from.leg).vehicles,
-    receiver.estimate.counted.turns.entering(link.to.leg).vehicles,
-  ]
-
-  sent == received and not counts.any(count => is_mismatch(count, sent, tolerance))
 }
 
 table verdict(has_driveways: Bool, ends_differ: Bool, is_large: Bool) -> Str {
@@ -190,6 +198,7 @@ spec fn is_row_for(
       }
 }
 
+// The ends agree, and each is within the tolerance of its count.
 spec fn is_balanced(
   from: LinkEnd,
   to: LinkEnd,
