@@ -27,8 +27,7 @@ pub fn tables(balanced: Balance?, links: [Link], tolerance: Tolerance) -> List<S
   balance =
     balanced else return [Section { title, notes: ["There's no corridor peak hour to balance."] }]
 
-  turns = balance.sites.map(site => turning_report.balanced_section(site, balance.growth))
-  shown = [links_table(balance, links, tolerance)] + turns
+  shown = [links_table(balance, links, tolerance)] + turning_report.balanced_sections(balance)
   prove is_links_table(shown[0], balance, links, tolerance)
   prove every at, site in balance.sites {
     turning_report.is_balanced_table_for(shown[at + 1], site, balance.growth)

@@ -2,33 +2,34 @@
 // leg that they came from, beside an arrow that points the way they left.
 import unicode { display_width }
 import ./movements { Leg, Movement, Turn }
-import ./studies { SiteHour }
+import ./turning { SiteTurns }
 
 // The widths of the west or east leg, and of one of the three lanes between them.
 data Widths { side: Int, lane: Int }
 
-pub fn draw(hour: SiteHour) -> List<Text> {
-  lane = max("{hour.turns.total().vehicles}".size, 4) + 3
-  label = (labels(hour, :west) + labels(hour, :east)).map(line => display_width(line)).max() else 0
+pub fn draw(shown: SiteTurns) -> List<Text> {
+  lane = max("{shown.turns.total().vehicles}".size, 4) + 3
+  label =
+    (labels(shown, :west) + labels(shown, :east)).map(line => display_width(line)).max() else 0
   widths = Widths { side: label + lane, lane }
 
-  lines = upright_leg(hour, :north, [:right, :straight, :left], widths)
-    + middle(hour, widths)
-    + upright_leg(hour, :south, [:left, :straight, :right], widths).reversed()
+  lines = upright_leg(shown, :north, [:right, :straight, :left], widths)
+    + middle(shown, widths)
+    + upright_leg(shown, :south, [:left, :straight, :right], widths).reversed()
   lines.map(line => Text(line.trim_end()))
 }
 
-fn labels(hour: SiteHour, leg: Leg) -> List<Text> {
-  street = hour.site.street(leg) else return []
-  [street, "in {hour.turns.entering(leg).vehicles}", "out {hour.turns.leaving(leg).vehicles}"]
+fn labels(shown: SiteTurns, leg: Leg) -> List<Text> {
+  street = shown.site.street(leg) else return []
+  [street, "in {shown.turns.entering(leg).vehicles}", "out {shown.turns.leaving(leg).vehicles}"]
 }
 
 // Both parts are empty for a movement that isn't shown.
 data Lane { vehicles: Text = "", arrow: Text = "" }
 
-fn lane_for(hour: SiteHour, from: Leg, turn: Turn) -> Lane {
+fn lane_for(shown: SiteTurns, from: Leg, turn: Turn) -> Lane {
   movement = Movement { from, turn }
-  volume = hour.volume(movement) else return Lane {}
+  volume = shown.volume(movement) else return Lane {}
   arrow = match movement.exit() {
     :north => "↑"
     :east => "→"
@@ -40,12 +41,12 @@ fn lane_for(hour: SiteHour, from: Leg, turn: Turn) -> Lane {
 }
 
 // The north or south leg, from its far end to the curb. `turns` are in order from west to east.
-fn upright_leg(hour: SiteHour, leg: Leg, turns: [Turn], widths: Widths) -> List<Text> {
+fn upright_leg(shown: SiteTurns, leg: Leg, turns: [Turn], widths: Widths) -> List<Text> {
   var lines = List<Text>()
-  if labels(hour, leg) is [street, entering, leaving] {
+  if labels(shown, leg) is [street, entering, leaving] {
     whole_width = 2 * (widths.side + 1) + 3 * widths.lane
     margin = " ".repeat(widths.side)
-    lanes = turns.map(turn => lane_for(hour, leg, turn))
+    lanes = turns.map(turn => lane_for(shown, leg, turn))
     lines = [
       center(street, whole_width),
       center("{entering}  {leaving}", whole_width),
@@ -54,15 +55,15 @@ fn upright_leg(hour: SiteHour, leg: Leg, turns: [Turn], widths: Widths) -> List<
     ]
   }
 
-  lines.push(curb(hour, leg, widths))
+  lines.push(curb(shown, leg, widths))
   lines
 }
 
 // The north or south edge of the street that runs from west to east.
-fn curb(hour: SiteHour, leg: Leg, widths: Widths) -> Text {
-  is_open = hour.site.has_leg(leg)
-  has_west = hour.site.has_leg(:west)
-  has_east = hour.site.has_leg(:east)
+fn curb(shown: SiteTurns, leg: Leg, widths: Widths) -> Text {
+  is_open = shown.site.has_leg(leg)
+  has_west = shown.site.has_leg(:west)
+  has_east = shown.site.has_leg(:east)
   stroke(has_west, widths.side)
     + corner(leg, :west, is_open, has_west)
     + stroke(not is_open, 3 * widths.lane)
@@ -88,19 +89,19 @@ table corner(upright: Leg, side: Leg, has_upright: Bool, has_side: Bool) -> Str 
 }
 
 // The west and east legs, with the intersection's total between them.
-fn middle(hour: SiteHour, widths: Widths) -> List<Text> {
+fn middle(shown: SiteTurns, widths: Widths) -> List<Text> {
   List.filled_by(3, row => {
-    west = labels(hour, :west).get(row).map(label => {
-      lane = lane_for(hour, :west, Turn.all[row])
+    west = labels(shown, :west).get(row).map(label => {
+      lane = lane_for(shown, :west, Turn.all[row])
       spread(label, "{lane.vehicles} {lane.arrow}", widths.side + 1)
     })
 
-    east = labels(hour, :east).get(row).map(label => {
-      lane = lane_for(hour, :east, Turn.all[2 - row])
+    east = labels(shown, :east).get(row).map(label => {
+      lane = lane_for(shown, :east, Turn.all[2 - row])
       spread("{lane.arrow} {lane.vehicles}", label, widths.side + 1)
     })
 
-    total = if row == 1 { "{hour.turns.total().vehicles} vehicles" } else { "" }
+    total = if row == 1 { "{shown.turns.total().vehicles} vehicles" } else { "" }
     (west else spread("", "│", widths.side + 1)) + center(total, 3 * widths.lane) + (east else "│")
   })
 }

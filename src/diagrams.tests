@@ -1,4 +1,3 @@
-import ./clock { Span }
 import ./layouts { Site, Streets }
 import ./turning { TurningTable }
 import ./volumes { Volume }
@@ -11,7 +10,7 @@ fn drawing(legs: Streets) -> Text {
     if site.allows(movement) { turns.add(movement, Volume { vehicles: position + 1 }) }
   }
 
-  draw(SiteHour { site, span: Span { start: 0, end: 60 }, turns, profile: [0] }).join("\n")
+  draw(SiteTurns { site, turns }).join("\n")
 }
 
 test "a crossroads" {

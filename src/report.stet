@@ -110,7 +110,7 @@ fn hours_of(peaks: [OwnPeak]) -> List<SiteHour> {
 fn turning_tables(hours: [SiteHour], which_hour: Str) -> List<Section> {
   claim are_tables_for(result, hours)
 
-  hours.map(hour => turning_report.section(hour, which_hour))
+  hours.map(hour => turning_report.counted_section(hour, which_hour))
 }
 
 fn peak_row(hour: SiteHour) -> List<Text> {

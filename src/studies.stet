@@ -5,21 +5,13 @@ import ./clock { Span }
 import ./corridor { CommonHour }
 import ./hours { Hour, Series }
 import ./layouts { Link, LinkEnd, Site }
-import ./movements { Movement }
 import ./peaking { Profile }
 import ./selections { Selection }
 import ./tallies { SiteCounts }
 import ./turning { TurningTable }
-import ./volumes { Volume }
 
 // One site's traffic in one fully counted hour.
 pub data SiteHour { site: Site, span: Span, turns: TurningTable, profile: Profile }
-
-// Returns none for a movement that isn't allowed, and that nobody made.
-pub fn SiteHour.volume(self, movement: Movement) -> Volume? {
-  volume = @turns.volume(movement)
-  if @site.allows(movement) or volume.vehicles > 0 { volume } else { none }
-}
 
 // `hour` is none if the site has no fully counted hour.
 pub data OwnPeak { site: Site, hour: SiteHour? }

@@ -1,4 +1,5 @@
 // The traffic that made each movement at one intersection, over some span of time.
+import ./layouts { Site }
 import ./movements { Leg, Movement, all_movements }
 import ./volumes { Volume }
 
@@ -68,6 +69,15 @@ pub fn TurningTable.total_leaving(self) -> Volume {
   claim @has_total(result)
 
   @leaving(:north).plus(@leaving(:east)).plus(@leaving(:south)).plus(@leaving(:west))
+}
+
+// Turns to be shown at a site, whether they were counted or estimated.
+pub data SiteTurns { site: read Site, turns: TurningTable }
+
+// Returns none for a movement that isn't allowed, and that nobody made.
+pub fn SiteTurns.volume(self, movement: Movement) -> Volume? {
+  volume = @turns.volume(movement)
+  if @site.allows(movement) or volume.vehicles > 0 { volume } else { none }
 }
 
 // `sum` is the traffic of just the movements that are included, each taken once.

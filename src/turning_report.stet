@@ -1,5 +1,5 @@
 // Lays out one site's turning movements in one hour.
-import ./balancing { BalancedSite }
+import ./balancing { Balance, BalancedSite }
 import ./days
 import ./diagrams
 import ./growing { Growth }
@@ -7,18 +7,14 @@ import ./layouts { Site }
 import ./movements { Leg, Movement, Turn, all_movements }
 import ./sections { Column, Section, no_value, numbers, percent_cell, signed_cell, words }
 import ./studies { SiteHour }
-import ./turning { TurningTable }
+import ./turning { SiteTurns, TurningTable }
 import ./volumes { Volume }
 
-table Measure | title: Str {
-  vehicles    | "Vehicles"
-  change      | "Change"
-  equivalents | "Car equiv."
-  heavy_share | "Heavy share"
-}
+// What a block of rows gives. A change is from the turns that were counted.
+type Measure = vehicles | change(counted: TurningTable) | equivalents | heavy_share
 
-const counted_measures: List<Measure> = [:vehicles, :equivalents, :heavy_share]
-const balanced_measures: List<Measure> = [:vehicles, :change, :equivalents]
+// The traffic that a cell is about.
+type Scope = movement(Movement) | entering(Leg) | leaving(Leg) | all_entering | all_leaving
 
 const columns: List<Column> = [
   words("Measure"),
@@ -30,43 +26,26 @@ const columns: List<Column> = [
   numbers("Leaving"),
 ]
 
-// `counted` is what the volume was before any balancing or growth.
-fn Measure.cell(self, volume: Volume, counted: Volume) -> Text {
-  match self {
-    :vehicles => "{volume.vehicles}"
-    :change => signed_cell(volume.vehicles - counted.vehicles)
-    :equivalents => "{volume.equivalents}"
-    :heavy_share => percent_cell(volume.heavy_share())
-  }
-}
-
 // `which_hour` says how the hour was chosen.
-pub fn section(hour: SiteHour, which_hour: Str) -> Section {
+pub fn counted_section(hour: SiteHour, which_hour: Str) -> Section {
   claim is_table_for(result, hour)
 
-  Section {
-    title: "Turns at {hour.site.id}: {hour.site.name}",
-    notes: ["{which_hour}, {hour.span.describe()}."] + days.notes([hour.span]) + violations(hour),
-    diagram: diagrams.draw(hour),
-    columns,
-    rows: all_rows(hour, hour.turns, counted_measures),
-  }
+  shown = SiteTurns { site: hour.site, turns: hour.turns }
+  notes = ["{which_hour}, {hour.span.describe()}."] + days.notes([hour.span])
+  section("Turns", notes, shown, [:vehicles, :equivalents, :heavy_share])
 }
 
-// The site's turns have already been grown.
-pub fn balanced_section(balanced: BalancedSite, growth: Growth) -> Section {
-  claim is_balanced_table_for(result, balanced, growth)
+pub fn balanced_sections(balance: Balance) -> List<Section> {
+  claim result.size == balance.sites.size
+    and every at, site in balance.sites { is_balanced_table_for(result[at], site, balance.growth) }
 
-  hour = SiteHour { ..balanced.estimate.counted, turns: balanced.estimate.turns }
-  Section {
-    title: "Balanced turns at {hour.site.id}: {hour.site.name}",
-    notes: ["The corridor's peak hour, {hour.span.describe()}.", origin_note(balanced, growth)]
-      + days.notes(balanced.spans)
-      + violations(hour),
-    diagram: diagrams.draw(hour),
-    columns,
-    rows: all_rows(hour, balanced.estimate.counted.turns, balanced_measures),
-  }
+  balance.sites.map(site => {
+    counted = site.estimate.counted
+    shown = SiteTurns { site: counted.site, turns: site.estimate.turns }
+    when = "The corridor's peak hour, {counted.span.describe()}."
+    notes = [when, origin_note(site, balance.growth)] + days.notes(site.spans)
+    section("Balanced turns", notes, shown, [:vehicles, :change(counted.turns), :equivalents])
+  })
 }
 
 fn origin_note(balanced: BalancedSite, growth: Growth) -> Text {
@@ -79,51 +58,20 @@ fn origin_note(balanced: BalancedSite, growth: Growth) -> Text {
   }
 }
 
-fn all_rows(hour: SiteHour, counted: TurningTable, measures: [Measure]) -> List<List<Text>> {
-  claim has_totals(result, hour.turns, counted, measures)
-  claim if measures.has(:vehicles) { has_legs(result, hour.site, hour.turns) }
-
-  var rows = List<List<Text>>()
-  for measure in measures { rows += measure_rows(hour, counted, measure) }
-  rows
-}
-
-fn measure_rows(hour: SiteHour, counted: TurningTable, measure: Measure) -> List<List<Text>> {
-  claim every row in result { is_balanced(row) }
-  claim result.last() is some(row) and is_total(row, hour.turns, counted, measure)
-  claim if measure == :vehicles { has_legs(result, hour.site, hour.turns) }
-
-  var rows = List<List<Text>>()
-  for leg in Leg.all {
-    if hour.site.has_leg(leg) { rows.push(leg_row(hour, counted, measure, leg)) }
+fn section(subject: Str, notes: [Text], shown: SiteTurns, measures: [Measure]) -> Section {
+  Section {
+    title: "{subject} at {shown.site.id}: {shown.site.name}",
+    notes: notes + violations(shown),
+    diagram: diagrams.draw(shown),
+    columns,
+    rows: all_rows(shown, measures),
   }
-
-  entering = measure.cell(hour.turns.total(), counted.total())
-  leaving = measure.cell(hour.turns.total_leaving(), counted.total_leaving())
-  rows.push([measure.title, "all", "", "", "", entering, leaving])
-  rows
 }
 
-fn leg_row(hour: SiteHour, counted: TurningTable, measure: Measure, leg: Leg) -> List<Text> {
-  claim is_balanced(result)
-  claim if measure == :vehicles { is_leg_row(result, leg, hour.turns) }
-
-  var row: List<Text> = [measure.title, leg.name]
-  for turn in Turn.all {
-    movement = Movement { from: leg, turn }
-    cell = hour.volume(movement).map(volume => measure.cell(volume, counted.volume(movement)))
-    row.push(cell else no_value)
-  }
-
-  row.push(measure.cell(hour.turns.entering(leg), counted.entering(leg)))
-  row.push(measure.cell(hour.turns.leaving(leg), counted.leaving(leg)))
-  row
-}
-
-fn violations(hour: SiteHour) -> List<Text> {
+fn violations(shown: SiteTurns) -> List<Text> {
   var notes = List<Text>()
   for movement in all_movements {
-    if not hour.site.allows(movement) and hour.volume(movement) is some(volume) {
+    if not shown.site.allows(movement) and shown.volume(movement) is some(volume) {
       notes.push("Includes {volume.vehicles} going {movement.describe()}, which is prohibited.")
     }
   }
@@ -131,19 +79,93 @@ fn violations(hour: SiteHour) -> List<Text> {
   notes
 }
 
+fn all_rows(shown: SiteTurns, measures: [Measure]) -> List<List<Text>> {
+  claim has_totals(result, shown.turns, measures)
+  claim if measures.has(:vehicles) { has_legs(result, shown.site, shown.turns) }
+
+  var rows = List<List<Text>>()
+  for measure in measures { rows += measure_rows(shown, measure) }
+  rows
+}
+
+fn measure_rows(shown: SiteTurns, measure: Measure) -> List<List<Text>> {
+  claim every row in result { totals_match(row) }
+  claim result.last() is some(row) and is_total(row, shown.turns, measure)
+  claim if measure == :vehicles { has_legs(result, shown.site, shown.turns) }
+
+  var rows = List<List<Text>>()
+  for leg in Leg.all {
+    if shown.site.has_leg(leg) { rows.push(leg_row(shown, measure, leg)) }
+  }
+
+  entering = measure.cell(shown.turns, :all_entering)
+  leaving = measure.cell(shown.turns, :all_leaving)
+  rows.push([measure.title(), "all", "", "", "", entering, leaving])
+  rows
+}
+
+fn leg_row(shown: SiteTurns, measure: Measure, leg: Leg) -> List<Text> {
+  claim totals_match(result)
+  claim if measure == :vehicles { is_leg_row(result, leg, shown.turns) }
+
+  var row: List<Text> = [measure.title(), leg.name]
+  for turn in Turn.all {
+    movement = Movement { from: leg, turn }
+    is_absent = shown.volume(movement) is none
+    row.push(if is_absent { no_value } else { measure.cell(shown.turns, :movement(movement)) })
+  }
+
+  row.push(measure.cell(shown.turns, :entering(leg)))
+  row.push(measure.cell(shown.turns, :leaving(leg)))
+  row
+}
+
+fn Measure.title(self) -> Str {
+  match self {
+    :vehicles => "Vehicles"
+    :change(_) => "Change"
+    :equivalents => "Car equiv."
+    :heavy_share => "Heavy share"
+  }
+}
+
+fn Measure.cell(self, turns: TurningTable, scope: Scope) -> Text {
+  volume = scope.volume(turns)
+  match self {
+    :vehicles => "{volume.vehicles}"
+    :change(counted) => signed_cell(volume.vehicles - scope.volume(counted).vehicles)
+    :equivalents => "{volume.equivalents}"
+    :heavy_share => percent_cell(volume.heavy_share())
+  }
+}
+
+fn Scope.volume(self, turns: TurningTable) -> Volume {
+  claim if self is :all_entering | :all_leaving { turns.has_total(result) }
+
+  match self {
+    :movement(movement) => turns.volume(movement)
+    :entering(leg) => turns.entering(leg)
+    :leaving(leg) => turns.leaving(leg)
+    :all_entering => turns.total()
+    :all_leaving => turns.total_leaving()
+  }
+}
+
 // The table names the hour's site, owns up to its days, and has its totals.
 pub spec fn is_table_for(shown: Section, hour: SiteHour) -> Bool {
   opaque
   shown.title == "Turns at {hour.site.id}: {hour.site.name}"
     and days.are_disclosed(shown.notes, [hour.span])
-    and has_totals(shown.rows, hour.turns, hour.turns, [:vehicles, :equivalents, :heavy_share])
+    and has_totals(shown.rows, hour.turns, [:vehicles, :equivalents, :heavy_share])
 }
 
 // The table names its site, says whether it's held, and owns up to any growth and to the days that
 // it depends on. It has each leg's vehicles, and the totals.
 pub spec fn is_balanced_table_for(shown: Section, balanced: BalancedSite, growth: Growth) -> Bool {
   opaque
-  site = balanced.estimate.counted.site
+  counted = balanced.estimate.counted
+  turns = balanced.estimate.turns
+  site = counted.site
   shown.title == "Balanced turns at {site.id}: {site.name}"
     and shown.notes.get(1) is some(origin)
     and (if growth == 0 and balanced.held == site.id {
@@ -156,12 +178,8 @@ pub spec fn is_balanced_table_for(shown: Section, balanced: BalancedSite, growth
       origin == "Balanced from {balanced.held}, and grown by {growth}%. These are not counts."
     })
     and days.are_disclosed(shown.notes, balanced.spans)
-    and has_legs(shown.rows, site, balanced.estimate.turns)
-    and has_totals(shown.rows, balanced.estimate.turns, balanced.estimate.counted.turns, [
-      :vehicles,
-      :change,
-      :equivalents,
-    ])
+    and has_legs(shown.rows, site, turns)
+    and has_totals(shown.rows, turns, [:vehicles, :change(counted.turns), :equivalents])
 }
 
 spec fn has_legs(rows: [List<Text>], site: Site, turns: TurningTable) -> Bool {
@@ -181,29 +199,20 @@ spec fn is_leg_row(row: [Text], leg: Leg, turns: TurningTable) -> Bool {
 }
 
 // Each measure has a row with the hour's total, which is the same entering as leaving.
-spec fn has_totals(
-  rows: [List<Text>],
-  turns: TurningTable,
-  counted: TurningTable,
-  measures: [Measure],
-) -> Bool {
-  (every row in rows { is_balanced(row) }) and every measure in measures {
-    any row in rows { is_total(row, turns, counted, measure) }
+spec fn has_totals(rows: [List<Text>], turns: TurningTable, measures: [Measure]) -> Bool {
+  (every row in rows { totals_match(row) }) and every measure in measures {
+    any row in rows { is_total(row, turns, measure) }
   }
 }
 
-spec fn is_total(
-  row: [Text],
-  turns: TurningTable,
-  counted: TurningTable,
-  measure: Measure,
-) -> Bool {
+spec fn is_total(row: [Text], turns: TurningTable, measure: Measure) -> Bool {
   opaque
   row is [title, "all", _, _, _, entering, _]
-    and title == measure.title
-    and entering == measure.cell(turns.total(), counted.total())
+    and title == measure.title()
+    and entering == measure.cell(turns, :all_entering)
 }
 
-spec fn is_balanced(row: [Text]) -> Bool {
+// If the row is for all of the legs, it reads the same entering as leaving.
+spec fn totals_match(row: [Text]) -> Bool {
   row is [_, leg, _, _, _, entering, leaving] and (leg != "all" or entering == leaving)
 }
