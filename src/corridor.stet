@@ -10,28 +10,28 @@ import ./volumes { Equivalents }
 pub data CommonHour { hours: List<Hour>, start: Minute, equivalents: Equivalents }
 
 // How many sites fully counted one hour of one day, and the traffic that they saw in it.
-data Coverage { sites: Int = 0, equivalents: Equivalents = 0 }
+data HourTotals { sites: Int = 0, equivalents: Equivalents = 0 }
 
-fn coverage_by_start(sites: [List<Hour>]) -> Map<Minute, Coverage> {
+fn totals_by_start(sites: [List<Hour>]) -> Map<Minute, HourTotals> {
   proved require has_no_repeats(sites)
-  claim is_coverage_of(result, sites)
+  claim are_totals_of(result, sites)
 
-  var by_start = Map<Minute, Coverage>()
+  var by_start = Map<Minute, HourTotals>()
   for done, counted in sites {
-    invariant is_coverage_of(by_start, sites[..done])
+    invariant are_totals_of(by_start, sites[..done])
 
     for position, hour in counted {
       invariant every start: Minute {
-        found = by_start.get(start) else Coverage {}
+        found = by_start.get(start) else HourTotals {}
         found.sites
             == sites_counting(sites[..done], start) + Int(has_start(counted[..position], start))
           and found.equivalents.units
             == traffic_in(sites[..done], start) + site_traffic(counted[..position], start)
       }
 
-      edit coverage = by_start.get_or_insert(hour.start, Coverage {})
-      coverage.sites += 1
-      coverage.equivalents += hour.equivalents
+      edit totals = by_start.get_or_insert(hour.start, HourTotals {})
+      totals.sites += 1
+      totals.equivalents += hour.equivalents
     }
   }
 
@@ -40,22 +40,22 @@ fn coverage_by_start(sites: [List<Hour>]) -> Map<Minute, Coverage> {
 
 // Chooses among the days on which a site was counted at `time`. Every site ranks the days alike, so
 // they all choose the same day if there's one that they share.
-fn preferred_hour(counted: [Hour], time: TimeOfDay, by_start: Map<Minute, Coverage>) -> Hour? {
+fn preferred_hour(counted: [Hour], time: TimeOfDay, by_start: Map<Minute, HourTotals>) -> Hour? {
   claim (result is not none) == is_counted_at(counted, time)
   claim if result is some(hour) { counted.has(hour) and time_of(hour.start) == time }
 
   counted.filter(hour => time_of(hour.start) == time).min_by(hour => {
-    coverage = by_start.get(hour.start) else panic("every counted hour has its coverage")
-    (-coverage.sites, -coverage.equivalents, hour.start)
+    totals = by_start.get(hour.start) else panic("every counted hour has its totals")
+    (-totals.sites, -totals.equivalents, hour.start)
   })
 }
 
 fn common_hour(
   sites: [List<Hour>],
   time: TimeOfDay,
-  by_start: Map<Minute, Coverage>,
+  by_start: Map<Minute, HourTotals>,
 ) -> CommonHour? {
-  proved require is_coverage_of(by_start, sites)
+  proved require are_totals_of(by_start, sites)
   claim (result is not none) == are_all_counted_at(sites, time)
   claim if result is some(common) {
     is_common_to(common, sites) and time_of(common.start) == time
@@ -88,7 +88,7 @@ fn common_hours(sites: [List<Hour>]) -> List<CommonHour> {
     }
   }
 
-  by_start = coverage_by_start(sites)
+  by_start = totals_by_start(sites)
   var found = List<CommonHour>()
   for time in 0..minutes_per_day {
     if common_hour(sites, time, by_start) is some(common) { found.push(common) }
@@ -206,9 +206,9 @@ spec fn site_traffic(counted: [Hour], start: Int) -> Int {
   counted.sum(hour => if hour.start == start { hour.equivalents.units } else { 0 })
 }
 
-spec fn is_coverage_of(by_start: Map<Minute, Coverage>, sites: [List<Hour>]) -> Bool {
+spec fn are_totals_of(by_start: Map<Minute, HourTotals>, sites: [List<Hour>]) -> Bool {
   every start: Minute {
-    found = by_start.get(start) else Coverage {}
+    found = by_start.get(start) else HourTotals {}
     found.sites == sites_counting(sites, start)
       and found.equivalents.units == traffic_in(sites, start)
   }

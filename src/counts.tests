@@ -32,7 +32,7 @@ test "an interval may be spread over files whose columns are in different orders
 test "a blank cell isn't a zero" {
   counts = read_elm(["{five_movements}\nelm,2026-09-01,07:00,15,west,right,4,,0"])
   expect counts.series.intervals.is_empty()
-  expect counts.gaps[0].missing == [Movement { from: :west, turn: :right }]
+  expect counts.gaps[0].cause == :lacks([Movement { from: :west, turn: :right }])
 }
 
 test "no vehicle may use a leg that isn't there" {

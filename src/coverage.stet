@@ -3,7 +3,7 @@
 import ./clock { Span }
 import ./sections { Section, numbers, words }
 import ./selections { Selection }
-import ./tallies { SiteCounts }
+import ./tallies { Cause, SiteCounts }
 
 data Stretch { span: Span, status: Text }
 
@@ -33,15 +33,10 @@ fn stretches(counts: SiteCounts) -> List<Stretch> {
     status: "fully counted",
   })
 
-  left_out = counts.gaps.map(gap => Stretch {
-    span: gap.span,
-    status: "left out: lacks {gap.missing.map(movement => movement.describe()).join(", ")}",
-  })
-
-  breaks = counts.breaks.map(span => Stretch { span, status: "left out: no rows" })
+  left_out = counts.gaps.map(gap => Stretch { span: gap.span, status: status_for(gap.cause) })
 
   var merged = List<Stretch>()
-  for next in (full + left_out + breaks).sorted_by(stretch => stretch.span.start) {
+  for next in (full + left_out).sorted_by(stretch => stretch.span.start) {
     if merged.last() is some(last)
         and last.span.end == next.span.start
         and last.status == next.status {
@@ -52,6 +47,13 @@ fn stretches(counts: SiteCounts) -> List<Stretch> {
   }
 
   merged
+}
+
+fn status_for(cause: Cause) -> Text {
+  match cause {
+    :lacks(missing) => "left out: lacks {missing.map(movement => movement.describe()).join(", ")}"
+    :no_rows => "left out: no rows"
+  }
 }
 
 // The last note of a table of peaks, if it needs one.
@@ -67,7 +69,6 @@ fn has_gap(counts: SiteCounts, selection: Selection) -> Bool {
   claim result == misses_a_minute(counts, selection)
 
   counts.gaps.any(gap => selection.admits_part_of(gap.span))
-    or counts.breaks.any(span => selection.admits_part_of(span))
 }
 
 // There's no note if no site has a gap. Otherwise there's one, which names just those, in order.
@@ -84,7 +85,7 @@ pub spec fn are_gap_notes(notes: [Text], sites: [SiteCounts], selection: Selecti
 
 spec fn misses_a_minute(counts: SiteCounts, selection: Selection) -> Bool {
   opaque
-  any span in counts.gaps.map(gap => gap.span) + counts.breaks {
-    any minute in span.start..span.end { selection.covers_minute(minute) }
+  any gap in counts.gaps {
+    any minute in gap.span.start..gap.span.end { selection.covers_minute(minute) }
   }
 }

@@ -16,7 +16,6 @@ fn compared_starts(oak: Series, elm: Series, quay: Series) -> List<(Minute, Minu
     site: layout.sites[site],
     series: counted[site],
     gaps: [],
-    breaks: [],
   })
 
   analyze(sites, layout.links, Selection {}).comparisons.map(comparison => {

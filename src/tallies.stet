@@ -17,14 +17,16 @@ pub data Observation {
 
 pub type Conflict = repeated | overlaps(Span) | other_length(IntervalLength)
 
-// An interval that's left out, and the movements that it lacks.
-pub data Gap { span: Span, missing: List<Movement> }
+// A time that's left out.
+pub data Gap { span: Span, cause: Cause }
+
+// An incomplete interval lacks some movements. A short break between intervals has no rows at all.
+pub type Cause = lacks(List<Movement>) | no_rows
 
 // A longer time between two intervals is taken as planned.
 const max_break_minutes = 60
 
-// `breaks` has the short times between intervals, for which there are no rows at all.
-pub data SiteCounts { site: Site, series: Series, gaps: List<Gap>, breaks: List<Span> }
+pub data SiteCounts { site: Site, series: Series, gaps: List<Gap> }
 
 // What's known so far of one interval. `counted` has those of `seen` that had no blank.
 data Draft {
@@ -139,7 +141,8 @@ fn Draft.missing(self, site: Site) -> List<Movement> {
 
 pub fn Tally.finish(self, site: Site) -> SiteCounts {
   // Every interval is either used or reported.
-  claim result.series.intervals.size + result.gaps.size == @drafts.size
+  claim result.series.intervals.size + result.gaps.count(gap => gap.cause is :lacks(_))
+    == @drafts.size
   claim result.site == site and result.series.minutes == @minutes
   claim result.series.is_in_order()
 
@@ -157,28 +160,28 @@ pub fn Tally.finish(self, site: Site) -> SiteCounts {
   }
 
   // Each of the others is reported at its own time, with just the movements that it lacks.
-  claim every gap in result.gaps {
-    @drafts.get(gap.span.start) is some(draft)
-      and not is_fully_counted(draft, site)
-      and gap.span.end == gap.span.start + @minutes
-      and gap.missing == draft.missing(site)
-  }
+  claim every gap in result.gaps { gap.cause is :no_rows or @is_incomplete(gap, site) }
 
   claim every start, draft in @drafts {
     if not is_fully_counted(draft, site) {
-      any gap in result.gaps { gap.span.start == start }
+      any gap in result.gaps { gap.span.start == start and gap.cause is :lacks(_) }
     }
   }
 
-  claim every span: Span { result.breaks.has(span) == @is_break(span) }
+  // The remaining gaps are just the short breaks.
+  claim every span: Span {
+    result.gaps.has(Gap { span, cause: :no_rows }) == @is_break(span)
+  }
 
-  var intervals = List<Interval>(), gaps = List<Gap>()
+  var intervals = List<Interval>(), incomplete = List<Gap>()
   starts = @drafts.keys().sorted()
   for done, start in starts {
+    invariant intervals.size + incomplete.size == done
+    invariant every gap in incomplete { @is_incomplete(gap, site) }
     invariant every interval in intervals { done > 0 and interval.start <= starts[done - 1] }
     invariant every earlier in starts[..done] {
       if @drafts.get(earlier) is some(found) and not is_fully_counted(found, site) {
-        any gap in gaps { gap.span.start == earlier }
+        any gap in incomplete { gap.span.start == earlier and gap.cause is :lacks(_) }
       }
     }
 
@@ -193,11 +196,23 @@ pub fn Tally.finish(self, site: Site) -> SiteCounts {
     if missing.is_empty() {
       intervals.push(Interval { start, turns: draft.turns })
     } else {
-      gaps.push(Gap { span: Span { start, end: start + @minutes }, missing })
+      incomplete.push(Gap { span: Span { start, end: start + @minutes }, cause: :lacks(missing) })
     }
   }
 
-  SiteCounts { site, series: Series { minutes: @minutes, intervals }, gaps, breaks: @breaks() }
+  breaks = @breaks().map(span => Gap { span, cause: :no_rows })
+  spec found = incomplete
+  gaps = incomplete + breaks
+  prove every gap in found { gaps.has(gap) and gap.cause is :lacks(_) }
+  SiteCounts { site, series: Series { minutes: @minutes, intervals }, gaps }
+}
+
+spec fn Tally.is_incomplete(self, gap: Gap, site: Site) -> Bool {
+  @drafts.get(gap.span.start) is some(draft)
+    and not is_fully_counted(draft, site)
+    and gap.span.end == gap.span.start + @minutes
+    and gap.cause is :lacks(missing)
+    and missing == draft.missing(site)
 }
 
 fn Tally.breaks(self) -> List<Span> {

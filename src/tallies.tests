@@ -28,7 +28,7 @@ test "a movement that's absent or has a blank leaves its interval out" {
 
   counts = tally.finish(road)
   expect counts.series.intervals.is_empty()
-  expect counts.gaps == [Gap { span: Span { start: 0, end: 15 }, missing: [westbound] }]
+  expect counts.gaps == [Gap { span: Span { start: 0, end: 15 }, cause: :lacks([westbound]) }]
 }
 
 test "a prohibited movement needs no count, but its vehicles are kept" {
