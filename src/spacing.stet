@@ -6,47 +6,79 @@ import unicode
 // Each line keeps its number. Returns none if there's nothing to drop, which saves copying a large
 // file. The text mustn't start with a byte-order mark.
 pub fn tidy(text: Str, separator: Separator) -> Text? {
-  // A quoted cell can hold separators and line breaks, and the spaces beside those are kept.
-  var cuts = Cuts { text }, is_in_quotes = false, next_line = 0
+  var tidier = Tidier { cutter: Cutter { text }, separator }
   for whole_line in text.split('\n') {
-    var start = next_line
-    next_line += whole_line.size + 1
     line = whole_line.trim_suffix("\r")
-    if not is_in_quotes and is_blank(line) { cuts.drop(start, start + line.size) }
-
-    // Most lines can be passed over, even where every cell is quoted.
-    if not line.has('"') or not (may_have_spaces(line) or has_odd_quotes(line)) { continue }
-    for part in line.split(separator) {
-      end = start + part.size
-      (leading, rest) = unicode.split_prefix_where(part, is_space)
-      (_, trailing) = unicode.split_suffix_where(rest, is_space)
-      if not is_in_quotes { cuts.drop(start, start + leading.size) }
-      if has_odd_quotes(part) { is_in_quotes = not is_in_quotes }
-      if not is_in_quotes { cuts.drop(end - trailing.size, end) }
-      start = end + 1
-    }
+    tidier.read_line(line)
+    tidier.cutter.keep(whole_line.size - line.size + "\n".size)
   }
 
-  cuts.finish()
+  tidier.cutter.finish()
 }
 
-pub fn is_blank(text: Str) -> Bool { unicode.trim(text).is_empty() }
+// A quoted cell can hold separators and line breaks, and the spaces beside those are kept.
+type Tidier { cutter: Cutter, separator: Separator, is_in_quotes: Bool = false }
 
-fn may_have_spaces(text: Str) -> Bool { text.bytes.any(byte => byte is not '!'..='~') }
+fn Tidier.read_line(edit self, line: Str) {
+  if not @is_in_quotes and is_blank(line) {
+    @cutter.drop(line.size)
+  } else if can_pass_over(line) {
+    @cutter.keep(line.size)
+  } else {
+    for position, part in line.split(@separator) {
+      if position > 0 { @cutter.keep(1) }  // A separator is one byte.
+      @read_part(part)
+    }
+  }
+}
+
+// The text between two separators is a whole cell, or just a part of a quoted one.
+fn Tidier.read_part(edit self, part: Str) {
+  (leading, rest) = unicode.split_prefix_where(part, is_space)
+  (content, trailing) = unicode.split_suffix_where(rest, is_space)
+  @read_spaces(leading)
+  @cutter.keep(content.size)
+  if has_odd_quotes(content) { @is_in_quotes = not @is_in_quotes }
+  @read_spaces(trailing)
+}
+
+fn Tidier.read_spaces(edit self, spaces: Str) {
+  if @is_in_quotes { @cutter.keep(spaces.size) } else { @cutter.drop(spaces.size) }
+}
+
+// For speed, most lines aren't split. That's safe if a line has an even number of quotes, so that
+// it leaves `is_in_quotes` as it was, and no space that could be beside one. Spaces around an
+// unquoted cell can stay, since the reader accepts them and `Sheet.cell` trims them.
+fn can_pass_over(line: Str) -> Bool {
+  not line.has('"') or (is_visible_ascii(line) and not has_odd_quotes(line))
+}
+
+// This rules out every kind of space, including those outside ASCII, without decoding the text.
+fn is_visible_ascii(text: Str) -> Bool { text.bytes.all(byte => byte is '!'..='~') }
+
 fn has_odd_quotes(text: Str) -> Bool { text.bytes.count(byte => byte == '"') % 2 == 1 }
+
+pub fn is_blank(text: Str) -> Bool { unicode.trim(text).is_empty() }
 
 // A stray carriage return may be meant to end a row, so it's left for the reader to refuse.
 fn is_space(c: Char) -> Bool { c.is_space() and c != '\r' }
 
-// `kept` has what's left of the text before `done`.
-type Cuts { text: Str, kept: Text = "", done: Int = 0 }
+// Goes through a text from its start, and keeps or drops each run of bytes. Copying waits until
+// something is dropped, so what's been kept is `copied`, if any, and then `text[run_start..at]`.
+type Cutter { text: Str, copied: Text? = none, run_start: Int = 0, at: Int = 0 }
 
-fn Cuts.drop(edit self, start: Int, end: Int) {
-  if start == end { return }
-  @kept.add(@text[@done..start])
-  @done = end
+fn Cutter.keep(edit self, bytes: Int) { @at += bytes }
+
+fn Cutter.drop(edit self, bytes: Int) {
+  if bytes == 0 { return }
+  run = @text[@run_start..@at]
+  if edit @copied is some(copied) { copied.add(run) } else { @copied = run }
+  @at += bytes
+  @run_start = @at
 }
 
-fn Cuts.finish(take self) -> Text? {
-  if @done == 0 { none } else { @kept + @text[@done..] }
+// Returns none if nothing was dropped.
+fn Cutter.finish(take self) -> Text? {
+  copied = try take @copied
+  copied + @text[@run_start..]
 }
