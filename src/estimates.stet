@@ -4,14 +4,15 @@ import ./studies { SiteHour }
 import ./turning { TurningTable }
 import ./volumes { Volume }
 
-pub type Estimate { pub readonly counted: SiteHour, pub readonly turns: TurningTable }
+// Each change makes a new estimate, which shares `counted` with the last.
+pub type Estimate { pub readonly counted: Frozen<SiteHour>, pub readonly turns: TurningTable }
   // Nobody plans for more illegal turns, or for traffic where none was counted.
   claim does_no_harm(@turns, @counted)
 
 pub fn Estimate.new(counted: SiteHour) -> Estimate {
   claim result.counted == counted and result.turns == counted.turns
 
-  Estimate { counted, turns: counted.turns }
+  Estimate { counted: Frozen.of(counted), turns: counted.turns }
 }
 
 // `vehicles` has a new number for each of `all_movements`, or none to leave it alone. Car
