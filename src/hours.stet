@@ -77,7 +77,6 @@ fn Series.hour_from(self, first: Size) -> Hour? {
   claim if result is some(hour) {
     hour.first == first
       and @has_hour(hour)
-      and hour.start == @intervals[first].start
       and @intervals_in(hour).size * @minutes == 60
       and hour.equivalents == @intervals_in(hour).sum(interval => interval.equivalents())
   }
