@@ -13,7 +13,12 @@ import ./studies { SiteHour }
 // all between them.
 pub data BalancedSite { estimate: Estimate, held: Text, spans: List<Span> }
 
-pub fn BalancedSite.id(self) -> Str { @estimate.counted.site.id }
+pub fn BalancedSite.id(self) -> Str {
+  // Other claims find sites by this, and would share a mistake in it.
+  claim result == @estimate.counted.site.id
+
+  @estimate.counted.site.id
+}
 
 // `sites` are grown by `growth`, and then balanced. `ungrown_for_verdict` has the same sites as
 // they'd be balanced without growth. Those are never shown, and only decide if a change is large.
