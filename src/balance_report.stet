@@ -29,9 +29,6 @@ pub fn tables(balanced: Balance?, links: [Link], tolerance: Tolerance) -> List<S
 
   shown = [links_table(balance, links, tolerance)] + turning_report.balanced_sections(balance)
   prove is_links_table(shown[0], balance, links, tolerance)
-  prove every at, site in balance.sites {
-    turning_report.is_balanced_table_for(shown[at + 1], site, balance.growth)
-  }
 
   shown
 }

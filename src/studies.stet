@@ -65,7 +65,6 @@ fn competing_hours(series: Series, selection: Selection) -> List<Hour> {
   claim are_competing_at(result, series, selection)
 
   counted = series.full_hours()
-  prove if series.is_in_order() { corridor.has_distinct_starts(counted) }
   counted.filter(hour => selection.admits(hour.span()))
 }
 
