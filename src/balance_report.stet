@@ -2,6 +2,7 @@
 import ./balancing { Balance, BalancedSite }
 import ./clock { Span }
 import ./days
+import ./estimates { Estimate }
 import ./layouts { Link, LinkEnd }
 import ./neighbors { Tolerance, is_mismatch }
 import ./sections { Section, numbers, signed_cell, words }
@@ -144,7 +145,7 @@ spec fn is_links_table(
 spec fn are_linked(spans: [Span], sites: [BalancedSite], links: [Link]) -> Bool {
   every span: Span {
     spans.has(span) == any site in sites {
-      id = site.id()
+      id = site.estimate.counted.site.id
       site.estimate.counted.span == span
         and any link in links { link.from.site == id or link.to.site == id }
     }
@@ -173,10 +174,10 @@ spec fn is_row_for(
   tolerance: Tolerance,
 ) -> Bool {
   opaque
-  sender = balance.sites.first_where(site => site.id() == from.site) else return false
-  receiver = balance.sites.first_where(site => site.id() == to.site) else return false
-  sent = sender.estimate.turns.leaving(from.leg).vehicles
-  received = receiver.estimate.turns.entering(to.leg).vehicles
+  sender = estimate_at(from, balance.sites) else return false
+  receiver = estimate_at(to, balance.sites) else return false
+  sent = sender.turns.leaving(from.leg).vehicles
+  received = receiver.turns.entering(to.leg).vehicles
   row is [from_cell, to_cell, sent_cell, received_cell, _, verdict_cell]
     and from_cell == "{from.site} ({from.leg.name})"
     and to_cell == "{to.site} ({to.leg.name})"
@@ -201,13 +202,17 @@ spec fn is_balanced(
   sites: [BalancedSite],
   tolerance: Tolerance,
 ) -> Bool {
-  sender = sites.first_where(site => site.id() == from.site) else return false
-  receiver = sites.first_where(site => site.id() == to.site) else return false
-  sent = sender.estimate.turns.leaving(from.leg).vehicles
-  received = receiver.estimate.turns.entering(to.leg).vehicles
-  sender_count = sender.estimate.counted.turns.leaving(from.leg).vehicles
-  receiver_count = receiver.estimate.counted.turns.entering(to.leg).vehicles
+  sender = estimate_at(from, sites) else return false
+  receiver = estimate_at(to, sites) else return false
+  sent = sender.turns.leaving(from.leg).vehicles
+  received = receiver.turns.entering(to.leg).vehicles
+  sender_count = sender.counted.turns.leaving(from.leg).vehicles
+  receiver_count = receiver.counted.turns.entering(to.leg).vehicles
   sent == received
     and not neighbors.disagree(sender_count, sent, tolerance)
     and not neighbors.disagree(receiver_count, received, tolerance)
+}
+
+spec fn estimate_at(end: LinkEnd, sites: [BalancedSite]) -> Estimate? {
+  sites.first_where(site => site.estimate.counted.site.id == end.site)?.estimate
 }

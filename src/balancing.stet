@@ -13,12 +13,7 @@ import ./studies { SiteHour }
 // all between them.
 pub data BalancedSite { estimate: Estimate, held: Text, spans: List<Span> }
 
-pub fn BalancedSite.id(self) -> Str {
-  // Other claims find sites by this, and would share a mistake in it.
-  claim result == @estimate.counted.site.id
-
-  @estimate.counted.site.id
-}
+pub fn BalancedSite.id(self) -> Str { @estimate.counted.site.id }
 
 // `sites` are grown by `growth`, and then balanced. `ungrown_for_verdict` has the same sites as
 // they'd be balanced without growth. Those are never shown, and only decide if a change is large.
@@ -106,7 +101,7 @@ fn carry_out(plan: Plan, hours: [SiteHour], growth: Growth) -> List<BalancedSite
   proved require plan.is_sound()
 
   claim are_safe(result, hours, growth)
-  claim every site in result { plan.held.get(site.id()) == site.held }
+  claim every site in result { plan.held.get(site.estimate.counted.site.id) == site.held }
   claim every link in plan.outward { is_followed(link, result, hours, growth) }
 
   var sites = hours.map(hour => BalancedSite {
@@ -117,13 +112,13 @@ fn carry_out(plan: Plan, hours: [SiteHour], growth: Growth) -> List<BalancedSite
 
   for done, link in plan.outward {
     invariant are_safe(sites, hours, growth)
-    invariant every site in sites { plan.held.get(site.id()) == site.held }
+    invariant every site in sites { plan.held.get(site.estimate.counted.site.id) == site.held }
     invariant every early in 0..done { is_followed(plan.outward[early], sites, hours, growth) }
 
     // Each site is fitted just once, so that it starts from its grown counts.
     invariant every site in sites {
       growing.is_grown(site.estimate, growth)
-        or any early in 0..done { plan.outward[early].to.site == site.id() }
+        or any early in 0..done { plan.outward[early].to.site == site.estimate.counted.site.id }
     }
 
     from = position_of(link.from, hours)
@@ -177,10 +172,11 @@ spec fn are_safe(sites: [BalancedSite], hours: [SiteHour], growth: Growth) -> Bo
 }
 
 spec fn has_right_holder(site: BalancedSite, named: [Text], hours: [SiteHour]) -> Bool {
-  if named.has(site.id()) {
-    site.held == site.id()
+  counted = site.estimate.counted
+  if named.has(counted.site.id) {
+    site.held == counted.site.id
   } else {
-    named.has(site.held) or is_as_busy(site.held, site.estimate.counted, hours)
+    named.has(site.held) or is_as_busy(site.held, counted, hours)
   }
 }
 
