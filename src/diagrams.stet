@@ -90,13 +90,15 @@ table corner(upright: Leg, side: Leg, has_upright: Bool, has_side: Bool) -> Str 
 
 // The west and east legs, with the intersection's total between them.
 fn middle(shown: SiteTurns, widths: Widths) -> List<Text> {
+  west_labels = labels(shown, :west)
+  east_labels = labels(shown, :east)
   List.filled_by(3, row => {
-    west = labels(shown, :west).get(row).map(label => {
+    west = west_labels.get(row).map(label => {
       lane = lane_for(shown, :west, Turn.all[row])
       spread(label, "{lane.vehicles} {lane.arrow}", widths.side + 1)
     })
 
-    east = labels(shown, :east).get(row).map(label => {
+    east = east_labels.get(row).map(label => {
       lane = lane_for(shown, :east, Turn.all[2 - row])
       spread("{lane.arrow} {lane.vehicles}", label, widths.side + 1)
     })
